@@ -41,6 +41,21 @@ pub fn Point.toward(self, goal: Point, step: Distance) -> Point {
   Point { x: @x + (goal.x - @x) * step / length, y: @y + (goal.y - @y) * step / length }
 }
 
+pub proof fn short_step_comes_little_nearer(place: Point, from: Point, to: Point, step: Distance) {
+  require (to.x - from.x).abs() <= step and (to.y - from.y).abs() <= step
+  claim distance(place, to) >= distance(place, from) - 2 * step
+
+  near = distance(place, to)
+  square_grows_little(place.x - to.x, place.x - from.x, near, step)
+  square_grows_little(place.y - to.y, place.y - from.y, near, step)
+  prove squared_distance(place, from) < (near + 1 + 2 * step) * (near + 1 + 2 * step)
+}
+
+proof fn square_grows_little(side: Int, longer_side: Int, limit: Int, step: Int) {
+  require side.abs() <= limit and (longer_side - side).abs() <= step
+  claim longer_side * longer_side <= side * side + 2 * limit * step + step * step
+}
+
 fn nearest_on_center_line(point: Point) -> Point {
   Point { x: point.x.clamp(east_end, west_end), y: radius }
 }

@@ -1,0 +1,42 @@
+// The listener is the finish line. They skate to where they're dragged and never jump there, so no
+// wave can get from one side of them to the other without touching their boots.
+import ./course { Point, distance }
+
+// In millimeters a millisecond.
+pub const skating_speed = 900
+
+// A bound on how much nearer to any place one stride can bring the listener.
+pub const longest_approach = 2 * skating_speed
+
+pub type Listener { pub readonly at: Point, pub readonly goal: Point }
+
+pub fn Listener.new(point: Point) -> Listener {
+  at = course.nearest_on_course(point)
+  Listener { at, goal: at }
+}
+
+pub fn Listener.head_for(edit self, point: Point) { @goal = course.nearest_on_course(point) }
+
+// Skates for a millisecond.
+pub fn Listener.stride(edit self) {
+  claim every place: Point {
+    distance(place, @at) >= distance(place, old @at) - longest_approach
+  }
+
+  spec start = @at
+  @at = @at.toward(@goal, skating_speed)
+  prove every place: Point {
+    distance(place, @at) >= distance(place, start) - longest_approach
+  } by {
+    course.short_step_comes_little_nearer(place, start, @at, skating_speed)
+  }
+}
+
+test "the listener takes time to skate to a goal, and stops at the edge of the ice" {
+  var listener = Listener(Point.in_meters(500, 100))
+  listener.head_for(Point.in_meters(500, 800))
+  for _ in 0..100 { listener.stride() }
+  expect listener.at == Point.in_meters(500, 190)
+  for _ in 0..1000 { listener.stride() }
+  expect listener.at == Point.in_meters(500, 540)
+}

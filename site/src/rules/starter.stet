@@ -1,0 +1,86 @@
+// The starter decides where and when a crack fires. The ice is full of seams, which sunlight
+// strains until they give.
+import random
+import ./course { Point, distance, meter }
+import ./crack { clearance }
+import ./ice { Thickness }
+import ./sun { Percent, Sun }
+
+// The milliseconds between the starter's inspections of the ice.
+pub const inspection_interval = 50
+
+const seam_spacing = 60
+
+// At 20 cm, steady sunshine takes 40 seconds to strain a seam this far.
+const breaking_strain = 80_000
+const warning_strain = 76_000
+
+// Sudden warmth strains the ice as much as this many inspections' worth of steady sun, so pushing
+// the sun sets off a volley.
+const shock = 70
+
+// The inspections that it takes to reload the pistol.
+const reload_time = 8
+
+// Each time a seam gives, it forms again somewhere near its home.
+type Seam { home: Point, at: Point, strain: Int, warmth: Percent }
+
+pub type Starter { seams: List<Seam>, luck: random.Rng, reload_left: Int = 0 }
+
+pub fn Starter.new(seed: Int, sun: Sun) -> Starter {
+  var luck = random.new(seed), seams = List<Seam>()
+  for y in seam_spacing / 2..1000 by seam_spacing {
+    for x in 0..1000 by seam_spacing {
+      home = Point.in_meters(x, y)
+      if course.nearest_on_course(home) != home { continue }
+      at = somewhere_near(home, edit luck)
+      seams.push(Seam { home, at, strain: luck.below(breaking_strain), warmth: sun.warmth(at) })
+    }
+  }
+
+  Starter { seams, luck }
+}
+
+fn somewhere_near(home: Point, edit luck: random.Rng) -> Point {
+  reach = seam_spacing / 2 * meter
+  x = home.x + luck.between(-reach, reach)
+  y = home.y + luck.between(-reach, reach)
+  course.nearest_on_course(Point.clamped(x, y))
+}
+
+// Warms the ice for one interval, and returns the place where a crack fires, if one does.
+pub fn Starter.inspect(edit self, sun: Sun, thickness: Thickness, listener: Point) -> Point? {
+  claim if result is some(origin) {
+    sun.warmth(origin) > 0 and distance(origin, listener) >= clearance
+  }
+
+  for edit seam in @seams { seam.warm(sun.warmth(seam.at), thickness) }
+  @reload_left = max(@reload_left - 1, 0)
+  if @reload_left > 0 { return none }
+
+  index = try @seams.find_where(
+    seam => seam.strain >= breaking_strain and may_fire(seam.at, sun, listener)
+  )
+  edit weakest = @seams[index]
+  weakest.strain = 0
+  @reload_left = reload_time
+  replace(edit weakest.at, somewhere_near(weakest.home, edit @luck))
+}
+
+fn may_fire(place: Point, sun: Sun, listener: Point) -> Bool {
+  sun.warmth(place) > 0 and distance(place, listener) >= clearance
+}
+
+// The thinnest ice gives twice as readily as the thickest.
+fn Seam.warm(edit self, warmth: Percent, thickness: Thickness) {
+  heat = warmth + shock * max(warmth - @warmth, 0)
+  @strain += heat * 40 / (thickness + 20)
+  @warmth = warmth
+}
+
+// The places that are about to crack, which the picture marks so that a player can get there.
+pub fn Starter.on_their_marks(self, sun: Sun) -> List<Point> {
+  @seams
+    .filter(seam => seam.strain >= warning_strain and sun.warmth(seam.at) > 0)
+    .map(seam => seam.at)
+}

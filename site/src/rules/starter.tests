@@ -1,0 +1,45 @@
+const morning = Sun.at_minute(9 * 60)
+const noon = Sun.at_minute(12 * 60)
+const bystander = Point.in_meters(900, 270)
+
+fn Starter.cracks_in(edit self, seconds: Int, sun: Sun, thickness: Thickness) -> List<Point> {
+  var origins = List<Point>()
+  for _ in 0..seconds * 1000 / inspection_interval {
+    if @inspect(sun, thickness, bystander) is some(origin) { origins.push(origin) }
+  }
+
+  origins
+}
+
+test "a steady sun cracks the whole length of its beam" (seed: u8) {
+  var starter = Starter(seed, noon)
+  origins = starter.cracks_in(60, noon, 20)
+  expect origins.size >= 25
+  for band in 0..4 {
+    expect origins.any(origin => origin.y / (135 * meter) == band)
+  }
+}
+
+test "thin ice cracks more often than thick" (seed: u8) {
+  var thin = Starter(seed, noon), thick = Starter(seed, noon)
+  expect thin.cracks_in(60, noon, 10).size > thick.cracks_in(60, noon, 40).size
+}
+
+test "pushing the sun onto cold ice sets off a volley" {
+  var when_pushed = 0, when_steady = 0
+  for seed in 0..20 {
+    var pushed = Starter(seed, morning), steady = Starter(seed, noon)
+    when_pushed += pushed.cracks_in(2, noon, 20).size
+    when_steady += steady.cracks_in(2, noon, 20).size
+  }
+
+  expect when_pushed > 2 * when_steady
+}
+
+test "under a steady sun, a seam is marked before it fires" (seed: u8) {
+  var starter = Starter(seed, noon)
+  for _ in 0..10 {
+    marked = starter.on_their_marks(noon)
+    expect starter.cracks_in(1, noon, 20).all(origin => marked.has(origin))
+  }
+}

@@ -64,6 +64,12 @@ pub fn nearest_on_course(point: Point) -> Point {
   nearest_on_center_line(point).toward(point, radius)
 }
 
+// The distance to the farthest point of the course.
+pub fn longest_run_from(point: Point) -> Int {
+  (east, west) = (Point { x: east_end, y: radius }, Point { x: west_end, y: radius })
+  max(distance(point, east), distance(point, west)) + radius
+}
+
 // How many meters a place lies outside the course, which is negative inside it. This is for
 // drawing the shore, so it takes meters, and places that are off the map.
 pub fn meters_outside(x: F64, y: F64) -> F64 {

@@ -1,4 +1,5 @@
 expect distance(Point.in_meters(100, 100), Point.in_meters(400, 500)) == 500 * meter
+expect longest_run_from(Point.in_meters(100, 270)) == 820 * meter
 
 test "a step goes straight toward its goal, and never past it" {
   (start, goal) = (Point.in_meters(400, 100), Point.in_meters(100, 500))

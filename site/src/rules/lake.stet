@@ -1,0 +1,112 @@
+// The whole meeting, which moves on a millisecond at a time, whatever the screen's frame rate.
+import ./course { Point, distance, meter }
+import ./crack { Crack }
+import ./ice { Runner, Thickness }
+import ./judge { Arrival }
+import ./listener { Listener }
+import ./starter { Starter }
+import ./sun { Sun }
+
+pub type Lake {
+  pub sun: Sun,
+  pub thickness: Thickness,
+  pub readonly listener: Listener,
+  pub readonly starter: Starter,
+  pub readonly cracks: List<Crack> = [],
+  pub readonly time: Int = 0,
+  cracks_fired: Int = 0,
+}
+  // Every race is run to the place where the listener really is.
+  claim every crack in @cracks { crack.to_listener == distance(crack.origin, @listener.at) }
+
+pub fn Lake.new(seed: Int, sun: Sun, thickness: Thickness, listener: Point) -> Lake {
+  Lake { sun, thickness, listener: Listener(listener), starter: Starter(seed, sun) }
+}
+
+pub fn Lake.call_listener(edit self, goal: Point) { @listener.head_for(goal) }
+
+// Moves on by a millisecond, and returns the waves that reached the listener in it.
+pub fn Lake.tick(edit self) -> List<Arrival> {
+  if @time % starter.inspection_interval == 0 {
+    @clear_finished_cracks()
+    @fire_if_ready()
+  }
+
+  @time += 1
+  @sun.drift()
+  @run_waves()
+}
+
+fn Lake.fire_if_ready(edit self) {
+  origin = @starter.inspect(@sun, @thickness, @listener.at) else return
+  @cracks_fired += 1
+  @cracks.push(Crack(@cracks_fired, origin, distance(origin, @listener.at)))
+}
+
+fn Lake.clear_finished_cracks(edit self) {
+  // A wave that hasn't reached the listener is never taken out of the race.
+  claim every crack in old @cracks {
+    (crack.ping.is_home and crack.boom.is_home) or @cracks.has(crack)
+  }
+
+  @cracks.retain(
+    crack => not crack.boom.is_home or crack.boom.front < past_every_shore(crack.origin)
+  )
+}
+
+// The extra is for the bays beyond the course, and for the swells that trail the front.
+fn past_every_shore(origin: Point) -> Int { course.longest_run_from(origin) + 160 * meter }
+
+spec fn Lake.has_just_reached(self, before: Lake, index: Int, runner: Runner) -> Bool {
+  require 0 <= index < @cracks.size == before.cracks.size
+
+  not before.cracks[index].wave(runner).is_home
+    and @cracks[index].wave(runner).front >= distance(@cracks[index].origin, @listener.at)
+}
+
+// Whether the arrival is that of a front from one of the first `count` cracks.
+spec fn Lake.is_explained(self, before: Lake, arrival: Arrival, count: Int) -> Bool {
+  require count <= @cracks.size == before.cracks.size
+
+  any index in 0..count {
+    @has_just_reached(before, index, arrival.runner)
+      and arrival == arrival_of(arrival.runner, @cracks[index], @listener.at, @time)
+  }
+}
+
+fn Lake.run_waves(edit self) -> List<Arrival> {
+  claim @cracks.size == old @cracks.size
+
+  // The arrivals are exactly the fronts that have just reached the listener for the first time.
+  claim every arrival in result { @is_explained(old self, arrival, @cracks.size) }
+  claim every index in 0..@cracks.size {
+    every runner: Runner {
+      if @has_just_reached(old self, index, runner) {
+        result.has(arrival_of(runner, @cracks[index], @listener.at, @time))
+      }
+    }
+  }
+
+  @listener.stride()
+  var arrivals = List<Arrival>()
+  for index in 0..@cracks.size {
+    invariant every arrival in arrivals { @is_explained(old self, arrival, index) }
+
+    edit crack = @cracks[index]
+    runner = crack.run(@thickness, distance(crack.origin, @listener.at)) else continue
+    arrivals.push(arrival_of(runner, crack, @listener.at, @time))
+  }
+
+  arrivals
+}
+
+fn arrival_of(runner: Runner, crack: Crack, finish_line: Point, time: Int) -> Arrival {
+  Arrival {
+    runner,
+    crack: crack.number,
+    origin: crack.origin,
+    finish_line,
+    fired_at: time - crack.age,
+    time,
+  }
+}

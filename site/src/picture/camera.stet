@@ -6,6 +6,7 @@ import ./plate { Plate }
 pub const width = 960.0
 pub const height = 640.0
 pub const horizon = 204.0
+pub const far_shore = 218.0
 pub const foreshortening = 0.6
 
 const far_edge_of_course = 244.0

@@ -1,0 +1,20 @@
+// The state of the page's race meeting.
+import ./rules/lake { Lake }
+
+// A hidden tab gets no frames, so a long gap counts as a short one. No race is run unseen.
+const longest_frame = 100.0
+
+pub var scene = Lake.at_sunrise()
+
+task race {
+  var last_frame = await Window.next_frame(), unspent = 0.0
+  loop {
+    now = await Window.next_frame()
+    unspent += min(now - last_frame, longest_frame)
+    last_frame = now
+    while unspent >= 1.0 {
+      _ = @scene.tick()
+      unspent -= 1.0
+    }
+  }
+}

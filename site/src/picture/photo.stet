@@ -1,0 +1,19 @@
+// Composes the photograph of the lake, from back to front.
+import ../rules/ice { Runner }
+import ../rules/lake { Lake }
+import ./camera
+import ./light
+import ./plate { Plate }
+import ./waves
+
+pub type Photo { pub readonly plate: Plate }
+
+pub fn Photo.new() -> Photo { Photo { plate: camera.blank_plate() } }
+
+pub fn Photo.expose(edit self, lake: Lake) {
+  light.paint_sky(edit @plate, lake.sun)
+  light.paint_ice(edit @plate, lake.sun)
+  for runner in [Runner.boom, Runner.ping] {
+    for crack in lake.cracks { waves.paint(edit @plate, crack, runner) }
+  }
+}

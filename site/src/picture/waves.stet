@@ -1,0 +1,47 @@
+// The runners, as rings in the ice. Each ring's leading edge is drawn at the very `front` that the
+// rules time it by.
+import math { tau }
+import ../rules/crack { Crack }
+import ../rules/ice { Runner }
+import ./camera
+import ./plate { Area, Plate, length, mix, ramp }
+
+// In meters. A ping's ripples are as fine as the screen of dots can show.
+table wavelength(runner: Runner) -> F64 {
+  :ping => 15.0
+  :boom => 62.0
+}
+
+table train_length(runner: Runner) -> F64 {
+  :ping => 60.0
+  :boom => 105.0
+}
+
+// How much darker a wave makes the ice, this many meters behind its front. It leads with its
+// darkest crest, and lightens the ice between crests.
+pub fn darkening(runner: Runner, behind: F64) -> F64 {
+  if behind <= 0.0 or behind >= train_length(runner) { return 0.0 }
+  swing = (tau * behind / wavelength(runner)).sin()
+  fade = 1.0 - behind / train_length(runner)
+  match runner {
+    :ping => fade * if swing > 0.0 { 0.8 * swing } else { 0.3 * swing }
+    // The square root fattens a swell, so that its edge shows as soon as it arrives.
+    :boom => fade * if swing > 0.0 { 0.72 * swing.sqrt() } else { 0.3 * swing }
+  }
+}
+
+pub fn paint(edit plate: Plate, crack: Crack, runner: Runner) {
+  (center_x, center_y) = camera.project(crack.origin)
+  front = camera.meters(crack.wave(runner).front)
+
+  // A wave tires as it spreads, but can always be seen.
+  strength = mix(1.0, 0.5, ramp(front, 0.0, 520.0))
+  ring = Area.around(center_x, center_y, front, front * camera.foreshortening)
+  plate.shade(Area { ..ring, top: max(ring.top, camera.far_shore) }, (x, y, tone) => {
+    behind = front - length(x - center_x, (y - center_y) / camera.foreshortening)
+    change = strength * darkening(runner, behind)
+
+    // Crossing crests don't add up to solid black, so a ping still shows as it overtakes a boom.
+    if change > 0.0 { mix(tone, 1.0, change) } else { tone * (1.0 + 3.0 * change) }
+  })
+}

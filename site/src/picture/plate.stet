@@ -77,8 +77,12 @@ pub fn Plate.paint(edit self, area: Area, outside: fn(F64, F64) -> F64, tone: fn
 }
 
 // Lays on the painted parts of another plate of the same size.
-pub fn Plate.overlay(edit self, top: Plate) {
-  for index, edit tone in @tones { tone = tone * (1.0 - top.cover[index]) + top.tones[index] }
+pub fn Plate.overlay(edit self, top: Plate, opacity: F64 = 1.0) {
+  for index, cover in top.cover {
+    if cover > 0.0 {
+      @tones[index] += opacity * (top.tones[index] - cover * @tones[index])
+    }
+  }
 }
 
 // The range of steps that covers low to high, out of `count` of them.

@@ -1,10 +1,12 @@
 // The state of the page's race meeting.
 import ./rules/lake { Lake }
+import ./rules/results { Results }
 
 // A hidden tab gets no frames, so a long gap counts as a short one. No race is run unseen.
 const longest_frame = 100.0
 
 pub var scene = Lake.at_sunrise()
+pub var desk = Results()
 
 task race {
   var last_frame = await Window.next_frame(), unspent = 0.0
@@ -13,7 +15,7 @@ task race {
     unspent += min(now - last_frame, longest_frame)
     last_frame = now
     while unspent >= 1.0 {
-      _ = @scene.tick()
+      for arrival in @scene.tick() { @desk.record(arrival, @scene.sun.minute()) }
       unspent -= 1.0
     }
   }

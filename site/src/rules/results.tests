@@ -1,0 +1,29 @@
+import ./course { Point }
+
+fn Results.hear(edit self, runner: Runner, time: Int) {
+  place = Point.in_meters(0, 0)
+  @record(
+    Arrival { runner, crack: time, origin: place, finish_line: place, fired_at: 0, time },
+    540,
+  )
+}
+
+test "the score counts every photo finish, though the margin keeps only the newest" {
+  var results = Results()
+  for race, boom_behind in [50, -50, 0, 900, 10, 20, -1, 200, 30] {
+    start = 5000 * race
+    (first, second) = if boom_behind < 0 {
+      (Runner.boom, Runner.ping)
+    } else {
+      (Runner.ping, Runner.boom)
+    }
+
+    results.hear(first, start)
+    results.hear(second, start + boom_behind.abs())
+  }
+
+  expect results.score == Score { pings: 5, booms: 2, dead_heats: 1 }
+  expect results.stories.map(story => (story.number, story.finish.margin()))
+    == [(8, 30), (7, 200), (6, 1), (5, 20), (4, 10), (3, 0)]
+  expect results.latest(:ping)?.time == 40_000 and results.latest(:boom)?.time == 40_030
+}

@@ -7,7 +7,7 @@ import ./press { Press }
 fn keep_printing(canvas: HTMLCanvasElement) {
   var picture = Photo(), printer = Press(canvas)
   loop {
-    picture.expose(meeting.scene)
+    picture.expose(meeting.scene, meeting.desk)
     printer.print(picture.plate)
     _ = await Window.next_frame()
   }

@@ -59,7 +59,7 @@ fn mountains(shaded_side: F64) -> Plate {
 // How many meters inland a place in the picture is. The bays all lie outside the course.
 fn inland(x: F64, y: F64) -> F64 {
   depth = camera.depth_at(y)
-  course.meters_outside(x, depth) - 26.0 - 9.0 * (wobble(x / 39.0) + wobble(depth / 33.0))
+  course.meters_outside(x, depth) - 23.0 - 7.0 * (wobble(x / 39.0) + wobble(depth / 33.0))
 }
 
 fn paint_banks(edit land: Plate) {

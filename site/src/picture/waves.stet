@@ -24,9 +24,9 @@ pub fn darkening(runner: Runner, behind: F64) -> F64 {
   swing = (tau * behind / wavelength(runner)).sin()
   fade = 1.0 - behind / train_length(runner)
   match runner {
-    :ping => fade * if swing > 0.0 { 0.8 * swing } else { 0.3 * swing }
+    :ping => fade * if swing > 0.0 { 0.95 * swing } else { 0.3 * swing }
     // The square root fattens a swell, so that its edge shows as soon as it arrives.
-    :boom => fade * if swing > 0.0 { 0.72 * swing.sqrt() } else { 0.3 * swing }
+    :boom => fade * if swing > 0.0 { 0.72 * swing.sqrt() } else { 0.22 * swing }
   }
 }
 
@@ -35,7 +35,7 @@ pub fn paint(edit plate: Plate, crack: Crack, runner: Runner) {
   front = camera.meters(crack.wave(runner).front)
 
   // A wave tires as it spreads, but can always be seen.
-  strength = mix(1.0, 0.5, ramp(front, 0.0, 520.0))
+  strength = mix(1.0, if runner == :ping { 0.85 } else { 0.5 }, ramp(front, 0.0, 520.0))
   ring = Area.around(center_x, center_y, front, front * camera.foreshortening)
   plate.shade(Area { ..ring, top: max(ring.top, camera.far_shore) }, (x, y, tone) => {
     behind = front - length(x - center_x, (y - center_y) / camera.foreshortening)

@@ -23,9 +23,11 @@ pub fn Lake.new(seed: Int, sun: Sun, thickness: Thickness, listener: Point) -> L
   Lake { sun, thickness, listener: Listener(listener), starter: Starter(seed, sun) }
 }
 
-// Every visit opens on the same morning.
+// Every visit opens on the same morning, with the first races already under way.
 pub fn Lake.at_sunrise() -> Lake {
-  Lake(1, Sun.at_minute(8 * 60 + 50), 20, Point.in_meters(520, 300))
+  var lake = Lake(1, Sun.at_minute(8 * 60 + 50), 20, Point.in_meters(400, 300))
+  while lake.time < 2000 { _ = lake.tick() }
+  lake
 }
 
 pub fn Lake.call_listener(edit self, goal: Point) { @listener.head_for(goal) }

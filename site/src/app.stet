@@ -1,8 +1,16 @@
+// Photo Finish on Ice: the sports page of a newspaper that covers the sounds in a frozen lake.
 import ./photograph { Photograph }
 
 view Page() {
-  <main>
-    <h1>"Photo Finish on Ice"</h1>
+  <main class="paper light">
+    <header>
+      <p class="folio">
+        <span>"The Morning Thaw"</span>
+        <span>"Winter Sports"</span>
+        <span>"Sunrise Edition"</span>
+      </p>
+      <h1>"Photo Finish on Ice"</h1>
+    </header>
     <Photograph/>
   </main>
 }

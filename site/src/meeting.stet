@@ -1,12 +1,21 @@
 // The state of the page's race meeting.
+import ./rules/course { Point }
+import ./rules/ice { Thickness }
 import ./rules/lake { Lake }
 import ./rules/results { Results }
+import ./rules/sun { Sun }
 
 // A hidden tab gets no frames, so a long gap counts as a short one. No race is run unseen.
 const longest_frame = 100.0
 
 pub var scene = Lake.at_sunrise()
 pub var desk = Results()
+
+pub fn push_sun(to: Sun) { @scene.sun = to }
+
+pub fn hold_sun(is_held: Bool) { @scene.is_sun_held = is_held }
+
+pub fn call_listener(goal: Point) { @scene.call_listener(goal) }
 
 task race {
   var last_frame = await Window.next_frame(), unspent = 0.0

@@ -1,8 +1,20 @@
-// The live photograph.
+// The live photograph, and the dragging of the sun and the listener in it.
 import browser
+import ./gazetteer
 import ./meeting
+import ./picture/aim { Grip }
+import ./picture/camera
 import ./picture/photo { Photo }
 import ./press { Press }
+import ./rules/course { Point, meter }
+import ./rules/sun { Sun }
+
+// How far an arrow key sends the listener.
+const key_step = 15 * meter
+
+// What each pointer that's down is holding, so that one finger can have the sun and another the
+// listener.
+var grips = Map<Int, Grip>()
 
 fn keep_printing(canvas: HTMLCanvasElement) {
   var picture = Photo(), printer = Press(canvas)
@@ -13,12 +25,71 @@ fn keep_printing(canvas: HTMLCanvasElement) {
   }
 }
 
+fn place_in_picture(event: PointerEvent) -> (F64, F64) {
+  (event.x * camera.width / event.width, event.y * camera.height / event.height)
+}
+
+fn grab(event: PointerEvent) {
+  if event.button != 0 { return }
+  (x, y) = place_in_picture(event)
+  grip = aim.grip_at(meeting.scene, x, y)
+  @grips.retain((_, other) => other.handle != grip.handle)
+  @grips[event.id] = grip
+  report_hold_on_sun()
+  drag(event)
+}
+
+fn drag(event: PointerEvent) {
+  grip = @grips.get(event.id) else return
+  (x, y) = place_in_picture(event)
+  point = camera.point_at(x + grip.offset_x, y + grip.offset_y)
+  match grip.handle {
+    :sun => meeting.push_sun(Sun.above(point.x))
+    :listener => meeting.call_listener(point)
+  }
+}
+
+fn let_go(event: PointerEvent) {
+  _ = @grips.swap_remove(event.id)
+  report_hold_on_sun()
+}
+
+fn report_hold_on_sun() {
+  meeting.hold_sun(@grips.any((_, grip) => grip.handle == :sun))
+}
+
+fn nudge(across: Int, down: Int) {
+  goal = meeting.scene.listener.goal
+  meeting.call_listener(Point.clamped(goal.x + across * key_step, goal.y + down * key_step))
+}
+
 pub view Photograph() {
-  <canvas
-    id="lake"
-    style.width="960px"
-    role="img"
-    aria-label="The lake"
-    on.mount={await keep_printing(element)}
-  ></canvas>
+  <figure class="photograph">
+    <canvas
+      id="lake"
+      class.held={not @grips.is_empty()}
+      tabindex="0"
+      role="application"
+      aria-label="The frozen lake. The arrow keys move the listener."
+      on.mount={await keep_printing(element)}
+      on.pointerdown={grab(event)}
+      on.pointermove={drag(event)}
+      on.pointerup={let_go(event)}
+      on.pointercancel={let_go(event)}
+      on.keydown.left.prevent={nudge(-1, 0)}
+      on.keydown.right.prevent={nudge(1, 0)}
+      on.keydown.up.prevent={nudge(0, -1)}
+      on.keydown.down.prevent={nudge(0, 1)}
+    ></canvas>
+    <figcaption>
+      <strong>
+        "{gazetteer.place(meeting.scene.listener.at)}, {gazetteer.clock(meeting.scene.sun.minute())}"
+      </strong>
+      " Fine pings and fat booms race from every crack. "
+      <b>"Drag the listener"</b>
+      " to move the finish line, and "
+      <b>"push the sun"</b>
+      " to start more races."
+    </figcaption>
+  </figure>
 }

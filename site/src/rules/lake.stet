@@ -9,6 +9,7 @@ import ./sun { Sun }
 
 pub type Lake {
   pub sun: Sun,
+  pub is_sun_held: Bool = false,
   pub thickness: Thickness,
   pub readonly listener: Listener,
   pub readonly starter: Starter,
@@ -40,7 +41,7 @@ pub fn Lake.tick(edit self) -> List<Arrival> {
   }
 
   @time += 1
-  @sun.drift()
+  if not @is_sun_held { @sun.drift() }
   @run_waves()
 }
 

@@ -88,3 +88,59 @@ h1 {
   font-weight: 700;
   text-transform: uppercase;
 }
+
+.controls {
+  display: flex;
+  flex-wrap: wrap;
+  align-items: center;
+  gap: 0.5rem 1.25rem;
+  padding-block: 0.4rem;
+  border-top: 1px solid;
+}
+
+.controls label {
+  flex: 1 1 15rem;
+  gap: 0;
+  font-weight: 400;
+  white-space: nowrap;
+}
+
+.controls label:first-child {
+  flex-basis: 9rem;
+}
+
+.controls small {
+  color: var(--faded-ink);
+  font-style: italic;
+}
+
+.controls input {
+  width: 100%;
+  accent-color: var(--ink);
+}
+
+.controls :is(b, button) {
+  font-family: var(--font-heading);
+  font-weight: 700;
+  text-transform: uppercase;
+}
+
+.controls .segmented {
+  gap: 0;
+  padding: 0;
+  background: none;
+}
+
+.controls button {
+  height: 2.25rem;
+  margin-left: -1px;
+  border: 1px solid var(--ink);
+  background: none;
+  box-shadow: none;
+  color: var(--ink);
+}
+
+.controls button[aria-pressed="true"] {
+  background: var(--ink);
+  color: var(--paper);
+}

@@ -1,4 +1,5 @@
 // Photo Finish on Ice: the sports page of a newspaper that covers the sounds in a frozen lake.
+import ./controls { Controls }
 import ./photograph { Photograph }
 
 view Page() {
@@ -12,5 +13,6 @@ view Page() {
       <h1>"Photo Finish on Ice"</h1>
     </header>
     <Photograph/>
+    <Controls/>
   </main>
 }

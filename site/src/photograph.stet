@@ -81,15 +81,24 @@ pub view Photograph() {
       on.keydown.up.prevent={nudge(0, -1)}
       on.keydown.down.prevent={nudge(0, 1)}
     ></canvas>
-    <figcaption>
-      <strong>
-        "{gazetteer.place(meeting.scene.listener.at)}, {gazetteer.clock(meeting.scene.sun.minute())}"
-      </strong>
-      " Fine pings and fat booms race from every crack. "
+    <Caption/>
+  </figure>
+}
+
+view Caption() {
+  live place = gazetteer.place(meeting.scene.listener.at)
+
+  <figcaption>
+    <strong>"{@place}, {gazetteer.clock(meeting.scene.sun.minute())}"</strong>
+    if meeting.pace == :paused {
+      <b>"Paused."</b>
+      " Mark a spot on the ice, and the listener will skate there when you choose Live or Slow."
+    } else {
+      "Fine pings and fat booms race from every crack. "
       <b>"Drag the listener"</b>
       " to move the finish line, and "
       <b>"push the sun"</b>
       " to start more races."
-    </figcaption>
-  </figure>
+    }
+  </figcaption>
 }

@@ -17,6 +17,7 @@ fn is_sun_at(tab: BrowserTab, x: F64, y: F64) -> Bool {
 }
 
 test "the picture is black dots on bare paper, which stay put as they change size" {
+  set_time_limit(2m)
   tab = open_paper()
   for sun_x in [116.0, 600.0] {
     press_at(tab, sun_x, 20.0)
@@ -28,6 +29,7 @@ test "the picture is black dots on bare paper, which stay put as they change siz
 }
 
 test "the listener can be dragged by the hat, and stays where they're left" {
+  set_time_limit(2m)
   tab = open_paper()
   press_at(tab, 400.0, 334.0)
   tab.point_at(lake_canvas(), 800.0, 274.0)
@@ -39,6 +41,7 @@ test "the listener can be dragged by the hat, and stays where they're left" {
 }
 
 test "a listener who's dragged into the sky stops at the shore, and the sun is left alone" {
+  set_time_limit(2m)
   tab = open_paper()
   press_at(tab, 600.0, 500.0)
   tab.point_at(lake_canvas(), 600.0, -40.0)
@@ -48,6 +51,7 @@ test "a listener who's dragged into the sky stops at the shore, and the sun is l
 }
 
 test "the sun follows the pointer, waits while it's held, and then rolls on" {
+  set_time_limit(2m)
   tab = open_paper()
   press_at(tab, 136.0, 103.0)
   tab.point_at(lake_canvas(), 500.0, 400.0)
@@ -60,6 +64,7 @@ test "the sun follows the pointer, waits while it's held, and then rolls on" {
 }
 
 test "two fingers move the sun and the listener at once, and a canceled touch lets go of both" {
+  set_time_limit(2m)
   tab = open_paper()
   tab.finger_down(lake_canvas(), 300.0, 50.0, finger: 1)
   tab.finger_down(lake_canvas(), 600.0, 400.0, finger: 2)
@@ -73,6 +78,7 @@ test "two fingers move the sun and the listener at once, and a canceled touch le
 }
 
 test "a right click moves nothing" {
+  set_time_limit(2m)
   tab = open_paper()
   tab.point_at(lake_canvas(), 800.0, 400.0)
   tab.right_click(lake_canvas())
@@ -81,6 +87,7 @@ test "a right click moves nothing" {
 }
 
 test "each arrow key sends the listener its own way" {
+  set_time_limit(2m)
   tab = open_paper()
   for (key, place) in [
     ("right", "the Long Acre"), ("up", "the Mountain End"), ("left", "Otter Reach"),

@@ -1,0 +1,61 @@
+// The controls under the photograph.
+import ./gazetteer
+import ./meeting { Pace }
+import ./rules/ice { speed }
+import ./rules/sun { Sun }
+
+pub view Controls() {
+  <div class="controls">
+    <SunSlider/>
+    <IceSlider/>
+    <div class="segmented" role="group" aria-label="Pace">
+      for pace in Pace.all {
+        <button aria-pressed={meeting.pace == pace} on.click={meeting.set_pace(pace)}>
+          {pace.label}
+        </button>
+      }
+    </div>
+  </div>
+}
+
+view SunSlider() {
+  live minute = meeting.scene.sun.minute()
+
+  <label>
+    <span><b>"Sun"</b> " {gazetteer.clock(@minute)}"</span>
+    <input
+      type="range"
+      aria-label="Sun"
+      aria-valuetext={gazetteer.clock(@minute)}
+      min={sun.earliest_push}
+      max={sun.latest_push}
+      value={@minute}
+      on.input={meeting.push_sun(Sun.at_minute(value))}
+      on.pointerdown={meeting.hold_sun(true)}
+      on.pointerup={meeting.hold_sun(false)}
+      on.pointercancel={meeting.hold_sun(false)}
+      on.pointerleave={meeting.hold_sun(false)}
+    />
+  </label>
+}
+
+view IceSlider() {
+  live thickness = meeting.scene.thickness
+
+  <label>
+    <span>
+      <b>"Ice"</b>
+      " {@thickness} cm "
+      <small>"ping {speed(:ping, @thickness)}, boom {speed(:boom, @thickness)} m/s"</small>
+    </span>
+    <input
+      type="range"
+      aria-label="Ice"
+      aria-valuetext="{@thickness} centimeters"
+      min={ice.thinnest}
+      max={ice.thickest}
+      value={@thickness}
+      on.input={meeting.set_thickness(value)}
+    />
+  </label>
+}

@@ -1,0 +1,76 @@
+import test_tabs { BrowserTab, css, open_blank_tab, wait }
+import ./reader { dateline, lake_canvas, open_paper, press_at }
+
+with test_tabs
+
+fn row_of_ice(tab: BrowserTab) -> List<Int> {
+  List.filled_by(30, step => tab.color_at(lake_canvas(), 61.0 + 24.0 * F64(step), 450.0).a)
+}
+
+test "the sun's slider and the photograph follow each other" {
+  set_time_limit(2m)
+  tab = open_paper()
+  tab.type("Sun", "810")
+  expect dateline(tab) == "Pike Deep, 1:30 p.m."
+  press_at(tab, 241.0, 20.0)
+  expect tab.value("Sun") == "600" and tab.texts(css("label span"))[0] == "Sun 10:00 a.m."
+}
+
+test "the sun waits while its slider is held, even if it's let go somewhere else" {
+  set_time_limit(2m)
+  tab = open_paper()
+  tab.hover("Sun")
+  tab.pointer_down()
+  held_at = dateline(tab)
+  wait(1s)
+  expect dateline(tab) == held_at
+  tab.point_at("Sun", -30.0, -200.0)
+  tab.pointer_up()
+  wait(1100ms)
+  expect dateline(tab) == "Pike Deep, 8:24 a.m."
+}
+
+test "ice that's four times as thick is twice as fast" {
+  set_time_limit(2m)
+  tab = open_paper()
+  tab.type("Ice", "10")
+  expect tab.texts(css("label span"))[1] == "Ice 10 cm ping 180, boom 55 m/s"
+  tab.type("Ice", "40")
+  expect tab.texts(css("label span"))[1] == "Ice 40 cm ping 360, boom 110 m/s"
+}
+
+test "a pause freezes the picture, and slow motion runs at a quarter of the pace" {
+  set_time_limit(2m)
+  tab = open_paper()
+  tab.click("Pause")
+  tab.type("Sun", "600")
+  wait(200ms)
+  frozen = row_of_ice(tab)
+  wait(1s)
+  expect row_of_ice(tab) == frozen and dateline(tab) == "Pike Deep, 10:00 a.m."
+  tab.click("Slow")
+  wait(2200ms)
+  expect row_of_ice(tab) != frozen and dateline(tab) == "Pike Deep, 10:02 a.m."
+}
+
+test "a listener who's called during a pause sets off when it ends" {
+  set_time_limit(2m)
+  tab = open_paper()
+  tab.click("Pause")
+  press_at(tab, 800.0, 400.0)
+  tab.pointer_up()
+  wait(1s)
+  expect dateline(tab).starts_with("Pike Deep") and tab.has_text(css("figcaption"), "Paused.")
+  tab.click("Live")
+  wait(1s)
+  expect dateline(tab).starts_with("Teatime Bend")
+    and not tab.has_text(css("figcaption"), "Paused.")
+}
+
+test "the page opens paused for someone who has asked for less motion" {
+  set_time_limit(2m)
+  tab = open_blank_tab()
+  tab.set_reduced_motion(true)
+  tab.visit("/")
+  expect tab.attribute("Pause", "aria-pressed") == "true"
+}

@@ -13,14 +13,24 @@
 }
 
 html,
-body {
+body,
+.paper {
   background: var(--paper);
   color: var(--ink);
 }
 
 h1,
 h2,
+h3,
+p,
+figure {
+  margin: 0;
+}
+
+h1,
+h2,
 h3 {
+  font-family: var(--font-heading);
   font-weight: 700;
   line-height: 1;
   text-transform: uppercase;
@@ -35,7 +45,10 @@ canvas {
 .paper {
   --photo-width: clamp(40rem, (100vh - 14.5rem) * 1.5, 78rem);
   display: grid;
-  grid-template-columns: minmax(0, var(--photo-width));
+  grid-template-columns: minmax(0, var(--photo-width)) 21rem;
+  grid-template-rows: auto auto auto 1fr;
+  column-gap: 1rem;
+  overflow-x: clip;
   justify-content: center;
   padding: 0.5rem 1.25rem 2rem;
 }
@@ -55,7 +68,7 @@ canvas {
 
 h1 {
   padding-block: 0.3rem 0.25rem;
-  font-size: min(9.4cqw, 4.75rem);
+  font-size: min(9.4cqw, 5rem);
   font-style: italic;
   letter-spacing: -0.01em;
   text-align: center;
@@ -143,4 +156,106 @@ h1 {
 .controls button[aria-pressed="true"] {
   background: var(--ink);
   color: var(--paper);
+}
+
+.margin {
+  grid-area: 1 / 2 / span 4;
+  padding-left: 1rem;
+  box-shadow: -1px 0 var(--ink);
+}
+
+.margin h2 {
+  padding: 0.3rem;
+  background: var(--ink);
+  color: var(--paper);
+  font-size: 0.95rem;
+  letter-spacing: 0.3em;
+  text-align: center;
+}
+
+.score,
+.verdict {
+  display: flex;
+  justify-content: space-between;
+  font-family: var(--font-heading);
+}
+
+.score {
+  justify-content: space-evenly;
+  font-size: 1.1rem;
+  text-transform: uppercase;
+}
+
+.score b {
+  font-size: 2.1rem;
+  font-weight: 700;
+}
+
+.margin h3 {
+  margin-bottom: 0.35rem;
+  font-size: 1.3rem;
+}
+
+.margin article {
+  padding-block: 0.6rem;
+  border-top: 1px solid;
+}
+
+.margin article:first-child h3,
+.waiting h3 {
+  font-size: 1.9rem;
+  font-style: italic;
+}
+
+.margin canvas {
+  aspect-ratio: 320 / 112;
+  box-shadow: 0 0 0 1.5px var(--ink);
+}
+
+.verdict {
+  margin-top: 0.25rem;
+  font-size: 1rem;
+}
+
+.report {
+  font-size: 0.88rem;
+  line-height: 1.25;
+}
+
+.waiting {
+  padding: 2rem 1rem;
+  border: 1px dashed;
+  text-align: center;
+}
+
+@media (prefers-reduced-motion: no-preference) {
+  .margin article {
+    animation: stamp 180ms ease-in;
+  }
+}
+
+@keyframes stamp {
+  from {
+    opacity: 0;
+    transform: scale(1.1) rotate(-2deg);
+  }
+}
+
+@media (max-width: 60rem) {
+  .paper {
+    grid-template-columns: minmax(0, 1fr);
+    padding-inline: 0.6rem;
+  }
+
+  .margin {
+    grid-area: auto;
+    padding: 0.5rem 0 0;
+    box-shadow: none;
+  }
+
+  .stories {
+    display: grid;
+    grid-template-columns: repeat(auto-fill, minmax(17rem, 1fr));
+    column-gap: 1.25rem;
+  }
 }

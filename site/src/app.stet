@@ -1,5 +1,6 @@
 // Photo Finish on Ice: the sports page of a newspaper that covers the sounds in a frozen lake.
 import ./controls { Controls }
+import ./margin { Margin }
 import ./photograph { Photograph }
 
 view Page() {
@@ -14,5 +15,6 @@ view Page() {
     </header>
     <Photograph/>
     <Controls/>
+    <Margin/>
   </main>
 }

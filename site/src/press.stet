@@ -31,6 +31,6 @@ fn Press.load_paper(edit self, width: Int, height: Int) {
 // A canvas has the screen's own pixels, since stretching a halftone gives it moiré. But a dot needs
 // a few pixels to be round, so a very small picture is left for the browser to shrink.
 fn pixels_across(canvas: HTMLCanvasElement, plate: Plate) -> u16 {
-  on_screen = canvas.get_bounding_client_rect().width * window.device_pixel_ratio
+  on_screen = F64(canvas.client_width) * window.device_pixel_ratio
   u16(on_screen.round().to_int_clamped(3 * Int(plate.columns), most_pixels_across))
 }

@@ -91,11 +91,10 @@ pub fn verdict(finish: PhotoFinish) -> Text {
   "{name(winner)} by {seconds(finish.margin())}"
 }
 
-pub fn report(finish: PhotoFinish) -> Text {
-  runs = [finish.first, finish.second].map(run => {
+// A sentence for each runner, with the winner's first.
+pub fn report(finish: PhotoFinish) -> List<Text> {
+  [finish.first, finish.second].map(run => {
     (length, time) = (gazetteer.meters(run.distance()), seconds(run.running_time()))
     "{name(run.runner)} ran {length} from {place(run.origin)} in {time}."
   })
-
-  runs.join(" ")
 }

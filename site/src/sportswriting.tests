@@ -28,8 +28,10 @@ test "a nearby boom that beats a distant ping is written up as one" {
   upset = story(1, :boom, near, far, 70)
   expect headline(upset) == "Local boom stuns out-of-town ping!"
   expect verdict(upset.finish) == "Boom by 0.070 s"
-  expect report(upset.finish)
-    == "Boom ran 154 m from Pike Deep in 2.000 s. Ping ran 221 m from the Long Acre in 0.870 s."
+  expect report(upset.finish) == [
+    "Boom ran 154 m from Pike Deep in 2.000 s.",
+    "Ping ran 221 m from the Long Acre in 0.870 s.",
+  ]
 }
 
 test "the angle fits the facts" {

@@ -7,7 +7,7 @@ import ./lettering
 import ./plate { Plate }
 import ./shapes { Spot, Stroke }
 
-pub const height = 112.0
+pub const height = 118.0
 
 // How many milliseconds the listener takes to get over a wave.
 const reaction_time = 450
@@ -26,7 +26,7 @@ pub fn paint(edit plate: Plate, listener: Listener, results: Results, time: Int)
 
   // The calls slide along to stay in the picture.
   middle = boots.0.clamp(104.0, camera.width - 136.0)
-  top = boots.1 - height - 10.0
+  top = boots.1 - height - 4.0
   if ping > 0.0 {
     lettering.paint_name(edit plate, :ping, (middle - 94.0, top))
   }
@@ -68,6 +68,6 @@ fn head(x: F64, jump: F64) -> List<Stroke> {
     Stroke([(x + 6.0, -67.0)], 5.5),
     Stroke([(x - 15.0, -78.0), (x + 15.0, -78.0)], 7.0),
     Stroke([(x - 10.0, -85.0), (x + 10.0, -85.0)], 4.0, tone: 0.1),
-    Stroke([(x, -103.0 - jump)], 17.0),
+    Stroke([(x, -107.0 - jump)], 19.0),
   ]
 }

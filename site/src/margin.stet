@@ -1,0 +1,69 @@
+// The margin, where each close result is stamped.
+import browser
+import ./gazetteer
+import ./meeting
+import ./picture/strip
+import ./press { Press }
+import ./rules/judge { PhotoFinish }
+import ./rules/results { Story }
+import ./sportswriting
+
+pub view Margin() {
+  <aside class="margin" aria-label="Results">
+    <Scoreboard/>
+    <div class="stories">
+      for story in meeting.desk.stories { <Article story={story}/> }
+    </div>
+    if meeting.desk.stories.is_empty() {
+      <div class="waiting">
+        <h3>"Hold the back page!"</h3>
+        <p>
+          "When a ping and a boom reach the listener within a fifth of a second, the photo lands here."
+        </p>
+      </div>
+    }
+  </aside>
+}
+
+view Scoreboard() {
+  live score = meeting.desk.score
+
+  <header>
+    <h2>"Stop press"</h2>
+    <p class="score">
+      <span>"Pings " <b>"{@score.pings}"</b></span>
+      " "
+      <span>"Booms " <b>"{@score.booms}"</b></span>
+      if @score.dead_heats > 0 {
+        " "
+        <span>"Ties " <b>"{@score.dead_heats}"</b></span>
+      }
+    </p>
+  </header>
+}
+
+view Article(story: Story) {
+  <article>
+    <h3>{sportswriting.headline(story)}</h3>
+    <canvas
+      role="img"
+      aria-label="Photo finish: {sportswriting.verdict(story.finish)}"
+      on.mount={await keep_printed(element, story.finish)}
+    ></canvas>
+    <p class="verdict">
+      <b>{sportswriting.verdict(story.finish)}</b>
+      " "
+      <span>"No. {story.number}, {gazetteer.clock(story.minute)}"</span>
+    </p>
+    for line in sportswriting.report(story.finish) { <p class="report">{line}</p> }
+  </article>
+}
+
+fn keep_printed(canvas: HTMLCanvasElement, finish: PhotoFinish) {
+  film = strip.developed(finish)
+  var printer = Press(canvas)
+  loop {
+    printer.print(film)
+    await Window.wait_for(["resize"])
+  }
+}

@@ -1,0 +1,85 @@
+import test_tabs { BrowserTab, css, wait }
+import ./reader { ink_at, open_paper, press_at }
+
+with test_tabs
+
+// The page opens 2 s into the morning, with the listener at (400, 300) in meters. The first photo
+// finish is between the boom of a crack that fired at (141.3, 105.1) after 0.7 s, and the ping of
+// one that fires at (267.6, 446.5) after 4.2 s.
+
+fn score(tab: BrowserTab) -> Text { tab.texts(css(".score"))[0] }
+
+test "left alone, the lake stamps each close result in the margin, newest first" {
+  set_time_limit(2m)
+  tab = open_paper()
+  expect tab.is_visible("Hold the back page!") and score(tab) == "Pings 0 Booms 0"
+  wait(8500ms)
+  expect not tab.is_visible("Hold the back page!") and score(tab) == "Pings 2 Booms 1"
+  expect tab.texts(css(".margin h3")) == [
+    "Ping hits the high note! Boom left flat",
+    "Ping out of nowhere! Boom came all that way",
+    "Early bird! Boom’s long plod pays off",
+  ]
+  expect tab.texts(css(".verdict")) == [
+    "Ping by 0.097 s No. 3, 9:30 a.m.",
+    "Ping by 0.181 s No. 2, 9:17 a.m.",
+    "Boom by 0.070 s No. 1, 9:09 a.m.",
+  ]
+
+  // The times are at 77 and 254 m/s. The boom's crack fired 3.5 s before the ping's, and
+  // 3.5 + 0.778 - 4.208 is the margin.
+  expect tab.texts(css("article:last-child .report")) == [
+    "Boom ran 324 m from Three Pines in 4.208 s.",
+    "Ping ran 197 m from the Home Straight in 0.778 s.",
+  ]
+}
+
+test "the strip shows the boom on the line and the ping behind it" {
+  set_time_limit(2m)
+  tab = open_paper()
+  wait(3500ms)
+  film = css(".margin canvas")
+  expect tab.name_of(film) == "Photo finish: Boom by 0.070 s"
+  expect ink_at(tab, film, 282.0, 74.0) > 70 and ink_at(tab, film, 282.0, 9.0) < 30
+  expect ink_at(tab, film, 282.0 - 0.8 * 70.0, 9.0) > 70
+}
+
+test "stepping away from the boom's crack and toward the ping's turns the result around" {
+  set_time_limit(2m)
+  tab = open_paper()
+  press_at(tab, 400.0, 433.0)
+  wait(3500ms)
+  expect score(tab) == "Pings 1 Booms 0"
+
+  // The listener is now at (400, 315).
+  expect tab.texts(css(".report")) == [
+    "Ping ran 187 m from the Home Straight in 0.735 s.",
+    "Boom ran 333 m from Three Pines in 4.328 s.",
+  ]
+}
+
+test "thickening the ice speeds up a race that's under way" {
+  set_time_limit(2m)
+  tab = open_paper()
+  wait(2500ms)
+  tab.type("Ice", "40")
+  wait(1s)
+
+  // The boom runs its last 31.3 m at 110 m/s, and the ping its last 121.3 m at 360 m/s.
+  expect tab.texts(css(".report")) == [
+    "Boom ran 324 m from Three Pines in 4.085 s.",
+    "Ping ran 197 m from the Home Straight in 0.637 s.",
+  ]
+}
+
+test "no race is run while the tab is hidden" {
+  set_time_limit(2m)
+  tab = open_paper()
+  tab.hide()
+  wait(1m)
+  tab.show()
+  wait(1s)
+  expect score(tab) == "Pings 0 Booms 0"
+  wait(2500ms)
+  expect score(tab) == "Pings 0 Booms 1"
+}

@@ -46,6 +46,8 @@ fn headlines(story_angle: Angle) -> List<Text> {
       "Heartbreak! Ping mugs boom at the line",
       "Ping out of nowhere! Boom came all that way",
       "Cheek! Late ping steals boom’s big moment",
+      "Ping takes the short cut! Boom cries foul",
+      "Zip! Doorstep ping spoils boom’s parade",
     ]
     :from_nearer(:boom) => [
       "Upset! Boom waddles home ahead of ping",
@@ -69,6 +71,9 @@ fn headlines(story_angle: Angle) -> List<Text> {
       "Marathon boom outlasts upstart ping!",
       "Early bird! Boom’s long plod pays off",
       "Epic! Boom left first, and it was just enough",
+      "Boom goes the distance! Ping can’t believe it",
+      "Grit! Old boom staggers in ahead of ping",
+      "Boom’s head start holds! Ping rues its lie-in",
     ]
   }
 }

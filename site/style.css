@@ -77,6 +77,7 @@ h1 {
 #lake {
   aspect-ratio: 3 / 2;
   box-shadow: 0 0 0 1.5px var(--ink);
+  scroll-margin-block: 5rem;
   cursor: grab;
   touch-action: none;
   user-select: none;
@@ -132,7 +133,8 @@ h1 {
   accent-color: var(--ink);
 }
 
-.controls :is(b, button) {
+.controls b,
+button {
   font-family: var(--font-heading);
   font-weight: 700;
   text-transform: uppercase;
@@ -144,7 +146,7 @@ h1 {
   background: none;
 }
 
-.controls button {
+.paper button {
   height: 2.25rem;
   margin-left: -1px;
   border: 1px solid var(--ink);
@@ -153,7 +155,7 @@ h1 {
   color: var(--ink);
 }
 
-.controls button[aria-pressed="true"] {
+.paper button[aria-pressed="true"] {
   background: var(--ink);
   color: var(--paper);
 }
@@ -174,7 +176,7 @@ h1 {
 }
 
 .score,
-.verdict {
+.byline {
   display: flex;
   justify-content: space-between;
   font-family: var(--font-heading);
@@ -212,9 +214,21 @@ h1 {
   box-shadow: 0 0 0 1.5px var(--ink);
 }
 
-.verdict {
-  margin-top: 0.25rem;
-  font-size: 1rem;
+.byline {
+  align-items: center;
+  margin-block: 0.4rem 0.2rem;
+  font-size: 0.95rem;
+}
+
+.verdict b {
+  margin-right: 0.3rem;
+}
+
+.byline button {
+  height: 1.5rem;
+  min-height: 0;
+  padding: 0 0.4rem;
+  font-size: 0.8rem;
 }
 
 .report {

@@ -10,7 +10,10 @@ pub view Controls() {
     <IceSlider/>
     <div class="segmented" role="group" aria-label="Pace">
       for pace in Pace.all {
-        <button aria-pressed={meeting.pace == pace} on.click={meeting.set_pace(pace)}>
+        <button
+          aria-pressed={meeting.pace == pace and meeting.inquiry is none}
+          on.click={meeting.set_pace(pace)}
+        >
           {pace.label}
         </button>
       }

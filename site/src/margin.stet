@@ -43,6 +43,17 @@ view Scoreboard() {
 }
 
 view Article(story: Story) {
+  live is_on_show = meeting.inquiry?.story.number == story.number
+
+  fn toggle_photo() {
+    if @is_on_show {
+      meeting.close_inquiry()
+    } else {
+      meeting.open_inquiry(story)
+      Window.scroll_into_view("lake")
+    }
+  }
+
   <article>
     <h3>{sportswriting.headline(story)}</h3>
     <canvas
@@ -50,11 +61,19 @@ view Article(story: Story) {
       aria-label="Photo finish: {sportswriting.verdict(story.finish)}"
       on.mount={await keep_printed(element, story.finish)}
     ></canvas>
-    <p class="verdict">
-      <b>{sportswriting.verdict(story.finish)}</b>
-      " "
-      <span>"No. {story.number}, {gazetteer.clock(story.minute)}"</span>
-    </p>
+    <div class="byline">
+      <p class="verdict">
+        <b>{sportswriting.verdict(story.finish)}</b>
+        " No. {story.number}, {gazetteer.clock(story.minute)}"
+      </p>
+      <button
+        aria-label="See photo {story.number}"
+        aria-pressed={@is_on_show}
+        on.click={toggle_photo()}
+      >
+        "See photo"
+      </button>
+    </div>
     for line in sportswriting.report(story.finish) { <p class="report">{line}</p> }
   </article>
 }

@@ -1,5 +1,5 @@
 import test_tabs { BrowserTab, css, wait }
-import ./reader { ink_at, open_paper, press_at }
+import ./reader { dateline, ink_at, lake_canvas, open_paper, press_at }
 
 with test_tabs
 
@@ -82,4 +82,34 @@ test "no race is run while the tab is hidden" {
   expect score(tab) == "Pings 0 Booms 0"
   wait(2500ms)
   expect score(tab) == "Pings 0 Booms 1"
+}
+
+test "a result's photo holds the race and marks both cracks, and the race then goes on" {
+  set_time_limit(2m)
+  tab = open_paper()
+  wait(4s)
+  tab.click("See photo 1")
+  wait(2s)
+  expect dateline(tab) == "Photo finish No. 1: Boom by 0.070 s" and score(tab) == "Pings 0 Booms 1"
+  for (x, y) in [(141.0, 307.0), (268.0, 512.0)] {
+    expect ink_at(tab, lake_canvas(), x, y) < 15 and ink_at(tab, lake_canvas(), x - 9.0, y) > 60
+  }
+
+  tab.click("See photo 1")
+  wait(1200ms)
+  expect dateline(tab).starts_with("Pike Deep") and score(tab) == "Pings 1 Booms 1"
+}
+
+test "touching the lake or any control puts the photo away" {
+  set_time_limit(2m)
+  tab = open_paper()
+  wait(3500ms)
+  for control in [lake_canvas(), "Sun", "Ice", "Slow"] {
+    tab.click("See photo 1")
+    expect dateline(tab).starts_with("Photo finish")
+      and tab.attribute("Live", "aria-pressed") == "false"
+    tab.click(control)
+    wait(300ms)
+    expect dateline(tab).starts_with("Pike Deep")
+  }
 }

@@ -1,8 +1,9 @@
 // The state of the page's race meeting.
 import ./rules/course { Point }
+import ./rules/darkroom { Darkroom, Evidence }
 import ./rules/ice { Thickness }
 import ./rules/lake { Lake }
-import ./rules/results { Results }
+import ./rules/results { Results, Story }
 import ./rules/sun { Sun }
 
 // A hidden tab gets no frames, so a long gap counts as a short one. No race is run unseen.
@@ -23,25 +24,56 @@ pub var pace: Pace = if Window.matches_media("(prefers-reduced-motion: reduce)")
   :full
 }
 
-pub fn set_pace(to: Pace) { @pace = to }
+var archive = Darkroom()
 
-pub fn set_thickness(to: Thickness) { @scene.thickness = to }
+// The finish photograph that's on show. The race is held meanwhile, and changing anything about
+// the race puts the photograph away.
+pub var inquiry: Evidence? = none
 
-pub fn push_sun(to: Sun) { @scene.sun = to }
+pub fn open_inquiry(story: Story) { @inquiry = @archive.evidence(story) }
+
+pub fn close_inquiry() { @inquiry = none }
+
+pub fn set_pace(to: Pace) {
+  close_inquiry()
+  @pace = to
+}
+
+pub fn set_thickness(to: Thickness) {
+  close_inquiry()
+  @scene.thickness = to
+}
+
+pub fn push_sun(to: Sun) {
+  close_inquiry()
+  @scene.sun = to
+}
 
 pub fn hold_sun(is_held: Bool) { @scene.is_sun_held = is_held }
 
-pub fn call_listener(goal: Point) { @scene.call_listener(goal) }
+pub fn call_listener(goal: Point) {
+  close_inquiry()
+  @scene.call_listener(goal)
+}
 
 task race {
+  run while @inquiry is none and @pace != :paused
+
   var last_frame = await Window.next_frame(), unspent = 0.0
   loop {
     now = await Window.next_frame()
     unspent += min(now - last_frame, longest_frame) * @pace.rate
     last_frame = now
     while unspent >= 1.0 {
-      for arrival in @scene.tick() { @desk.record(arrival, @scene.sun.minute()) }
+      tick()
       unspent -= 1.0
     }
   }
+}
+
+fn tick() {
+  arrivals = @scene.tick()
+  if arrivals.is_empty() { return }
+  for arrival in arrivals { @desk.record(arrival, @scene.sun.minute()) }
+  @archive.keep(@scene, @desk.stories)
 }

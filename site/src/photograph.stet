@@ -7,7 +7,9 @@ import ./picture/camera
 import ./picture/photo { Photo }
 import ./press { Press }
 import ./rules/course { Point, meter }
+import ./rules/results { Story }
 import ./rules/sun { Sun }
+import ./sportswriting
 
 // How far an arrow key sends the listener.
 const key_step = 15 * meter
@@ -19,7 +21,11 @@ var grips = Map<Int, Grip>()
 fn keep_printing(canvas: HTMLCanvasElement) {
   var picture = Photo(), printer = Press(canvas)
   loop {
-    picture.expose(meeting.scene, meeting.desk)
+    match meeting.inquiry {
+      some(evidence) => picture.expose_finish(evidence)
+      none => picture.expose(meeting.scene, meeting.desk)
+    }
+
     printer.print(picture.plate)
     _ = await Window.next_frame()
   }
@@ -31,6 +37,13 @@ fn place_in_picture(event: PointerEvent) -> (F64, F64) {
 
 fn grab(event: PointerEvent) {
   if event.button != 0 { return }
+
+  // What's in an old photograph has moved since, so there's nothing there to take hold of.
+  if meeting.inquiry is not none {
+    meeting.close_inquiry()
+    return
+  }
+
   (x, y) = place_in_picture(event)
   grip = aim.grip_at(meeting.scene, x, y)
   @grips.retain((_, other) => other.handle != grip.handle)
@@ -81,11 +94,24 @@ pub view Photograph() {
       on.keydown.up.prevent={nudge(0, -1)}
       on.keydown.down.prevent={nudge(0, 1)}
     ></canvas>
-    <Caption/>
+    if meeting.inquiry is some(evidence) {
+      <FinishCaption story={evidence.story}/>
+    } else {
+      <LiveCaption/>
+    }
   </figure>
 }
 
-view Caption() {
+view FinishCaption(story: Story) {
+  <figcaption>
+    <strong>"Photo finish No. {story.number}: {sportswriting.verdict(story.finish)}"</strong>
+    "The two rivals alone, at the instant that the first touched the listener’s skate. "
+    <b>"Press the picture"</b>
+    " to go back to the race."
+  </figcaption>
+}
+
+view LiveCaption() {
   live place = gazetteer.place(meeting.scene.listener.at)
 
   <figcaption>

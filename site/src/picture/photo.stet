@@ -1,8 +1,11 @@
 // Composes the photograph of the lake, from back to front.
+import ../rules/darkroom { Evidence }
 import ../rules/ice { Runner }
 import ../rules/lake { Lake }
 import ../rules/results { Results }
+import ../rules/sun { Sun }
 import ./camera
+import ./diagram
 import ./light
 import ./plate { Plate }
 import ./scars
@@ -15,8 +18,7 @@ pub type Photo { pub readonly plate: Plate, land: Shore }
 pub fn Photo.new() -> Photo { Photo { plate: camera.blank_plate(), land: Shore() } }
 
 pub fn Photo.expose(edit self, lake: Lake, results: Results) {
-  light.paint_sky(edit @plate, lake.sun)
-  light.paint_ice(edit @plate, lake.sun)
+  @paint_light(lake.sun)
   for runner in [Runner.boom, Runner.ping] {
     for crack in lake.cracks { waves.paint(edit @plate, crack, runner) }
   }
@@ -29,4 +31,24 @@ pub fn Photo.expose(edit self, lake: Lake, results: Results) {
   @land.lay_over(edit @plate, lake.sun)
   for crack in lake.cracks { scars.paint_burst(edit @plate, crack) }
   skater.paint(edit @plate, lake.listener, results, lake.time)
+}
+
+// Every wave but the two in the result is retouched out.
+pub fn Photo.expose_finish(edit self, evidence: Evidence) {
+  (lake, finish) = (evidence.lake, evidence.story.finish)
+  @paint_light(lake.sun)
+  for runner in [Runner.boom, Runner.ping] {
+    for crack in lake.cracks {
+      if crack.number == finish.arrival(runner).crack { waves.paint(edit @plate, crack, runner) }
+    }
+  }
+
+  @land.lay_over(edit @plate, lake.sun)
+  diagram.paint(edit @plate, finish)
+  skater.paint(edit @plate, lake.listener, Results(), lake.time)
+}
+
+fn Photo.paint_light(edit self, sun: Sun) {
+  light.paint_sky(edit @plate, sun)
+  light.paint_ice(edit @plate, sun)
 }

@@ -22,7 +22,7 @@ pub fn paint(edit plate: Plate, listener: Listener, results: Results, time: Int)
   (ping, boom) = (startle(results, :ping, time), startle(results, :boom, time))
   lean = ((goal.0 - boots.0) / 5.0).clamp(-12.0, 12.0) + 6.0 * boom * (12.0 * boom).sin()
   strokes = body(lean, F64(time)) + head(lean, 9.0 * ping)
-  shapes.figure(edit plate, boots, strokes, 3.5)
+  shapes.figure(edit plate, boots, strokes, 4.5)
 
   // The calls slide along to stay in the picture.
   middle = boots.0.clamp(104.0, camera.width - 136.0)

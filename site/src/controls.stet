@@ -1,5 +1,7 @@
 // The controls under the photograph.
+import icons { Icon }
 import ./gazetteer
+import ./loudspeaker
 import ./meeting { Pace }
 import ./rules/ice { speed }
 import ./rules/sun { Sun }
@@ -18,6 +20,10 @@ pub view Controls() {
         </button>
       }
     </div>
+    <button aria-pressed={loudspeaker.is_on} on.click={loudspeaker.toggle()}>
+      <Icon name={if loudspeaker.is_on { icons.volume_2 } else { icons.volume_x }}/>
+      "Sound"
+    </button>
   </div>
 }
 

@@ -74,3 +74,14 @@ test "the page opens paused for someone who has asked for less motion" {
   tab.visit("/")
   expect tab.attribute("Pause", "aria-pressed") == "true"
 }
+
+test "sound is off until it's asked for, and the races go on while it plays" {
+  set_time_limit(2m)
+  tab = open_paper()
+  expect tab.attribute("Sound", "aria-pressed") == "false"
+  tab.click("Sound")
+  wait(3500ms)
+  expect tab.attribute("Sound", "aria-pressed") == "true" and tab.count(css(".margin article")) == 1
+  tab.click("Sound")
+  expect tab.attribute("Sound", "aria-pressed") == "false"
+}

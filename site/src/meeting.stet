@@ -1,4 +1,5 @@
 // The state of the page's race meeting.
+import ./loudspeaker
 import ./rules/course { Point }
 import ./rules/darkroom { Darkroom, Evidence }
 import ./rules/ice { Thickness }
@@ -74,6 +75,10 @@ task race {
 fn tick() {
   arrivals = @scene.tick()
   if arrivals.is_empty() { return }
-  for arrival in arrivals { @desk.record(arrival, @scene.sun.minute()) }
+  for arrival in arrivals {
+    @desk.record(arrival, @scene.sun.minute())
+    loudspeaker.play(arrival)
+  }
+
   @archive.keep(@scene, @desk.stories)
 }

@@ -43,7 +43,7 @@ canvas {
 
 /* The photograph is as large as it can be with its controls still in the window. */
 .paper {
-  --photo-width: clamp(40rem, (100vh - 14.5rem) * 1.5, 78rem);
+  --photo-width: clamp(40rem, (100vh - 15rem) * 1.5, 78rem);
   display: grid;
   grid-template-columns: minmax(0, var(--photo-width)) 21rem;
   grid-template-rows: auto auto auto 1fr;
@@ -107,20 +107,20 @@ h1 {
   display: flex;
   flex-wrap: wrap;
   align-items: center;
-  gap: 0.5rem 1.25rem;
+  gap: 0.5rem 1rem;
   padding-block: 0.4rem;
   border-top: 1px solid;
 }
 
 .controls label {
-  flex: 1 1 15rem;
+  flex: 1 1 13rem;
   gap: 0;
   font-weight: 400;
   white-space: nowrap;
 }
 
 .controls label:first-child {
-  flex-basis: 9rem;
+  flex-basis: 7rem;
 }
 
 .controls small {
@@ -242,6 +242,36 @@ button {
   text-align: center;
 }
 
+.column {
+  padding-top: 0.9rem;
+  border-top: 4px double;
+}
+
+.column h2 {
+  margin-bottom: 0.7rem;
+  font-size: 1.7rem;
+}
+
+.column div {
+  columns: 15rem;
+  column-gap: 1.6rem;
+  column-rule: 1px solid;
+  font-size: 1.02rem;
+  line-height: 1.4;
+}
+
+.column p {
+  margin-bottom: 0.7rem;
+}
+
+.column p:first-child::first-letter {
+  float: left;
+  padding: 0.2rem 0.3rem 0 0;
+  font-size: 3.1rem;
+  font-weight: 700;
+  line-height: 0.8;
+}
+
 @media (prefers-reduced-motion: no-preference) {
   .margin article {
     animation: stamp 180ms ease-in;
@@ -259,6 +289,12 @@ button {
   .paper {
     grid-template-columns: minmax(0, 1fr);
     padding-inline: 0.6rem;
+  }
+
+  /* A finger on the photograph can't scroll, so it mustn't fill a phone that's on its side. */
+  #lake {
+    max-width: 120vh;
+    margin-inline: auto;
   }
 
   .margin {

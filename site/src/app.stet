@@ -1,4 +1,5 @@
 // Photo Finish on Ice: the sports page of a newspaper that covers the sounds in a frozen lake.
+import ./column { Column }
 import ./controls { Controls }
 import ./margin { Margin }
 import ./photograph { Photograph }
@@ -16,5 +17,6 @@ view Page() {
     <Photograph/>
     <Controls/>
     <Margin/>
+    <Column/>
   </main>
 }

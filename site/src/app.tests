@@ -9,3 +9,29 @@ test "the lake races by itself" with test_tabs {
   expect before
     != List.filled_by(40, step => tab.color_at(css("#lake"), 61.0 + 18.0 * F64(step), 420.0))
 }
+
+test "on a phone the paper fits, and a finger calls the listener to the right place"
+    with test_tabs {
+  set_time_limit(2m)
+  tab = open_tab("/")
+  tab.resize(360, 740, pixel_ratio: 2.0)
+  tab.set_frame_rate(10)
+  wait(3500ms)
+  expect tab.count(css(".margin article")) == 1
+  expect not tab.overflows_horizontally(css("html, h1, .controls, .margin, .column"))
+
+  picture = tab.bounding_box(css("#lake"))
+  tab.finger_down(css("#lake"), 0.85 * picture.width, 0.63 * picture.height)
+  tab.finger_up()
+  wait(1s)
+  expect tab.has_text(css("figcaption"), "Teatime Bend")
+}
+
+test "the photograph and its controls fit a laptop's window" with test_tabs {
+  set_time_limit(2m)
+  tab = open_tab("/")
+  (width, height) = each((1280, 800), (1366, 660), (1920, 970))
+  tab.resize(width, height)
+  row = tab.bounding_box(css(".controls"))
+  expect row.y + row.height <= F64(height)
+}

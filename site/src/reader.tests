@@ -6,7 +6,7 @@ pub fn lake_canvas() -> Text { css("#lake") }
 // In a window of this size, a unit of the photograph is exactly a pixel.
 pub fn open_paper() -> BrowserTab {
   tab = open_tab("/")
-  tab.resize(1440, 872)
+  tab.resize(1440, 880)
   tab.set_frame_rate(10)
   expect tab.bounding_box(lake_canvas()).width == 960.0
   tab

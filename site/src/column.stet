@@ -1,0 +1,36 @@
+// The correspondent's column, which is also the instructions.
+
+pub view Column() {
+  <section class="column" aria-labelledby="column-title">
+    <h2 id="column-title">"High notes are favorites again as the lake opens its season"</h2>
+    <div>
+      <p>
+        "In lake ice, high notes travel faster than low ones. So whenever the sun fires a crack, "
+        "two runners leave the blocks: Ping, a flurry of fine ripples, and Boom, a fat, slow "
+        "swell. No Boom has ever beaten the Ping from its own crack, and the longer the course, "
+        "the worse it gets."
+      </p>
+      <p>
+        <b>"The finish line"</b>
+        " is the point of our listener’s skate. A wave finishes once, the first time it touches. "
+        "Drag the listener, press any spot on the ice, or select the picture and use the arrow keys."
+      </p>
+      <p>
+        <b>"To fix a race,"</b>
+        " give Boom a rival from another crack. A small cross marks ice that is about to give. "
+        "Stand near it, and let its swell touch you just ahead of some distant ripple. Backing "
+        "away to stall the finish is frowned upon, and works. Slow motion helps."
+      </p>
+      <p>
+        <b>"The going."</b>
+        " Thick ice is a faster track, and thin ice cracks more often. Sudden sunshine on cold ice "
+        "can set off a whole volley."
+      </p>
+      <p>
+        <b>"Reading the strips."</b>
+        " Ping has the top lane and Boom the bottom. The winner is on the line, and each notch "
+        "behind it is a twentieth of a second. Readers who doubt the judges may see the photo."
+      </p>
+    </div>
+  </section>
+}

@@ -1,5 +1,5 @@
 import test_tabs { BrowserTab, css, open_blank_tab, wait }
-import ./reader { dateline, lake_canvas, open_paper, press_at }
+import ./reader { dateline, ink_at, lake_canvas, open_paper, press_at }
 
 with test_tabs
 
@@ -51,6 +51,19 @@ test "a pause freezes the picture, and slow motion runs at a quarter of the pace
   tab.click("Slow")
   wait(2200ms)
   expect row_of_ice(tab) != frozen and dateline(tab) == "Pike Deep, 10:02 a.m."
+}
+
+test "during a pause, the picture still shows a pushed sun and a marked spot" {
+  set_time_limit(2m)
+  tab = open_paper()
+  tab.click("Pause")
+  tab.type("Sun", "720")
+  wait(200ms)
+  expect ink_at(tab, lake_canvas(), 480.0, 58.0) < 8
+  expect ink_at(tab, lake_canvas(), 812.0, 400.0) < 35
+  press_at(tab, 800.0, 400.0)
+  wait(200ms)
+  expect ink_at(tab, lake_canvas(), 812.0, 400.0) > 60
 }
 
 test "a listener who's called during a pause sets off when it ends" {

@@ -18,12 +18,31 @@ const key_step = 15 * meter
 // listener.
 var grips = Map<Int, Grip>()
 
+// The picture stays the same until one of these changes.
+type Subject { time: Int, sun: Sun, goal: Point, story_on_show: Int? }
+
+fn current_subject() -> Subject {
+  Subject {
+    time: meeting.scene.time,
+    sun: meeting.scene.sun,
+    goal: meeting.scene.listener.goal,
+    story_on_show: meeting.inquiry?.story.number,
+  }
+}
+
 fn keep_printing(canvas: HTMLCanvasElement) {
   var picture = Photo(), printer = Press(canvas)
+  var exposed: Subject? = none
   loop {
-    match meeting.inquiry {
-      some(evidence) => picture.expose_finish(evidence)
-      none => picture.expose(meeting.scene, meeting.desk)
+    // While the race is held, there's usually nothing new to expose.
+    subject = current_subject()
+    if subject != exposed {
+      match meeting.inquiry {
+        some(evidence) => picture.expose_finish(evidence)
+        none => picture.expose(meeting.scene, meeting.desk)
+      }
+
+      exposed = subject
     }
 
     printer.print(picture.plate)

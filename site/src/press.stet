@@ -14,6 +14,7 @@ pub fn Press.new(canvas: HTMLCanvasElement) -> Press {
 
 pub fn Press.print(edit self, plate: Plate) {
   impression = Impression(plate, pixels_across(@pen.canvas, plate))
+  if impression == @printed { return }
   if impression.width != @image.width { @load_paper(impression.width, impression.height) }
   previous = @printed.take()
   @image.data.update((edit pixels) => impression.print(plate, previous, edit pixels))

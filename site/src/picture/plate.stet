@@ -58,6 +58,38 @@ pub fn Plate.shade(edit self, area: Area, new_tone: fn(F64, F64, F64) -> F64) {
   }
 }
 
+// A band between two circles, which are squashed from top to bottom.
+pub data Ring { x: F64, y: F64, inner: F64, outer: F64, squash: F64 }
+
+// Gives each dot in the ring a new tone, from its radius and the tone that it has. A wide, thin
+// ring has few of the dots in its area, so this is much quicker than `shade`.
+pub fn Plate.shade_ring(edit self, ring: Ring, top: F64, new_tone: fn(F64, F64) -> F64) {
+  (first_row, end_row) = steps_between(top, ring.y + ring.outer * ring.squash, @pitch / 2.0, @rows)
+  for row in first_row..end_row {
+    down = (@dot_y(row) - ring.y) / ring.squash
+    (inner, outer) = (half_chord(ring.inner, down), half_chord(ring.outer, down))
+    for (left, right) in [(-outer, -inner), (inner, outer)] {
+      for column in @column_after(ring.x + left, row)..@column_after(ring.x + right, row) {
+        index = @index(column, row)
+        @tones[index] = new_tone(length(@dot_x(column, row) - ring.x, down), @tones[index])
+      }
+    }
+  }
+}
+
+fn half_chord(radius: F64, from_center: F64) -> F64 {
+  if from_center.abs() >= radius {
+    0.0
+  } else {
+    (radius * radius - from_center * from_center).sqrt()
+  }
+}
+
+// The first dot in the row that isn't to the left of x.
+fn Plate.column_after(self, x: F64, row: u16) -> u16 {
+  u16(((x - @dot_x(0, row)) / @pitch).ceil().to_int_clamped(0, @columns))
+}
+
 // Paints a shape that lies within the area. `outside` says how far a place is outside the shape.
 // Dots on its edge get some of each tone, so a shape can move by less than a dot.
 pub fn Plate.paint(edit self, area: Area, outside: fn(F64, F64) -> F64, tone: fn(F64, F64) -> F64) {
@@ -109,4 +141,24 @@ test "an overlay hides only what it has painted, even if that's white" {
   top.paint(top.band(0.0, 30.0), (_, y) => y - 30.0, (_, _) => 0.0)
   under.overlay(top)
   expect [24.0, 30.0, 36.0].map(y => under.tone_at(30.0, y)) == [0.0, 0.25, 0.5]
+}
+
+test "a ring shades each of its dots once, and no others" (x: u8, y: u8, outer: u8, width: u8) {
+  // The odd fractions keep every dot off the ring's very edge.
+  ring = Ring {
+    x: F64(x),
+    y: F64(y),
+    inner: F64(outer) - F64(width) + 0.0137,
+    outer: F64(outer) + 0.0137,
+    squash: 0.5,
+  }
+
+  var quick = Plate(120.0, 120.0, 6.0), plain = Plate(120.0, 120.0, 6.0)
+  quick.shade_ring(ring, 0.0, (radius, tone) => tone + radius)
+  plain.shade(plain.band(0.0, 120.0), (dot_x, dot_y, _) => {
+    radius = length(dot_x - ring.x, 2.0 * (dot_y - ring.y))
+    if ring.inner < radius < ring.outer { radius } else { 0.0 }
+  })
+
+  expect quick.tones == plain.tones
 }

@@ -4,7 +4,7 @@ import math { tau }
 import ../rules/crack { Crack }
 import ../rules/ice { Runner }
 import ./camera
-import ./plate { Area, Plate, length, mix, ramp }
+import ./plate { Plate, Ring, mix, ramp }
 
 // In meters. A ping's ripples are as fine as the screen of dots can show.
 table wavelength(runner: Runner) -> F64 {
@@ -31,15 +31,21 @@ pub fn darkening(runner: Runner, behind: F64) -> F64 {
 }
 
 pub fn paint(edit plate: Plate, crack: Crack, runner: Runner) {
-  (center_x, center_y) = camera.project(crack.origin)
+  (x, y) = camera.project(crack.origin)
   front = camera.meters(crack.wave(runner).front)
 
   // A wave tires as it spreads, but can always be seen.
   strength = mix(1.0, if runner == :ping { 0.85 } else { 0.5 }, ramp(front, 0.0, 520.0))
-  ring = Area.around(center_x, center_y, front, front * camera.foreshortening)
-  plate.shade(Area { ..ring, top: max(ring.top, camera.far_shore) }, (x, y, tone) => {
-    behind = front - length(x - center_x, (y - center_y) / camera.foreshortening)
-    change = strength * darkening(runner, behind)
+  ring = Ring {
+    x,
+    y,
+    inner: front - train_length(runner),
+    outer: front,
+    squash: camera.foreshortening,
+  }
+
+  plate.shade_ring(ring, camera.far_shore, (radius, tone) => {
+    change = strength * darkening(runner, front - radius)
 
     // Crossing crests don't add up to solid black, so a ping still shows as it overtakes a boom.
     if change > 0.0 { mix(tone, 1.0, change) } else { tone * (1.0 + 3.0 * change) }

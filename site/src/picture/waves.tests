@@ -1,6 +1,7 @@
 import ../rules/course { Point, distance }
 import ../rules/crack { clearance }
 import ../rules/ice { Thickness }
+import ./plate { Area }
 
 const still_ice = 0.2
 

@@ -48,6 +48,10 @@ pub fn Crack.run(edit self, thickness: Thickness, to_listener: Distance) -> Runn
   claim @ping.front - @boom.front > old @ping.front - old @boom.front
   claim if result == :boom { old @ping.is_home }
 
+  claim every runner: Runner {
+    @wave(runner).front == (old self).wave(runner).front + speed(runner, thickness)
+  }
+
   // A wave is reported exactly when its front first reaches the listener.
   claim every runner: Runner {
     (result == runner)

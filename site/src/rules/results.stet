@@ -40,6 +40,12 @@ pub fn Results.record(edit self, arrival: Arrival, minute: Int) {
 }
 
 fn Results.publish(edit self, finish: PhotoFinish, minute: Int) {
+  // The point goes to whoever reached the listener sooner, and the story leads the margin.
+  spec boom_behind = finish.arrival(:boom).time - finish.arrival(:ping).time
+  claim @score.pings == old @score.pings + if boom_behind > 0 { 1 } else { 0 }
+  claim @score.booms == old @score.booms + if boom_behind < 0 { 1 } else { 0 }
+  claim @stories.first()?.finish == finish
+
   match finish.winner() {
     some(:ping) => @score.pings += 1
     some(:boom) => @score.booms += 1

@@ -35,3 +35,10 @@ test "the photograph and its controls fit a laptop's window" with test_tabs {
   row = tab.bounding_box(css(".controls"))
   expect row.y + row.height <= F64(height)
 }
+
+test "a reader who presses things at random breaks nothing" with test_tabs {
+  set_time_limit(3m)
+  tab = open_tab("/")
+  tab.set_frame_rate(5)
+  tab.run_random_steps(30)
+}

@@ -30,7 +30,7 @@ view Scoreboard() {
 
   <header>
     <h2>"Stop press"</h2>
-    <p class="score">
+    <p class="score" role="status">
       <span>"Pings " <b>"{@score.pings}"</b></span>
       " "
       <span>"Booms " <b>"{@score.booms}"</b></span>

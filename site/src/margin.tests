@@ -1,4 +1,4 @@
-import test_tabs { BrowserTab, css, wait }
+import test_tabs { BrowserTab, css, role, wait }
 import ./reader { dateline, ink_at, lake_canvas, open_paper, press_at }
 
 with test_tabs
@@ -7,7 +7,7 @@ with test_tabs
 // finish is between the boom of a crack that fired at (141.3, 105.1) after 0.7 s, and the ping of
 // one that fires at (267.6, 446.5) after 4.2 s.
 
-fn score(tab: BrowserTab) -> Text { tab.texts(css(".score"))[0] }
+fn score(tab: BrowserTab) -> Text { tab.texts(role(:status))[0] }
 
 test "left alone, the lake stamps each close result in the margin, newest first" {
   set_time_limit(2m)

@@ -41,3 +41,9 @@ pub fn paint_ice(edit plate: Plate, sun: Sun) {
     mix(shaded_ice, sunlit_ice, F64(sun.warmth(camera.point_at(x, y))) / 100.0)
   })
 }
+
+test "the ice is bright where it's being warmed" {
+  var picture = camera.blank_plate()
+  paint_ice(edit picture, Sun.at_minute(9 * 60))
+  expect picture.tone_at(200.0, 406.0) < 0.1 and picture.tone_at(480.0, 406.0) > 0.2
+}

@@ -40,3 +40,21 @@ test "at every arrival, the finished photograph has that wave's crest at the lis
 
   expect seen > 20
 }
+
+test "a finish photograph shows the two rivals by name, and no other wave" {
+  var scene = Lake.at_sunrise(), desk = Results(), picture = Photo(), at_the_line = scene
+  while desk.stories.is_empty() {
+    for arrival in scene.tick() { desk.record(arrival, 0) }
+    if scene.time == 4908 { at_the_line = scene }
+  }
+
+  picture.expose_finish(Evidence { story: desk.stories[0], lake: at_the_line })
+
+  // The boom is 324 m out from (141, 307) in the picture, and the ping 180 m out from (268, 512).
+  // Another boom is 293 m out from (283, 468).
+  expect picture.plate.tone_at(453.0, 307.0) > 0.4 and picture.plate.tone_at(444.0, 510.0) > 0.6
+  expect picture.plate.tone_at(564.0, 468.0) < 0.25
+
+  // Only the boom's name is long enough to have ink this far to the right of its crack.
+  expect picture.plate.tone_at(183.0, 273.0) > 0.8 and picture.plate.tone_at(310.0, 546.0) < 0.25
+}

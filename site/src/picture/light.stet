@@ -20,9 +20,10 @@ fn dusk(sun: Sun) -> F64 { 1.0 - F64(sun.daylight()) / 100.0 }
 pub fn paint_sky(edit plate: Plate, sun: Sun) {
   (sun_x, sun_y) = sun_center(sun)
   gloom = 0.15 * dusk(sun)
+  fading = ramp(dusk(sun), 0.6, 1.0)
   plate.shade(plate.band(0.0, camera.horizon), (x, y, _) => {
     open_sky = gloom + mix(0.44, 0.12, y / camera.horizon)
-    tone_near_sun(x - sun_x, y - sun_y, open_sky, sun_x / 12.0)
+    mix(tone_near_sun(x - sun_x, y - sun_y, open_sky, sun_x / 12.0), open_sky, fading)
   })
 }
 

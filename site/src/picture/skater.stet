@@ -24,9 +24,9 @@ pub fn paint(edit plate: Plate, listener: Listener, results: Results, time: Int)
   strokes = body(lean, F64(time)) + head(lean, 9.0 * ping)
   shapes.figure(edit plate, boots, strokes, 4.5)
 
-  // The calls slide along to stay in the picture.
+  // The calls slide along to stay in the picture, and then rise to clear the hat.
   middle = boots.0.clamp(104.0, camera.width - 136.0)
-  top = boots.1 - height - 4.0
+  top = boots.1 - height - 4.0 - min(2.0 * (middle - boots.0).abs(), 34.0)
   if ping > 0.0 {
     lettering.paint_name(edit plate, :ping, (middle - 94.0, top))
   }

@@ -23,7 +23,7 @@ The race runs in whole millimeters and milliseconds, whatever the frame rate. Th
 - Only tested: for a listener who stands still, the lead in time grows with each meter.
 
 **Every result matches what visibly reached the listener.**
-- Proved: a wave is reported exactly when its front first reaches the listener, and no crack is cleared away before both of its waves have. The judge pairs only arrivals that it was given, a ping with a boom within 0.2 s, and misses no such pair. The winner, who gets the point, is the one with the earlier time.
+- Proved: a wave is reported exactly when its front first reaches the listener, and no crack is cleared away before both of its waves have. The judge pairs only arrivals that it was given, a ping with a boom within 0.2 s, and misses no such pair if they're given in order. The winner, who gets the point, is the one with the earlier time.
 - Only tested: the time and places that are written on each arrival, and the page's passing of arrivals to the judge. So is everything that's shown: that each ring is drawn at its front, to within a dot, and that the strips, headlines, figures and finish photographs agree with the result.
 
 **The whole scene is black dots changing size on a fixed screen.**

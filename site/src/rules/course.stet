@@ -48,7 +48,6 @@ pub proof fn short_step_comes_little_nearer(place: Point, from: Point, to: Point
   near = distance(place, to)
   square_grows_little(place.x - to.x, place.x - from.x, near, step)
   square_grows_little(place.y - to.y, place.y - from.y, near, step)
-  prove squared_distance(place, from) < (near + 1 + 2 * step) * (near + 1 + 2 * step)
 }
 
 proof fn square_grows_little(side: Int, longer_side: Int, limit: Int, step: Int) {

@@ -62,7 +62,9 @@ pub fn Crack.run(edit self, thickness: Thickness, to_listener: Distance) -> Runn
     @wave(runner).is_home == ((old self).wave(runner).is_home or result == runner)
   }
 
+  // This is why the lead grows.
   proof ice.ping_gains_on_boom(thickness)
+
   @age += 1
   @to_listener = to_listener
   has_ping_arrived = @ping.run(speed(:ping, thickness), to_listener)

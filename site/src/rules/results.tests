@@ -27,3 +27,20 @@ test "the score counts every photo finish, though the margin keeps only the newe
     == [(8, 30), (7, 200), (6, 1), (5, 20), (4, 10), (3, 0)]
   expect results.latest(:ping)?.time == 40_000 and results.latest(:boom)?.time == 40_030
 }
+
+test "a boom that closes a bunch gets a story and a point against each ping" {
+  var results = Results()
+  for time in [799, 800, 950, 1000] { results.hear(:ping, time) }
+  results.hear(:boom, 1000)
+  expect results.score == Score { pings: 2, dead_heats: 1 }
+  expect results.stories.map(story => (story.number, story.finish.margin()))
+    == [(3, 0), (2, 50), (1, 200)]
+}
+
+test "a bunch that overflows the margin is still counted in full" {
+  var results = Results()
+  for time in 1000..1008 { results.hear(:boom, time) }
+  results.hear(:ping, 1010)
+  expect results.score == Score { booms: 8 }
+  expect results.stories.map(story => story.finish.margin()) == [3, 4, 5, 6, 7, 8]
+}

@@ -40,6 +40,15 @@ pub fn Crack.wave(self, runner: Runner) -> Wave {
   }
 }
 
+// Whether this is the same race as `earlier`, a millisecond on.
+pub spec fn Crack.follows(self, earlier: Crack, thickness: Thickness) -> Bool {
+  @number == earlier.number
+    and @origin == earlier.origin
+    and @age == earlier.age + 1
+    and @ping.front == earlier.ping.front + speed(:ping, thickness)
+    and @boom.front == earlier.boom.front + speed(:boom, thickness)
+}
+
 // Runs both waves for a millisecond, and returns the one that reached the listener, if either did.
 pub fn Crack.run(edit self, thickness: Thickness, to_listener: Distance) -> Runner? {
   proved require to_listener >= @to_listener - longest_approach
@@ -48,9 +57,7 @@ pub fn Crack.run(edit self, thickness: Thickness, to_listener: Distance) -> Runn
   claim @ping.front - @boom.front > old @ping.front - old @boom.front
   claim if result == :boom { old @ping.is_home }
 
-  claim every runner: Runner {
-    @wave(runner).front == (old self).wave(runner).front + speed(runner, thickness)
-  }
+  claim @follows(old self, thickness)
 
   // A wave is reported exactly when its front first reaches the listener.
   claim every runner: Runner {

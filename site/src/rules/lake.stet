@@ -1,7 +1,7 @@
 // The whole meeting, which moves on a millisecond at a time, whatever the screen's frame rate.
 import ./course { Point, distance, meter }
 import ./crack { Crack }
-import ./ice { Runner, Thickness }
+import ./ice { Runner, Thickness, speed }
 import ./judge { Arrival }
 import ./listener { Listener }
 import ./starter { Starter }
@@ -33,8 +33,43 @@ pub fn Lake.at_sunrise() -> Lake {
 
 pub fn Lake.call_listener(edit self, goal: Point) { @listener.head_for(goal) }
 
+// Whether a front of this crack is at the listener, and all that's written on the arrival is true.
+pub spec fn Lake.bears_out(self, arrival: Arrival, crack: Crack) -> Bool {
+  crack.wave(arrival.runner).front >= distance(crack.origin, @listener.at)
+    and arrival.crack == crack.number
+    and arrival.origin == crack.origin
+    and arrival.finish_line == @listener.at
+    and arrival.time == @time
+    and arrival.time - arrival.fired_at == crack.age
+}
+
+// Whether the crack fired on this lake, in sunlight and clear of the listener, a millisecond ago.
+spec fn Lake.has_fired(self, crack: Crack) -> Bool {
+  crack.age == 1
+    and crack.ping.front == speed(:ping, @thickness)
+    and crack.boom.front == speed(:boom, @thickness)
+    and @sun.warmth(crack.origin) > 0
+    and distance(crack.origin, @listener.at) >= 32 * meter
+}
+
 // Moves on by a millisecond, and returns the waves that reached the listener in it.
 pub fn Lake.tick(edit self) -> List<Arrival> {
+  claim @time == old @time + 1
+  claim every arrival in result {
+    any crack in @cracks { @bears_out(arrival, crack) }
+  }
+
+  // Each race goes on at the ice's pace until both waves are home, and no other comes from nowhere.
+  claim every earlier in old @cracks {
+    (earlier.ping.is_home and earlier.boom.is_home)
+      or any crack in @cracks { crack.follows(earlier, old @thickness) }
+  }
+
+  claim every crack in @cracks {
+    (old self).has_fired(crack)
+      or any earlier in old @cracks { crack.follows(earlier, old @thickness) }
+  }
+
   if @time % starter.inspection_interval == 0 {
     @clear_finished_cracks()
     @fire_if_ready()
@@ -77,20 +112,22 @@ spec fn Lake.is_explained(self, before: Lake, arrival: Arrival, count: Int) -> B
   require count <= @cracks.size == before.cracks.size
 
   any index in 0..count {
-    @has_just_reached(before, index, arrival.runner)
-      and arrival == arrival_of(arrival.runner, @cracks[index], @listener.at, @time)
+    @has_just_reached(before, index, arrival.runner) and @bears_out(arrival, @cracks[index])
   }
 }
 
 fn Lake.run_waves(edit self) -> List<Arrival> {
   claim @cracks.size == old @cracks.size
+  claim every index, crack in @cracks { crack.follows((old @cracks)[index], @thickness) }
 
   // The arrivals are exactly the fronts that have just reached the listener for the first time.
   claim every arrival in result { @is_explained(old self, arrival, @cracks.size) }
   claim every index in 0..@cracks.size {
     every runner: Runner {
       if @has_just_reached(old self, index, runner) {
-        result.has(arrival_of(runner, @cracks[index], @listener.at, @time))
+        any arrival in result {
+          arrival.runner == runner and @bears_out(arrival, @cracks[index])
+        }
       }
     }
   }

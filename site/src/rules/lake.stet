@@ -4,6 +4,7 @@ import ./crack { Crack }
 import ./ice { Runner, Thickness, speed }
 import ./judge { Arrival }
 import ./listener { Listener }
+import ./logbook { agrees_with, has_finished, none_finishes_twice, pings_beat_their_booms }
 import ./starter { Starter }
 import ./sun { Sun }
 
@@ -16,9 +17,28 @@ pub type Lake {
   pub readonly cracks: List<Crack> = [],
   pub readonly time: Int = 0,
   cracks_fired: Int = 0,
+  // All that `tick` has ever returned, which only the proofs keep.
+  pub readonly heard: ProofOnly<List<Arrival>> = proof_only([]),
 }
+  claim pings_beat_their_booms(@heard)
+  claim none_finishes_twice(@heard)
+  // No front has reached the listener unheard.
+  claim every crack in @cracks {
+    every runner: Runner {
+      if crack.wave(runner).front >= distance(crack.origin, @listener.at) {
+        has_finished(@heard, crack.number, runner)
+      }
+    }
+  }
   // Every race is run to the place where the listener really is.
   claim every crack in @cracks { crack.to_listener == distance(crack.origin, @listener.at) }
+  // The rest tie what's been heard to the cracks, each of which has its own number.
+  claim every crack in @cracks { agrees_with(@heard, crack) }
+  claim every arrival in @heard { arrival.time <= @time and arrival.crack <= @cracks_fired }
+  claim every crack in @cracks { crack.number <= @cracks_fired }
+  claim every later in 0..@cracks.size {
+    every earlier in 0..later { @cracks[earlier].number < @cracks[later].number }
+  }
 
 pub fn Lake.new(seed: Int, sun: Sun, thickness: Thickness, listener: Point) -> Lake {
   Lake { sun, thickness, listener: Listener(listener), starter: Starter(seed, sun) }
@@ -54,7 +74,7 @@ spec fn Lake.has_fired(self, crack: Crack) -> Bool {
 
 // Moves on by a millisecond, and returns the waves that reached the listener in it.
 pub fn Lake.tick(edit self) -> List<Arrival> {
-  claim @time == old @time + 1
+  claim @time == old @time + 1 and @heard == old @heard + result
   claim every arrival in result {
     any crack in @cracks { @bears_out(arrival, crack) }
   }
@@ -75,7 +95,6 @@ pub fn Lake.tick(edit self) -> List<Arrival> {
     @fire_if_ready()
   }
 
-  @time += 1
   if not @is_sun_held { @sun.drift() }
   @run_waves()
 }
@@ -132,6 +151,7 @@ fn Lake.run_waves(edit self) -> List<Arrival> {
     }
   }
 
+  @time += 1
   @listener.stride()
   var arrivals = List<Arrival>()
   for index in 0..@cracks.size {
@@ -142,6 +162,7 @@ fn Lake.run_waves(edit self) -> List<Arrival> {
     arrivals.push(arrival_of(runner, crack, @listener.at, @time))
   }
 
+  @heard = proof_only(@heard + arrivals)
   arrivals
 }
 

@@ -58,6 +58,24 @@ test "stepping away from the boom's crack and toward the ping's turns the result
   ]
 }
 
+test "a ping and a boom in the same millisecond are both heard, and make a dead heat" {
+  set_time_limit(2m)
+  tab = open_paper()
+  press_at(tab, 395.0, 430.0)
+  tab.pointer_up()
+  wait(3500ms)
+  expect score(tab) == "Pings 0 Booms 0 Ties 1"
+
+  // The listener is now at (395, 310), and 0.7 + 4.236 is 4.2 + 0.736.
+  expect tab.texts(css(".report")) == [
+    "Boom ran 326 m from Three Pines in 4.236 s.",
+    "Ping ran 187 m from the Home Straight in 0.736 s.",
+  ]
+
+  tab.click("See photo 1")
+  expect dateline(tab) == "Photo finish No. 1: Dead heat"
+}
+
 test "thickening the ice speeds up a race that's under way" {
   set_time_limit(2m)
   tab = open_paper()

@@ -1,10 +1,11 @@
 // The state of the page's race meeting.
 import ./loudspeaker
 import ./rules/course { Point }
-import ./rules/darkroom { Darkroom, Evidence }
+import ./rules/coverage { Coverage }
+import ./rules/darkroom { Evidence }
 import ./rules/ice { Thickness }
 import ./rules/lake { Lake }
-import ./rules/results { Results, Story }
+import ./rules/results { Story }
 import ./rules/sun { Sun }
 
 // A hidden tab gets no frames, so a long gap counts as a short one. No race is run unseen.
@@ -16,8 +17,9 @@ pub table Pace | label: Str | rate: F64 {
   paused       | "Pause"    | 0.0
 }
 
-pub var scene = Lake.at_sunrise()
-pub var desk = Results()
+var paper = Coverage(Lake.at_sunrise())
+pub live scene = @paper.scene
+pub live desk = @paper.desk
 
 pub var pace: Pace = if Window.matches_media("(prefers-reduced-motion: reduce)") {
   :paused
@@ -25,13 +27,11 @@ pub var pace: Pace = if Window.matches_media("(prefers-reduced-motion: reduce)")
   :full
 }
 
-var archive = Darkroom()
-
 // The finish photograph that's on show. The race is held meanwhile, and changing anything about
 // the race puts the photograph away.
 pub var inquiry: Evidence? = none
 
-pub fn open_inquiry(story: Story) { @inquiry = @archive.evidence(story) }
+pub fn open_inquiry(story: Story) { @inquiry = @paper.evidence(story) }
 
 pub fn close_inquiry() { @inquiry = none }
 
@@ -42,19 +42,19 @@ pub fn set_pace(to: Pace) {
 
 pub fn set_thickness(to: Thickness) {
   close_inquiry()
-  @scene.thickness = to
+  @paper.set_thickness(to)
 }
 
 pub fn push_sun(to: Sun) {
   close_inquiry()
-  @scene.sun = to
+  @paper.push_sun(to)
 }
 
-pub fn hold_sun(is_held: Bool) { @scene.is_sun_held = is_held }
+pub fn hold_sun(is_held: Bool) { @paper.hold_sun(is_held) }
 
 pub fn call_listener(goal: Point) {
   close_inquiry()
-  @scene.call_listener(goal)
+  @paper.call_listener(goal)
 }
 
 task race {
@@ -73,12 +73,5 @@ task race {
 }
 
 fn tick() {
-  arrivals = @scene.tick()
-  if arrivals.is_empty() { return }
-  for arrival in arrivals {
-    @desk.record(arrival, @scene.sun.minute())
-    loudspeaker.play(arrival)
-  }
-
-  @archive.keep(@scene, @desk.stories)
+  for arrival in @paper.tick() { loudspeaker.play(arrival) }
 }

@@ -19,6 +19,8 @@ pub type Results {
   judge: Judge = Judge(),
   latest_ping: Arrival? = none,
   latest_boom: Arrival? = none,
+  // Every arrival that has been recorded, which only the proofs keep.
+  pub readonly heard: ProofOnly<List<Arrival>> = proof_only([]),
 }
 
 pub fn Results.new() -> Results { Results {} }
@@ -31,12 +33,15 @@ pub fn Results.latest(self, runner: Runner) -> Arrival? {
 }
 
 pub fn Results.record(edit self, arrival: Arrival, minute: Int) {
+  claim @heard == old @heard + [arrival]
+
   match arrival.runner {
     :ping => @latest_ping = arrival
     :boom => @latest_boom = arrival
   }
 
   for finish in @judge.record(arrival) { @publish(finish, minute) }
+  @heard = proof_only(@heard + [arrival])
 }
 
 fn Results.publish(edit self, finish: PhotoFinish, minute: Int) {

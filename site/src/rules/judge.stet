@@ -18,6 +18,17 @@ pub fn Arrival.distance(self) -> Int { course.distance(@origin, @finish_line) }
 
 pub fn Arrival.running_time(self) -> Int { @time - @fired_at }
 
+// The proofs' own account of a photo finish, which shares neither the judge's code nor its limit.
+pub spec fn are_close(first: Arrival, second: Arrival) -> Bool {
+  first.runner != second.runner and 0 <= second.time - first.time <= 200
+}
+
+pub type Pair = (Arrival, Arrival)
+
+pub spec fn pairs_completed(earlier: [Arrival], arrival: Arrival) -> [Pair] {
+  earlier.filter(rival => are_close(rival, arrival)).map(rival => (rival, arrival))
+}
+
 // In a dead heat, `first` is only the one that the judge wrote down first.
 pub type PhotoFinish { pub readonly first: Arrival, pub readonly second: Arrival }
   claim @first.runner != @second.runner
@@ -28,6 +39,8 @@ pub fn PhotoFinish.between(first: Arrival, second: Arrival) -> PhotoFinish? {
   if not (0 <= second.time - first.time <= widest_margin) { return none }
   PhotoFinish { first, second }
 }
+
+pub spec fn PhotoFinish.pair(self) -> Pair { (@first, @second) }
 
 pub fn PhotoFinish.margin(self) -> Int { @second.time - @first.time }
 
@@ -60,6 +73,9 @@ pub fn Judge.record(edit self, arrival: Arrival) -> List<PhotoFinish> {
       any finish in result { finish.first == rival }
     }
   }
+
+  // Each is called once, and in the order that the rivals arrived.
+  claim result.map(finish => finish.pair()) == pairs_completed(old @recent, arrival)
 
   claim @recent
     == (old @recent).filter(rival => arrival.time - rival.time <= widest_margin) + [arrival]

@@ -1,6 +1,6 @@
 // The sports desk's record of the meeting: the latest times, the close results and the score.
 import ./ice { Runner }
-import ./judge { Arrival, Judge, PhotoFinish }
+import ./judge { Arrival, Judge, Pair, PhotoFinish, pairs_completed, widest_margin }
 
 // The margin has room for this many stories.
 pub const most_stories = 6
@@ -22,6 +22,40 @@ pub type Results {
   // Every arrival that has been recorded, which only the proofs keep.
   pub readonly heard: ProofOnly<List<Arrival>> = proof_only([]),
 }
+  claim @score.counts(close_pairs(@heard))
+  claim are_latest(@stories, close_pairs(@heard))
+  // The judge has forgotten only those that are too old to be in another photo finish.
+  claim @judge.recent == still_in_contention(@heard)
+
+// Every ping and boom that arrived close together, in the order that their races ended.
+pub spec fn close_pairs(heard: [Arrival]) -> [Pair] {
+  last = heard.last() else return []
+  earlier = heard[..heard.size - 1]
+  close_pairs(earlier) + pairs_completed(earlier, last)
+}
+
+spec fn still_in_contention(heard: [Arrival]) -> [Arrival] {
+  last = heard.last() else return []
+  heard.filter(rival => last.time - rival.time <= widest_margin)
+}
+
+spec fn is_won_by(pair: Pair, runner: Runner) -> Bool {
+  pair.0.runner == runner and pair.0.time < pair.1.time
+}
+
+// Each pair is one point, for whoever arrived first.
+spec fn Score.counts(self, pairs: [Pair]) -> Bool {
+  @pings == pairs.count(pair => is_won_by(pair, :ping))
+    and @booms == pairs.count(pair => is_won_by(pair, :boom))
+    and @pings + @booms + @dead_heats == pairs.size
+}
+
+// The stories are of the last six pairs, newest first, and are numbered from the meeting's start.
+spec fn are_latest(stories: [Story], pairs: [Pair]) -> Bool {
+  stories.size == min(pairs.size, 6) and every age, story in stories {
+    story.number == pairs.size - age and story.finish.pair() == pairs[pairs.size - age - 1]
+  }
+}
 
 pub fn Results.new() -> Results { Results {} }
 
@@ -33,30 +67,75 @@ pub fn Results.latest(self, runner: Runner) -> Arrival? {
 }
 
 pub fn Results.record(edit self, arrival: Arrival, minute: Int) {
+  proved require every earlier in @heard { earlier.time <= arrival.time }
+
   claim @heard == old @heard + [arrival]
+  claim every runner: Runner {
+    @latest(runner)
+      == if runner == arrival.runner { some(arrival) } else { (old self).latest(runner) }
+  }
 
   match arrival.runner {
     :ping => @latest_ping = arrival
     :boom => @latest_boom = arrival
   }
 
-  for finish in @judge.record(arrival) { @publish(finish, minute) }
+  proof old_arrivals_can_be_forgotten(@heard, @heard.last()?.time else arrival.time, arrival)
+  finishes = @judge.record(arrival)
+  spec pairs = finishes.map(finish => finish.pair())
+  prove pairs == pairs_completed(@heard, arrival)
+  for done, finish in finishes {
+    invariant @score.counts(close_pairs(@heard) + pairs[..done])
+    invariant are_latest(@stories, close_pairs(@heard) + pairs[..done])
+
+    publish(
+      edit @score,
+      edit @stories,
+      finish,
+      minute,
+      proof_only(close_pairs(@heard) + pairs[..done]),
+    )
+  }
+
   @heard = proof_only(@heard + [arrival])
 }
 
-fn Results.publish(edit self, finish: PhotoFinish, minute: Int) {
+fn publish(
+  edit score: Score,
+  edit stories: List<Story>,
+  finish: PhotoFinish,
+  minute: Int,
+  earlier: ProofOnly<List<Pair>>,
+) {
+  proved require score.counts(earlier) and are_latest(stories, earlier)
+
+  claim score.counts(earlier + [finish.pair()]) and are_latest(stories, earlier + [finish.pair()])
+
   // The point goes to whoever reached the listener sooner, and the story leads the margin.
   spec boom_behind = finish.arrival(:boom).time - finish.arrival(:ping).time
-  claim @score.pings == old @score.pings + if boom_behind > 0 { 1 } else { 0 }
-  claim @score.booms == old @score.booms + if boom_behind < 0 { 1 } else { 0 }
-  claim @stories.first()?.finish == finish
+  claim score.pings == old score.pings + if boom_behind > 0 { 1 } else { 0 }
+  claim score.booms == old score.booms + if boom_behind < 0 { 1 } else { 0 }
+  claim stories.first()?.finish == finish
 
   match finish.winner() {
-    some(:ping) => @score.pings += 1
-    some(:boom) => @score.booms += 1
-    none => @score.dead_heats += 1
+    some(:ping) => score.pings += 1
+    some(:boom) => score.booms += 1
+    none => score.dead_heats += 1
   }
 
-  @stories.insert(0, Story { number: @score.total(), minute, finish })
-  @stories.truncate(most_stories)
+  stories.insert(0, Story { number: score.total(), minute, finish })
+  stories.truncate(most_stories)
+}
+
+proof fn old_arrivals_can_be_forgotten(heard: [Arrival], time: Int, next: Arrival) {
+  require time <= next.time
+
+  spec kept = heard.filter(rival => time - rival.time <= widest_margin)
+  claim pairs_completed(kept, next) == pairs_completed(heard, next)
+  claim kept.filter(rival => next.time - rival.time <= widest_margin)
+    == heard.filter(rival => next.time - rival.time <= widest_margin)
+
+  if heard.size > 0 {
+    old_arrivals_can_be_forgotten(heard[..heard.size - 1], time, next)
+  }
 }

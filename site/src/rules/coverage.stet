@@ -17,6 +17,12 @@ pub type Coverage {
   // The desk has been given just what the listener has heard since the page opened.
   claim @desk.heard == @scene.heard.filter(arrival => arrival.time > @opened_at)
   claim @opened_at <= @scene.time
+  // The paper never has a boom beating or tying with its own ping.
+  claim every story in @desk.stories {
+    if story.finish.first.crack == story.finish.second.crack {
+      story.finish.first.runner == :ping and story.finish.first.time < story.finish.second.time
+    }
+  }
 
 pub fn Coverage.new(take scene: Lake) -> Coverage { Coverage { opened_at: scene.time, scene } }
 

@@ -24,6 +24,9 @@ pub type Results {
 }
   claim @score.counts(close_pairs(@heard))
   claim are_latest(@stories, close_pairs(@heard))
+  claim every story in @stories {
+    @heard.has(story.finish.first) and @heard.has(story.finish.second)
+  }
   // The judge has forgotten only those that are too old to be in another photo finish.
   claim @judge.recent == still_in_contention(@heard)
 
@@ -57,6 +60,10 @@ spec fn are_latest(stories: [Story], pairs: [Pair]) -> Bool {
   }
 }
 
+spec fn is_news(story: Story, earlier: [Arrival], arrival: Arrival, minute: Int) -> Bool {
+  earlier.has(story.finish.first) and story.finish.second == arrival and story.minute == minute
+}
+
 pub fn Results.new() -> Results { Results {} }
 
 pub fn Results.latest(self, runner: Runner) -> Arrival? {
@@ -70,6 +77,10 @@ pub fn Results.record(edit self, arrival: Arrival, minute: Int) {
   proved require every earlier in @heard { earlier.time <= arrival.time }
 
   claim @heard == old @heard + [arrival]
+  claim every story in @stories {
+    (old @stories).has(story) or is_news(story, old @heard, arrival, minute)
+  }
+
   claim every runner: Runner {
     @latest(runner)
       == if runner == arrival.runner { some(arrival) } else { (old self).latest(runner) }
@@ -87,6 +98,9 @@ pub fn Results.record(edit self, arrival: Arrival, minute: Int) {
   for done, finish in finishes {
     invariant @score.counts(close_pairs(@heard) + pairs[..done])
     invariant are_latest(@stories, close_pairs(@heard) + pairs[..done])
+    invariant every story in @stories {
+      (old @stories).has(story) or is_news(story, @heard, arrival, minute)
+    }
 
     publish(
       edit @score,

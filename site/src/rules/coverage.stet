@@ -3,8 +3,9 @@
 import ./course { Point }
 import ./darkroom { Darkroom, Evidence }
 import ./ice { Thickness }
-import ./judge { Arrival }
+import ./judge { Arrival, widest_margin }
 import ./lake { Lake }
+import ./logbook
 import ./results { Results, Story }
 import ./sun { Sun }
 
@@ -18,11 +19,31 @@ pub type Coverage {
   claim @desk.heard == @scene.heard.filter(arrival => arrival.time > @opened_at)
   claim @opened_at <= @scene.time
   // The paper never has a boom beating or tying with its own ping.
-  claim every story in @desk.stories {
+  claim has_no_family_upset(@desk.stories)
+  // There's a true negative of each winner, and of each arrival that may yet turn out to be one.
+  claim every story in @desk.stories { @archive.has_negative_at(story.finish.first.time) }
+  claim every arrival in @desk.heard {
+    if @scene.time - arrival.time <= widest_margin { @archive.has_negative_at(arrival.time) }
+  }
+  claim every negative in @archive.negatives { is_from_the_past_of(negative, @scene) }
+
+spec fn has_no_family_upset(stories: [Story]) -> Bool {
+  every story in stories {
     if story.finish.first.crack == story.finish.second.crack {
       story.finish.first.runner == :ping and story.finish.first.time < story.finish.second.time
     }
   }
+}
+
+// Whether the negative has just this lake's arrivals up to its own time, and shows the last of
+// them.
+spec fn is_from_the_past_of(negative: Lake, scene: Lake) -> Bool {
+  negative.time <= scene.time
+    and every arrival in negative.heard { scene.heard.has(arrival) }
+    and every arrival in scene.heard {
+      if arrival.time == negative.time { negative.shows(arrival) }
+    }
+}
 
 pub fn Coverage.new(take scene: Lake) -> Coverage { Coverage { opened_at: scene.time, scene } }
 
@@ -34,7 +55,20 @@ pub fn Coverage.hold_sun(edit self, is_held: Bool) { @scene.is_sun_held = is_hel
 
 pub fn Coverage.call_listener(edit self, goal: Point) { @scene.call_listener(goal) }
 
-pub fn Coverage.evidence(self, story: Story) -> Evidence? { @archive.evidence(story) }
+pub fn Coverage.evidence(self, story: Story) -> Evidence? {
+  // Each story in the margin has a photo, with the winner at the listener and the loser short.
+  spec winner = story.finish.first
+  spec rival = story.finish.second
+  claim if @desk.stories.has(story) {
+    result is some(photo)
+      and photo.story == story
+      and photo.lake.shows(winner)
+      and if rival.time == winner.time { photo.lake.shows(rival) } else { photo.lake.awaits(rival) }
+  }
+
+  proof logbook.own_ping_is_earlier(@scene.heard)
+  @archive.evidence(story)
+}
 
 // Moves on by a millisecond, and returns the waves that reached the listener in it.
 pub fn Coverage.tick(edit self) -> List<Arrival> {
@@ -42,12 +76,26 @@ pub fn Coverage.tick(edit self) -> List<Arrival> {
   claim @scene.heard == old @scene.heard + result and @desk.heard == old @desk.heard + result
 
   arrivals = @scene.tick()
+  prove is_from_the_past_of(@scene, @scene)
+  prove every negative in @archive.negatives { is_from_the_past_of(negative, @scene) }
   for done, arrival in arrivals {
     invariant @desk.heard == old @desk.heard + arrivals[..done]
+    invariant every story in @desk.stories {
+      story.finish.first.time == @scene.time or @archive.has_negative_at(story.finish.first.time)
+    }
 
     @desk.record(arrival, @scene.sun.minute())
   }
 
+  proof true_stories_have_no_family_upset(@desk, @scene.heard)
   if not arrivals.is_empty() { @archive.keep(@scene, @desk.stories) }
   arrivals
+}
+
+proof fn true_stories_have_no_family_upset(desk: Results, heard: [Arrival]) {
+  require logbook.pings_beat_their_booms(heard) and logbook.none_finishes_twice(heard)
+  require every arrival in desk.heard { heard.has(arrival) }
+  claim has_no_family_upset(desk.stories)
+
+  logbook.own_ping_is_earlier(heard)
 }

@@ -54,13 +54,26 @@ pub fn Lake.at_sunrise() -> Lake {
 pub fn Lake.call_listener(edit self, goal: Point) { @listener.head_for(goal) }
 
 // Whether a front of this crack is at the listener, and all that's written on the arrival is true.
-pub spec fn Lake.bears_out(self, arrival: Arrival, crack: Crack) -> Bool {
+spec fn Lake.bears_out(self, arrival: Arrival, crack: Crack) -> Bool {
   crack.wave(arrival.runner).front >= distance(crack.origin, @listener.at)
     and arrival.crack == crack.number
     and arrival.origin == crack.origin
     and arrival.finish_line == @listener.at
     and arrival.time == @time
     and arrival.time - arrival.fired_at == crack.age
+}
+
+pub spec fn Lake.shows(self, arrival: Arrival) -> Bool {
+  any crack in @cracks { @bears_out(arrival, crack) }
+}
+
+// Whether this runner is still short of the listener. Its crack may not even have fired.
+pub spec fn Lake.awaits(self, arrival: Arrival) -> Bool {
+  every crack in @cracks {
+    if crack.number == arrival.crack {
+      crack.wave(arrival.runner).front < distance(crack.origin, @listener.at)
+    }
+  }
 }
 
 // Whether the crack fired on this lake, in sunlight and clear of the listener, a millisecond ago.
@@ -75,9 +88,7 @@ spec fn Lake.has_fired(self, crack: Crack) -> Bool {
 // Moves on by a millisecond, and returns the waves that reached the listener in it.
 pub fn Lake.tick(edit self) -> List<Arrival> {
   claim @time == old @time + 1 and @heard == old @heard + result
-  claim every arrival in result {
-    any crack in @cracks { @bears_out(arrival, crack) }
-  }
+  claim every arrival in result { @shows(arrival) }
 
   // Each race goes on at the ice's pace until both waves are home, and no other comes from nowhere.
   claim every earlier in old @cracks {

@@ -29,3 +29,14 @@ pub spec fn none_finishes_twice(heard: [Arrival]) -> Bool {
     }
   }
 }
+
+pub proof fn own_ping_is_earlier(heard: [Arrival]) {
+  require pings_beat_their_booms(heard) and none_finishes_twice(heard)
+  claim every one in heard {
+    every other in heard {
+      if one.crack == other.crack and one.time <= other.time {
+        one == other or (one.runner == :ping and other.runner == :boom and one.time < other.time)
+      }
+    }
+  }
+}

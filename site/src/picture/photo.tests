@@ -1,5 +1,7 @@
-import ../rules/course { Point }
+import ../rules/course { Point, meter }
+import ../rules/coverage { Coverage }
 import ../rules/judge { Arrival }
+import ./plate { length }
 
 // The darkest tone along the leading crest of a ring that's centered on the crack and passes
 // through the listener's skate. It's read to either side of the listener, clear of their body.
@@ -20,6 +22,41 @@ fn crest_beside_listener(picture: Plate, arrival: Arrival) -> F64 {
   darkest
 }
 
+// How the dots around the listener's skate differ from those of a photograph that lacks only one
+// arrival's crack. So no other wave, pine or spectator can pass for that arrival's crest.
+type Trace { darkened_on_crest: Int = 0, changed_ahead: Int = 0 }
+
+fn trace_of(arrival: Arrival, dots: Plate, background: Plate) -> Trace {
+  (skate_x, skate_y) = camera.project(arrival.finish_line)
+  var found = Trace {}
+  for row in 0..dots.rows {
+    for column in 0..dots.columns {
+      (x, y) = (dots.dot_x(column, row), dots.dot_y(row))
+      if length(x - skate_x, y - skate_y) > 30.0 { continue }
+      change = dots.tone_at(x, y) - background.tone_at(x, y)
+      (origin_x, origin_y) = camera.project(arrival.origin)
+      behind = camera.meters(arrival.distance()) - length(x - origin_x, (y - origin_y) / 0.6)
+      if 0.0 <= behind <= 7.5 and change > 0.1 { found.darkened_on_crest += 1 }
+
+      // A listener who skates into a wave may be 1.3 m inside it when it's timed.
+      if -15.0 < behind < -1.3 and change != 0.0 { found.changed_ahead += 1 }
+    }
+  }
+
+  found
+}
+
+fn expect_own_crest(edit picture: Photo, scene: Lake, desk: Results, arrival: Arrival) {
+  picture.expose(lake.without_crack(scene, arrival.crack), desk)
+  background = picture.plate
+  picture.expose(scene, desk)
+  found = trace_of(arrival, picture.plate, background)
+  expect found.darkened_on_crest >= 3
+
+  // Any nearer, the crack's own scar and burst can reach past the listener.
+  if arrival.distance() > 120 * meter { expect found.changed_ahead == 0 }
+}
+
 test "at every arrival, the finished photograph has that wave's crest at the listener's skate" {
   set_time_limit(2m)
   var scene = Lake.at_sunrise(), picture = Photo(), seen = 0
@@ -30,7 +67,7 @@ test "at every arrival, the finished photograph has that wave's crest at the lis
 
     if time % 3100 == 0 { scene.thickness = 10 + time / 100 % 30 * 5 }
     for arrival in scene.tick() {
-      picture.expose(scene, Results())
+      expect_own_crest(edit picture, scene, Results(), arrival)
       seen += 1
 
       // Still ice is never darker than 0.24.
@@ -39,6 +76,30 @@ test "at every arrival, the finished photograph has that wave's crest at the lis
   }
 
   expect seen > 20
+}
+
+test "all around the shore, each wave shows at the skate, clear of the land and the crowd" {
+  set_time_limit(3m)
+  var paper = Coverage(Lake.at_sunrise()), picture = Photo()
+
+  // These places in the picture go by the pines, the hut, each pennant and the raised arms.
+  for (x, y) in [
+    (0.0, 406.0), (12.0, 300.0), (98.0, 250.0), (300.0, 200.0), (650.0, 200.0), (850.0, 250.0),
+    (952.0, 310.0), (960.0, 406.0), (935.0, 535.0), (830.0, 590.0), (590.0, 600.0), (390.0, 600.0),
+    (240.0, 600.0), (145.0, 545.0), (60.0, 520.0),
+  ] {
+    paper.call_listener(camera.point_at(x, y))
+    var seen = Set<Runner>()
+    while seen.size < 2 {
+      for arrival in paper.tick() {
+        expect_own_crest(edit picture, paper.scene, paper.desk, arrival)
+        if arrival.finish_line == paper.scene.listener.goal { seen.add(arrival.runner) }
+      }
+    }
+
+    at = paper.scene.listener.at
+    expect course.meters_outside(camera.meters(at.x), camera.meters(at.y)).abs() < 0.01
+  }
 }
 
 test "a finish photograph shows the two rivals by name, and no other wave" {

@@ -3,6 +3,13 @@ import ../rules/ice { Runner }
 import ./plate { Plate }
 import ./shapes { Spot, Stroke }
 
+pub const height = 24.0
+
+pub table width(runner: Runner) -> F64 {
+  :ping => 64.0
+  :boom => 99.0
+}
+
 type Letter = b | g | i | m | n | o | p
 
 // Each letter is one line, six units tall.

@@ -119,3 +119,36 @@ test "a finish photograph shows the two rivals by name, and no other wave" {
   // Only the boom's name is long enough to have ink this far to the right of its crack.
   expect picture.plate.tone_at(183.0, 273.0) > 0.8 and picture.plate.tone_at(310.0, 546.0) < 0.25
 }
+
+fn expect_winner_at_the_skate(edit picture: Photo, evidence: Evidence) {
+  winner = evidence.story.finish.first
+  picture.expose_finish(Evidence {
+    ..evidence,
+    lake: lake.without_crack(evidence.lake, winner.crack),
+  })
+
+  background = picture.plate
+  picture.expose_finish(evidence)
+  expect trace_of(winner, picture.plate, background).darkened_on_crest >= 3
+}
+
+test "each finish photograph has the winner's crest at the skate, even beside a crack" {
+  set_time_limit(3m)
+  var paper = Coverage(Lake.at_sunrise()), picture = Photo(), seen = 0
+  paper.set_thickness(10)
+  for time in 0..120_000 {
+    // The listener takes the column's advice, and stands 60 m from a cross, on each side in turn.
+    if time % 2000 == 0 and paper.scene.starter.on_their_marks(paper.scene.sun) is [cross, ..] {
+      (x, y) = camera.project(cross)
+      paper.call_listener(camera.point_at(x + 60.0 * F64(time).cos(), y + 36.0 * F64(time).sin()))
+    }
+
+    _ = paper.tick()
+    for story in paper.desk.stories[..paper.desk.score.total() - seen] {
+      expect_winner_at_the_skate(edit picture, paper.evidence(story) else panic("it has no photo"))
+      seen += 1
+    }
+  }
+
+  expect seen > 40
+}

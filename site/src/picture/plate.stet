@@ -20,6 +20,10 @@ pub fn Area.around(x: F64, y: F64, reach_x: F64, reach_y: F64) -> Area {
   Area { left: x - reach_x, top: y - reach_y, right: x + reach_x, bottom: y + reach_y }
 }
 
+pub fn Area.overlaps(self, other: Area) -> Bool {
+  @left < other.right and other.left < @right and @top < other.bottom and other.top < @bottom
+}
+
 pub fn Plate.new(width: F64, height: F64, pitch: F64) -> Plate {
   columns = u16((width / pitch).ceil().to_int_clamped() + 1)
   rows = u16((2.0 * height / pitch).ceil().to_int_clamped() + 1)

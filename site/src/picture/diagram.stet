@@ -19,7 +19,12 @@ pub fn paint(edit plate: Plate, finish: PhotoFinish) {
   for start in starts { paint_lane(edit plate, start, line) }
 
   ring = [Stroke([(0.0, 0.0)], 2.0 * mark_radius), Stroke([(0.0, 0.0)], 11.0, tone: 0.0)]
-  for start in starts { shapes.figure(edit plate, start, ring, 5.0) }
+  for start in starts {
+    // A listener can skate so near to a crack that its mark would cover the winning wave.
+    if length(start.0 - line.0, start.1 - line.1) < 2.0 * mark_radius { continue }
+    shapes.figure(edit plate, start, ring, 5.0)
+  }
+
   paint_names(edit plate, finish)
 }
 

@@ -152,3 +152,18 @@ test "each finish photograph has the winner's crest at the skate, even beside a 
 
   expect seen > 40
 }
+
+test "a crack's mark doesn't hide the small ring that met a charging listener" {
+  var paper = Coverage(Lake.at_sunrise()), picture = Photo()
+
+  // A crack fires at (267.6, 446.5) after 4.2 s.
+  paper.call_listener(Point.in_meters(330, 440))
+  while paper.scene.time < 4200 { _ = paper.tick() }
+  paper.call_listener(Point.in_meters(268, 446))
+  while paper.scene.time < 4300 { _ = paper.tick() }
+
+  story =
+    paper.desk.stories.first_where(story => story.finish.first.crack == 4) else panic("no win")
+  expect story.finish.first.distance() < 15 * meter
+  expect_winner_at_the_skate(edit picture, paper.evidence(story) else panic("it has no photo"))
+}

@@ -3,6 +3,10 @@ import ../rules/coverage { Coverage }
 import ../rules/judge { Arrival }
 import ./plate { length }
 
+fn Coverage.run_until(edit self, time: Int) {
+  while @scene.time < time { _ = @tick() }
+}
+
 // The darkest tone along the leading crest of a ring that's centered on the crack and passes
 // through the listener's skate. It's read to either side of the listener, clear of their body.
 fn crest_beside_listener(picture: Plate, arrival: Arrival) -> F64 {
@@ -158,12 +162,85 @@ test "a crack's mark doesn't hide the small ring that met a charging listener" {
 
   // A crack fires at (267.6, 446.5) after 4.2 s.
   paper.call_listener(Point.in_meters(330, 440))
-  while paper.scene.time < 4200 { _ = paper.tick() }
+  paper.run_until(4200)
   paper.call_listener(Point.in_meters(268, 446))
-  while paper.scene.time < 4300 { _ = paper.tick() }
+  paper.run_until(4300)
 
   story =
     paper.desk.stories.first_where(story => story.finish.first.crack == 4) else panic("no win")
   expect story.finish.first.distance() < 15 * meter
   expect_winner_at_the_skate(edit picture, paper.evidence(story) else panic("it has no photo"))
+}
+
+fn Coverage.photo_at(edit self, time: Int) -> Plate {
+  @run_until(time)
+  var picture = Photo()
+  picture.expose(@scene, @desk)
+  picture.plate
+}
+
+// How many of the dots around a place have the tone. No wave is ever solid black or bare paper.
+fn dots_near(dots: Plate, x: F64, y: F64, tone: F64) -> Int {
+  var found = 0
+  for row in 0..dots.rows {
+    for column in 0..dots.columns {
+      is_near = length(dots.dot_x(column, row) - x, dots.dot_y(row) - y) <= 12.0
+      if is_near and (dots.tones[dots.index(column, row)] - tone).abs() < 0.001 { found += 1 }
+    }
+  }
+
+  found
+}
+
+test "a crack is marked by a cross, fires with a puff of smoke, and leaves a scar" {
+  // The morning's first crack fires after 0.7 s, at (141.3, 307) in the picture.
+  var paper = Coverage(Lake(1, Sun.at_minute(8 * 60 + 50), 20, Point.in_meters(400, 300)))
+  (before, firing, after) = (paper.photo_at(690), paper.photo_at(950), paper.photo_at(3200))
+  expect before.tone_at(141.0, 309.0) > 0.8 and before.tone_at(150.0, 318.0) < 0.25
+
+  expect dots_near(firing, 141.0, 279.0, 0.0) >= 10
+  expect dots_near(before, 141.0, 279.0, 0.0) == 0 and dots_near(after, 141.0, 279.0, 0.0) == 0
+  expect dots_near(before, 141.0, 307.0, 1.0) == 0 and dots_near(after, 141.0, 307.0, 1.0) > 0
+}
+
+test "the bright ice is under the sun, wherever that's pushed" {
+  var paper = Coverage(Lake.at_sunrise())
+  expect paper.photo_at(2000).tone_at(760.0, 406.0) > 0.2
+  paper.push_sun(Sun.at_minute(15 * 60))
+  expect paper.photo_at(2000).tone_at(760.0, 406.0) < 0.1
+}
+
+// Looks for a black coat and a white face.
+fn has_listener_at(dots: Plate, x: F64, y: F64) -> Bool {
+  dots_near(dots, x, y - 38.0, 1.0) >= 10 and dots_near(dots, x, y - 64.0, 0.0) >= 3
+}
+
+test "a listener who's on the way somewhere is drawn where the waves are timed" {
+  var paper = Coverage(Lake.at_sunrise())
+  paper.call_listener(Point.in_meters(400, 0))
+
+  // They skate 90 m from (400, 300) in that time.
+  dots = paper.photo_at(2100)
+  expect has_listener_at(dots, 400.0, 370.0) and not has_listener_at(dots, 400.0, 244.0)
+}
+
+test "the listener calls a boom in the very photograph in which it arrives" {
+  var paper = Coverage(Lake.at_sunrise())
+  expect dots_near(paper.photo_at(4907), 480.0, 314.0, 1.0) == 0
+  expect dots_near(paper.photo_at(4908), 480.0, 314.0, 1.0) >= 5
+}
+
+test "a finish photograph has the shore, the listener, and a dotted lane from each crack" {
+  var paper = Coverage(Lake.at_sunrise()), picture = Photo()
+  live_photo = paper.photo_at(5000)
+  picture.expose_finish(paper.evidence(paper.desk.stories[0]) else panic("it has no photo"))
+  for dots in [live_photo, picture.plate] {
+    expect has_listener_at(dots, 400.0, 424.0)
+
+    // This is a pine.
+    expect dots_near(dots, 54.0, 256.0, 1.0) >= 5
+  }
+
+  // These are halfway to the cracks, which are at (141, 307) and (268, 512).
+  for (x, y) in [(270.0, 365.0), (334.0, 468.0)] { expect dots_near(picture.plate, x, y, 1.0) > 0 }
 }

@@ -30,3 +30,9 @@ test "the winner is on the line, and the loser is 40 units back for each 50 mill
   expect noses(film_of(1050, 1000)) == [244, 284]
   expect noses(film_of(1000, 1000)) == [284, 284]
 }
+
+test "the notches are a twentieth of a second apart" {
+  film = film_of(1000, 1100)
+  notches = List.filled_by(80, step => 4 * step).filter(x => film.tone_at(F64(x), 108.0) < 0.2)
+  expect notches == [8, 48, 88, 128, 168, 208, 248, 288]
+}

@@ -53,6 +53,16 @@ test "a pause freezes the picture, and slow motion runs at a quarter of the pace
   expect row_of_ice(tab) != frozen and dateline(tab) == "Pike Deep, 10:02 a.m."
 }
 
+test "a fast screen runs the race at the same pace, though a frame isn't whole milliseconds" {
+  set_time_limit(2m)
+  tab = open_paper()
+  tab.set_frame_rate(144)
+  tab.click("Slow")
+  tab.type("Sun", "600")
+  wait(2200ms)
+  expect dateline(tab) == "Pike Deep, 10:02 a.m."
+}
+
 test "during a pause, the picture still shows a pushed sun and a marked spot" {
   set_time_limit(2m)
   tab = open_paper()

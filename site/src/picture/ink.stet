@@ -16,9 +16,16 @@ fn level_of(tone: F64) -> u8 {
   u8((tone * F64(darkest_level) + 0.5).to_int_clamped(0, darkest_level))
 }
 
+spec fn has_same_colors(pixels: [u8], before: [u8]) -> Bool {
+  pixels.size == before.size
+    and every at in 0..pixels.size { at % 4 == 3 or pixels[at] == before[at] }
+}
+
 // The pixels hold the previous impression, or are blank if there's none. Most dots keep their size
 // from frame to frame, and those aren't printed again.
 pub fn Impression.print(self, plate: Plate, previous: Impression?, edit pixels: [u8]) {
+  claim has_same_colors(pixels, old pixels)
+
   half_pitch = plate.pitch / 2.0
 
   // Sums of a binary fraction are exact, so neighbors agree on who owns the pixels between them.

@@ -40,3 +40,18 @@ test "the listener takes time to skate to a goal, and stops at the edge of the i
   for _ in 0..1000 { listener.stride() }
   expect listener.at == Point.in_meters(500, 540)
 }
+
+// Strides are rounded to millimeters, so one along the very edge can stray by a few.
+test "the listener never leaves the ice, wherever they're called" (
+  start: Point,
+  calls: List<(Point, u8)>,
+) {
+  var listener = Listener(start)
+  for (goal, strides) in calls {
+    listener.head_for(goal)
+    for _ in 0..4 * Int(strides) {
+      listener.stride()
+      expect course.meters_outside(F64(listener.at.x) / 1000.0, F64(listener.at.y) / 1000.0) < 0.01
+    }
+  }
+}

@@ -43,3 +43,12 @@ test "under a steady sun, a seam is marked before it fires" (seed: u8) {
     expect starter.cracks_in(1, noon, 20).all(origin => marked.has(origin))
   }
 }
+
+test "no crack fires ashore, at any hour" (seed: u8) {
+  var starter = Starter(seed, morning)
+  for hour in 8..=16 {
+    for origin in starter.cracks_in(20, Sun.at_minute(hour * 60), 10) {
+      expect course.meters_outside(F64(origin.x) / 1000.0, F64(origin.y) / 1000.0) < 0.002
+    }
+  }
+}

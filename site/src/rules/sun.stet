@@ -33,6 +33,9 @@ pub fn Sun.drift(edit self) {
 }
 
 pub fn Sun.warmth(self, point: Point) -> Percent {
+  // So a sun that's behind the hills fires no cracks.
+  claim result <= @daylight()
+
   beam_center = @x + (sky_width / 2 - @x) * point.y / (1100 * meter)
   half_width = 60 * meter + point.y / 5
   soft_edge = 50 * meter

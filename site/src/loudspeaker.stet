@@ -53,3 +53,9 @@ pub fn play(arrival: Arrival) {
   tone.start(start)
   tone.stop(end)
 }
+
+test "a ping ends higher than a boom begins" (arrival: Arrival) {
+  ping = note_for(Arrival { ..arrival, runner: :ping })
+  boom = note_for(Arrival { ..arrival, runner: :boom })
+  expect ping.from_hertz > ping.to_hertz > boom.from_hertz > boom.to_hertz
+}

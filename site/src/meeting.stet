@@ -73,5 +73,8 @@ task race {
 }
 
 fn tick() {
+  // Every arrival goes to the loudspeaker, even if several come in one millisecond.
+  claim any Coverage.tick returned arrivals { loudspeaker.play.calls.size == arrivals.size }
+
   for arrival in @paper.tick() { loudspeaker.play(arrival) }
 }

@@ -66,6 +66,7 @@ pub fn Coverage.evidence(self, story: Story) -> Evidence? {
       and if rival.time == winner.time { photo.lake.shows(rival) } else { photo.lake.awaits(rival) }
   }
 
+  // A rival that had already reached the listener in the negative would have finished twice.
   proof logbook.own_ping_is_earlier(@scene.heard)
   @archive.evidence(story)
 }
@@ -97,5 +98,6 @@ proof fn true_stories_have_no_family_upset(desk: Results, heard: [Arrival]) {
   require every arrival in desk.heard { heard.has(arrival) }
   claim has_no_family_upset(desk.stories)
 
+  // Both of a story's runners were heard, so they came in the lake's order.
   logbook.own_ping_is_earlier(heard)
 }

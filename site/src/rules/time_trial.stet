@@ -47,7 +47,6 @@ pub fn wins_by_more_from_farther(weather: [Thickness], near: Distance, far: Dist
 
   claim result
 
-  proof keeps_its_pace(:ping, weather, 0, weather.size)
   proof keeps_its_pace(:boom, weather, 0, weather.size)
   near_ping = time_taken(:ping, weather, near) else return false
   near_boom = time_taken(:boom, weather, near) else return false
@@ -57,7 +56,6 @@ pub fn wins_by_more_from_farther(weather: [Thickness], near: Distance, far: Dist
   // The ping covers the extra stretch at 180 m/s or more, and the boom at 110 or less.
   proof keeps_its_pace(:ping, weather, near_ping, far_ping - 1)
   proof keeps_its_pace(:boom, weather, near_boom - 1, far_boom)
-  proof keeps_its_pace(:boom, weather, far_boom, near_boom - 1)
   far_boom - far_ping > near_boom - near_ping
 }
 

@@ -16,24 +16,33 @@ It's written in Stet, whose pages are experimental, and has been tried only in C
 
 ## The rules that it keeps
 
-The race runs in whole millimeters and milliseconds, whatever the frame rate. The proofs are of site/src/rules, and cover calls that don't panic.
+The race runs in whole millimeters and milliseconds, whatever the frame rate. The proofs cover calls that don't panic, and none of them says what the picture or the words look like.
 
 **A ping always beats the boom from its own crack, by more the farther they travel.**
-- Proved: a boom reaches the listener in a later millisecond than its ping, however the listener skates and however the ice changes. The ping's lead in distance grows in every millisecond.
-- Only tested: for a listener who stands still, the lead in time grows with each meter.
+- Proved, over a whole meeting: every boom that reaches the listener is timed in a later millisecond than its own ping, however the listener skates and however the ice changes. No result has a boom beating or tying with its own ping. The ping's lead in distance grows in every millisecond.
+- Proved, for a listener who stands still: had they stood a meter or more farther from the same crack, the ping would have won by more time, however the ice changed on the way.
 
 **Every result matches what visibly reached the listener.**
-- Proved: a wave is reported exactly when its front first reaches the listener, and no crack is cleared away before both of its waves have. The judge pairs only arrivals that it was given, a ping with a boom within 0.2 s, and misses no such pair if they're given in order. The winner, who gets the point, is the one with the earlier time.
-- Only tested: the time and places that are written on each arrival, and the page's passing of arrivals to the judge. So is everything that's shown: that each ring is drawn at its front, to within a dot, and that the strips, headlines, figures and finish photographs agree with the result.
+- Proved, of the arrivals: a wave is reported once, exactly when its front first reaches the listener. The report has its true crack, starting place, finishing place and times. No crack is cleared away before both of its waves have arrived.
+- Proved, of the results: the judge gets every arrival since the page opened, and no others. Each ping and boom that arrive within 0.2 s count once in the score, for the earlier one or as a tie, even in a bunch. The margin's list is the latest six of those pairs, newest first.
+- Proved, of "See photo": for each result in that list, the lake is kept as it was when the winner arrived. In it the winner has reached the listener, and the other has only if it's a dead heat.
+- Only tested: that the page keeps the race going at the right pace, and everything that's shown. Each ring is drawn at its front, to within a dot. Each arrival's own crest shows at the skate, on the open ice and at 15 places around the shore, and so does the winner's in a finish photograph. The strips, headlines, figures, times of day and photos agree with their results.
 
 **The whole scene is black dots changing size on a fixed screen.**
-- Only tested. One file draws on canvases, and all that it's given is a tone for each dot.
+- Checked by the compiler: only press.stet may use a canvas.
+- Proved: printing the dots changes only a pixel's opacity, and never its color.
+- Only tested: that what the press puts on the canvas is black dots, which are round and stay where they are.
 
 **The sun fires the cracks.**
-- Proved: a crack fires only where the sun is warming the ice.
-- Only tested: that cracks do fire all along the beam, and that warm ice is drawn bright.
+- Proved: a crack fires only where the sun's warmth is above zero, and at least 32 m from the listener. A sun that has set gives no warmth.
+- Only tested: that the warmth lies in a beam under the sun, and is drawn bright. Cracks do fire all along it, and never ashore, and are drawn with a cross, a burst and a scar.
 
-The sound is tested only for turning on and off and playing without an error. Nobody has listened to it.
+It's proved that the page calls the loudspeaker once for each arrival, assuming Stet's experimental model of a page. The sound itself is tested only for turning on and off, playing without an error, and a ping being the higher note. Nobody has listened to it.
+
+## Open questions
+
+- **Does "by more the farther they travel" have to hold between any two races?** Here it holds within one. A listener who skates between the two arrivals changes the gap in time, and so does other ice for another crack.
+- **Must each wave stand out on a crowded lake?** Waves are drawn over one another, and under the bursts and the listener. In 25 minutes on the thinnest ice, 7 of 2,806 arrivals had almost no crest of their own to see at the skate. The listener still calls each one, and "See photo" takes the other waves away.
 
 ## Choices that the brief left open
 
@@ -41,10 +50,12 @@ The sound is tested only for turning on and off and playing without an error. No
 - A wave finishes once. If the listener outruns it and it passes again, that doesn't count.
 - No crack fires within 32 m of the listener. That's what gives a ping time to pull clear.
 - Only a ping and a boom make a photo finish. In a bunch, each such pair gets a strip, and the same millisecond is a dead heat. The margin keeps the latest six, and the score counts them all.
+- A loser's crack may fire just after the winner has arrived. The photo then marks its place, but has no wave for it yet.
+- In a finish photograph the names move aside for the listener, and a crack's mark is left out if it would cover the finish.
 - Every visit opens two seconds into the same morning, and nothing is saved. No race is run in a hidden tab, and the page opens paused for someone who has asked for less motion.
 
 ## The code
 
-In site/src, rules/ has the race, and picture/ turns it into the tones of dots. Neither has any vars or views. meeting.stet has the state, press.stet prints the dots, and app.stet lays out the page.
+In site/src, rules/ has the race, and picture/ turns it into the tones of dots. Neither has any vars or views. rules/coverage.stet joins the lake to its results, and rules/logbook.stet and rules/time_trial.stet are only for the proofs. meeting.stet has the state, press.stet prints the dots, and app.stet lays out the page.
 
 It uses Stet's look and icons, with the browser's own sliders. It leaves extra/gestures, which merges all fingers into one pan or zoom, since here each finger holds its own thing. It leaves widgets/shortcuts too, since the only keys are the arrows on the focused picture.

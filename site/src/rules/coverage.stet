@@ -35,8 +35,7 @@ spec fn has_no_family_upset(stories: [Story]) -> Bool {
   }
 }
 
-// Whether the negative has just this lake's arrivals up to its own time, and shows the last of
-// them.
+// Whether the negative has heard only what this lake has, and shows each arrival of its own time.
 spec fn is_from_the_past_of(negative: Lake, scene: Lake) -> Bool {
   negative.time <= scene.time
     and every arrival in negative.heard { scene.heard.has(arrival) }

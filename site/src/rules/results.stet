@@ -114,6 +114,7 @@ pub fn Results.record(edit self, arrival: Arrival, minute: Int) {
   @heard = proof_only(@heard + [arrival])
 }
 
+// `earlier` has the pairs that have been published already, and is only for the proof.
 fn publish(
   edit score: Score,
   edit stories: List<Story>,

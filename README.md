@@ -34,8 +34,8 @@ The race runs in whole millimeters and milliseconds, whatever the frame rate. Th
 - Only tested: that what the press puts on the canvas is black dots, which are round and stay where they are.
 
 **The sun fires the cracks.**
-- Proved: a crack fires only where the sun's warmth is above zero, and at least 32 m from the listener. A sun that has set gives no warmth.
-- Only tested: that the warmth lies in a beam under the sun, and is drawn bright. Cracks do fire all along it, and never ashore, and are drawn with a cross, a burst and a scar.
+- Proved: a crack fires only where the sun's warmth is above zero, and at least 32 m from the listener. There's no warmth without daylight.
+- Only tested: that the sun sets and rises, and that its warmth lies in a beam, which is drawn bright. Cracks do fire all along it, and never ashore, and are drawn with a cross, a burst and a scar.
 
 It's proved that the page calls the loudspeaker once for each arrival, assuming Stet's experimental model of a page. The sound itself is tested only for turning on and off, playing without an error, and a ping being the higher note. Nobody has listened to it.
 

@@ -52,3 +52,19 @@ test "no crack fires ashore, at any hour" (seed: u8) {
     }
   }
 }
+
+// Pushes the sun across the sky and back for a minute, each trip taking this many inspections.
+fn Starter.cracks_in_a_sweep(edit self, trip: Int, thickness: Thickness) -> List<Point> {
+  var origins = List<Point>()
+  for step in 0..60_000 / inspection_interval {
+    sun = Sun.above((2 * (step % trip) - trip).abs() * 960 * meter / trip)
+    if @inspect(sun, thickness, bystander) is some(origin) { origins.push(origin) }
+  }
+
+  origins
+}
+
+test "a sun that's pushed to and fro cracks the ice by the near shore too" {
+  var starter = Starter(1, morning)
+  expect starter.cracks_in_a_sweep(60, 20).count(origin => origin.y > 405 * meter) >= 15
+}

@@ -57,6 +57,23 @@ pub fn Starter.inspect(edit self, sun: Sun, thickness: Thickness, listener: Poin
   for edit seam in @seams { seam.warm(sun.warmth(seam.at), thickness) }
   @reload_left = max(@reload_left - 1, 0)
   if @reload_left > 0 { return none }
+  @fire(sun, listener)
+}
+
+spec fn Seam.is_waiting(self, sun: Sun, listener: Point) -> Bool {
+  @strain >= breaking_strain and sun.warmth(@at) > 0 and distance(@at, listener) >= 32 * meter
+}
+
+fn Starter.fire(edit self, sun: Sun, listener: Point) -> Point? {
+  // If any seam is waiting then one gives, and none is passed over for one under less strain.
+  claim (result is none) == every seam in old @seams { not seam.is_waiting(sun, listener) }
+  claim if result is some(origin) {
+    any chosen in old @seams {
+      chosen.at == origin and chosen.is_waiting(sun, listener) and every other in old @seams {
+        if other.is_waiting(sun, listener) { other.strain <= chosen.strain }
+      }
+    }
+  }
 
   index = try @seams.find_where(
     seam => seam.strain >= breaking_strain and may_fire(seam.at, sun, listener)

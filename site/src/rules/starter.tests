@@ -68,3 +68,18 @@ test "a sun that's pushed to and fro cracks the ice by the near shore too" {
   var starter = Starter(1, morning)
   expect starter.cracks_in_a_sweep(60, 20).count(origin => origin.y > 405 * meter) >= 15
 }
+
+// From a second to a minute.
+type Trip = Int where 20 <= it <= 1200
+
+test "however fast the sun is pushed, each quarter of the lake gets its share of the cracks" (
+  seed: u8,
+  trip: Trip,
+  thickness: Thickness,
+) {
+  var starter = Starter(seed, morning)
+  origins = starter.cracks_in_a_sweep(trip, thickness)
+  for band in 0..4 {
+    expect origins.count(origin => origin.y / (135 * meter) == band) > origins.size / 20
+  }
+}

@@ -48,20 +48,20 @@ test "the margin keeps the latest six results, each with its own strip and its o
   set_time_limit(4m)
   tab = open_paper()
   wait(64s)
-  expect score(tab) == "Pings 4 Booms 4" and tab.count(css(".margin article")) == 6
+  expect score(tab) == "Pings 3 Booms 6" and tab.count(css(".margin article")) == 6
 
   // These are how many milliseconds the ping and the boom were behind the winner.
-  for place, (ping, boom) in [(0, 136), (54, 0), (0, 143), (188, 0), (51, 0), (0, 97)] {
+  for place, (ping, boom) in [(0, 136), (27, 0), (180, 0), (30, 0), (188, 0), (51, 0)] {
     verdict = "{if ping == 0 { "Ping" } else { "Boom" }} by 0.{(ping + boom).zero_pad(3)} s"
-    expect tab.texts(css(".verdict"))[place].starts_with("{verdict} No. {8 - place},")
-    tab.click("See photo {8 - place}")
-    expect dateline(tab) == "Photo finish No. {8 - place}: {verdict}"
+    expect tab.texts(css(".verdict"))[place].starts_with("{verdict} No. {9 - place},")
+    tab.click("See photo {9 - place}")
+    expect dateline(tab) == "Photo finish No. {9 - place}: {verdict}"
 
     film = css("article:nth-child({place + 1}) canvas")
     expect ink_at(tab, film, 282.0 - 0.8 * F64(ping), 9.0) > 70
     expect ink_at(tab, film, 282.0 - 0.8 * F64(boom), 74.0) > 70
 
-    // Only photos 7 and 8 have a mark on the crack at (628, 408).
+    // Only photos 8 and 9 have a mark on the crack at (628, 408).
     wait(200ms)
     has_mark = ink_at(tab, lake_canvas(), 628.0, 408.0) < 15
       and ink_at(tab, lake_canvas(), 619.0, 408.0) > 60

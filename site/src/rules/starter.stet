@@ -75,10 +75,13 @@ fn Starter.fire(edit self, sun: Sun, listener: Point) -> Point? {
     }
   }
 
-  index = try @seams.find_where(
-    seam => seam.strain >= breaking_strain and may_fire(seam.at, sun, listener)
-  )
-  edit weakest = @seams[index]
+  // A pushed sun readies seams faster than the pistol can fire, so they have to take turns.
+  waiting = List.filled_by(@seams.size, index => index).filter(index => {
+    @seams[index].strain >= breaking_strain and may_fire(@seams[index].at, sun, listener)
+  })
+
+  next = try waiting.max_by(index => @seams[index].strain)
+  edit weakest = @seams[next]
   weakest.strain = 0
   @reload_left = reload_time
   replace(edit weakest.at, somewhere_near(weakest.home, edit @luck))

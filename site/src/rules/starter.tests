@@ -53,10 +53,15 @@ test "no crack fires ashore, at any hour" (seed: u8) {
   }
 }
 
-// Pushes the sun across the sky and back for a minute, each trip taking this many inspections.
-fn Starter.cracks_in_a_sweep(edit self, trip: Int, thickness: Thickness) -> List<Point> {
+// Pushes the sun across the sky and back, each trip taking this many inspections.
+fn Starter.cracks_in_a_sweep(
+  edit self,
+  minutes: Int,
+  trip: Int,
+  thickness: Thickness,
+) -> List<Point> {
   var origins = List<Point>()
-  for step in 0..60_000 / inspection_interval {
+  for step in 0..minutes * 60_000 / inspection_interval {
     sun = Sun.above((2 * (step % trip) - trip).abs() * 960 * meter / trip)
     if @inspect(sun, thickness, bystander) is some(origin) { origins.push(origin) }
   }
@@ -66,7 +71,7 @@ fn Starter.cracks_in_a_sweep(edit self, trip: Int, thickness: Thickness) -> List
 
 test "a sun that's pushed to and fro cracks the ice by the near shore too" {
   var starter = Starter(1, morning)
-  expect starter.cracks_in_a_sweep(60, 20).count(origin => origin.y > 405 * meter) >= 15
+  expect starter.cracks_in_a_sweep(1, 60, 20).count(origin => origin.y > 405 * meter) >= 15
 }
 
 // From a second to a minute.
@@ -77,8 +82,9 @@ test "however fast the sun is pushed, each quarter of the lake gets its share of
   trip: Trip,
   thickness: Thickness,
 ) {
+  set_time_limit(2m)
   var starter = Starter(seed, morning)
-  origins = starter.cracks_in_a_sweep(trip, thickness)
+  origins = starter.cracks_in_a_sweep(5, trip, thickness)
   for band in 0..4 {
     expect origins.count(origin => origin.y / (135 * meter) == band) > origins.size / 20
   }

@@ -89,3 +89,17 @@ test "however fast the sun is pushed, each quarter of the lake gets its share of
     expect origins.count(origin => origin.y / (135 * meter) == band) > origins.size / 20
   }
 }
+
+test "a cross that the listener stands on doesn't go on promising a crack" {
+  var starter = Starter(1, noon)
+  listener = starter.on_their_marks(noon)[0]
+  for _ in 0..60_000 / inspection_interval { _ = starter.inspect(noon, 20, listener) }
+  expect not starter.on_their_marks(noon).has(listener)
+}
+
+test "a cross at the beam's dim edge is followed by its crack" {
+  var starter = Starter(each(0..20), noon)
+  marked = starter.on_their_marks(noon)
+  origins = starter.cracks_in(30, noon, 40)
+  expect marked.all(place => origins.has(place))
+}

@@ -23,7 +23,7 @@ pub fn Photo.expose(edit self, lake: Lake, results: Results) {
     for crack in lake.cracks { waves.paint(edit @plate, crack, runner) }
   }
 
-  for place in lake.starter.on_their_marks(lake.sun) {
+  for place in lake.about_to_crack() {
     scars.paint_warning(edit @plate, place, lake.time)
   }
 

@@ -142,7 +142,7 @@ test "each finish photograph has the winner's crest at the skate, even beside a 
   paper.set_thickness(10)
   for time in 0..120_000 {
     // The listener takes the column's advice, and stands 60 m from a cross, on each side in turn.
-    if time % 2000 == 0 and paper.scene.starter.on_their_marks(paper.scene.sun) is [cross, ..] {
+    if time % 2000 == 0 and paper.scene.about_to_crack() is [cross, ..] {
       (x, y) = camera.project(cross)
       paper.call_listener(camera.point_at(x + 60.0 * F64(time).cos(), y + 36.0 * F64(time).sin()))
     }

@@ -13,7 +13,7 @@ pub type Lake {
   pub is_sun_held: Bool = false,
   pub thickness: Thickness,
   pub readonly listener: Listener,
-  pub readonly starter: Starter,
+  starter: Starter,
   pub readonly cracks: List<Crack> = [],
   pub readonly time: Int = 0,
   cracks_fired: Int = 0,
@@ -52,6 +52,8 @@ pub fn Lake.at_sunrise() -> Lake {
 }
 
 pub fn Lake.call_listener(edit self, goal: Point) { @listener.head_for(goal) }
+
+pub fn Lake.about_to_crack(self) -> List<Point> { @starter.on_their_marks(@sun) }
 
 // Whether a front of this crack is at the listener, and all that's written on the arrival is true.
 spec fn Lake.bears_out(self, arrival: Arrival, crack: Crack) -> Bool {

@@ -50,3 +50,24 @@ test "left alone, the lake keeps racing into the next day, and old cracks don't 
     expect lake.cracks.size < 20
   }
 }
+
+test "while nothing is changed, each cross cracks within ten seconds, and each crack had a cross" (
+  seed: u8,
+  sun_x: course.Coordinate,
+  thickness: Thickness,
+  place: Point,
+) {
+  set_time_limit(2m)
+  var lake = Lake(seed, Sun.above(sun_x), thickness, place)
+  lake.is_sun_held = true
+  var crossed_since = Map<Point, Int>()
+  for second in 0..30 {
+    for cross in lake.about_to_crack() { _ = crossed_since.get_or_insert(cross, second) }
+    _ = lake.run_for(1000)
+    for fresh in lake.cracks.filter(crack => crack.age <= 1000) {
+      expect crossed_since.swap_remove(fresh.origin) is not none
+    }
+
+    expect crossed_since.all((_, since) => second + 1 - since < 10)
+  }
+}

@@ -48,7 +48,7 @@ It's proved that the page calls the loudspeaker once for each arrival, assuming 
 
 - The listener skates quickly to the pointer and never jumps, so no wave can be skipped. During a pause they wait, and their goal is marked.
 - A wave finishes once. If the listener outruns it and it passes again, that doesn't count.
-- No crack fires within 32 m of the listener. That's what gives a ping time to pull clear.
+- No crack fires within 32 m of the listener. That's what gives a ping time to pull clear. A cross goes out while the listener is that near.
 - Only a ping and a boom make a photo finish. In a bunch, each such pair gets a strip, and the same millisecond is a dead heat. The margin keeps the latest six, and the score counts them all.
 - A loser's crack may fire just after the winner has arrived. The photo then marks its place, but has no wave for it yet.
 - In a finish photograph the names move aside for the listener, and a crack's mark is left out if it would cover the finish.

@@ -18,8 +18,9 @@ pub view Column() {
       <p>
         <b>"To fix a race,"</b>
         " give Boom a rival from another crack. A small cross marks ice that is about to give. "
-        "Stand near it, and let its swell touch you just ahead of some distant ripple. Backing "
-        "away to stall the finish is frowned upon, and works. Slow motion helps."
+        "Stand near it, but not so near that the starter calls it off, and let its swell touch "
+        "you just ahead of some distant ripple. Backing away to stall the finish is frowned upon, "
+        "and works. Slow motion helps."
       </p>
       <p>
         <b>"The going."</b>

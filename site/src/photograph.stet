@@ -7,6 +7,7 @@ import ./picture/camera
 import ./picture/photo { Photo }
 import ./press { Press }
 import ./rules/course { Point, meter }
+import ./rules/ice { Thickness }
 import ./rules/results { Story }
 import ./rules/sun { Sun }
 import ./sportswriting
@@ -19,12 +20,13 @@ const key_step = 15 * meter
 var grips = Map<Int, Grip>()
 
 // The picture stays the same until one of these changes.
-type Subject { time: Int, sun: Sun, goal: Point, story_on_show: Int? }
+type Subject { time: Int, sun: Sun, thickness: Thickness, goal: Point, story_on_show: Int? }
 
 fn current_subject() -> Subject {
   Subject {
     time: meeting.scene.time,
     sun: meeting.scene.sun,
+    thickness: meeting.scene.thickness,
     goal: meeting.scene.listener.goal,
     story_on_show: meeting.inquiry?.story.number,
   }

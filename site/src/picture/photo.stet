@@ -23,9 +23,7 @@ pub fn Photo.expose(edit self, lake: Lake, results: Results) {
     for crack in lake.cracks { waves.paint(edit @plate, crack, runner) }
   }
 
-  for place in lake.about_to_crack() {
-    scars.paint_warning(edit @plate, place, lake.time)
-  }
+  for place in lake.about_to_crack() { scars.paint_warning(edit @plate, place, lake.time) }
 
   for crack in lake.cracks { scars.paint_scar(edit @plate, crack) }
   @land.lay_over(edit @plate, lake.sun)

@@ -53,7 +53,9 @@ pub fn Lake.at_sunrise() -> Lake {
 
 pub fn Lake.call_listener(edit self, goal: Point) { @listener.head_for(goal) }
 
-pub fn Lake.about_to_crack(self) -> List<Point> { @starter.on_their_marks(@sun) }
+pub fn Lake.about_to_crack(self) -> List<Point> {
+  @starter.on_their_marks(@sun, @thickness, @listener.at)
+}
 
 // Whether a front of this crack is at the listener, and all that's written on the arrival is true.
 spec fn Lake.bears_out(self, arrival: Arrival, crack: Crack) -> Bool {

@@ -15,6 +15,9 @@ const seam_spacing = 60
 const breaking_strain = 80_000
 const warning_strain = 76_000
 
+// In inspections. At the beam's dim edge, a seam can stay close to breaking for minutes.
+const longest_warning = 100
+
 // Sudden warmth strains the ice as much as this many inspections' worth of steady sun, so pushing
 // the sun sets off a volley.
 const shock = 70
@@ -91,16 +94,28 @@ fn may_fire(place: Point, sun: Sun, listener: Point) -> Bool {
   sun.warmth(place) > 0 and distance(place, listener) >= clearance
 }
 
-// The thinnest ice gives twice as readily as the thickest.
 fn Seam.warm(edit self, warmth: Percent, thickness: Thickness) {
-  heat = warmth + shock * max(warmth - @warmth, 0)
-  @strain += heat * 40 / (thickness + 20)
+  @strain += strain_from(warmth + shock * max(warmth - @warmth, 0), thickness)
   @warmth = warmth
 }
 
-// The places that are about to crack, which the picture marks so that a player can get there.
-pub fn Starter.on_their_marks(self, sun: Sun) -> List<Point> {
+// The thinnest ice gives twice as readily as the thickest.
+fn strain_from(heat: Int, thickness: Thickness) -> Int { heat * 40 / (thickness + 20) }
+
+// The places that are about to crack if nothing changes, which the picture marks so that a player
+// can get there.
+pub fn Starter.on_their_marks(
+  self,
+  sun: Sun,
+  thickness: Thickness,
+  listener: Point,
+) -> List<Point> {
   @seams
-    .filter(seam => seam.strain >= warning_strain and sun.warmth(seam.at) > 0)
+    .filter(seam => seam.is_about_to_give(sun, thickness) and may_fire(seam.at, sun, listener))
     .map(seam => seam.at)
+}
+
+fn Seam.is_about_to_give(self, sun: Sun, thickness: Thickness) -> Bool {
+  to_come = longest_warning * strain_from(sun.warmth(@at), thickness)
+  @strain >= warning_strain and @strain + to_come >= breaking_strain
 }

@@ -39,7 +39,7 @@ test "pushing the sun onto cold ice sets off a volley" {
 test "under a steady sun, a seam is marked before it fires" (seed: u8) {
   var starter = Starter(seed, noon)
   for _ in 0..10 {
-    marked = starter.on_their_marks(noon)
+    marked = starter.on_their_marks(noon, 20, bystander)
     expect starter.cracks_in(1, noon, 20).all(origin => marked.has(origin))
   }
 }
@@ -92,14 +92,14 @@ test "however fast the sun is pushed, each quarter of the lake gets its share of
 
 test "a cross that the listener stands on doesn't go on promising a crack" {
   var starter = Starter(1, noon)
-  listener = starter.on_their_marks(noon)[0]
+  listener = starter.on_their_marks(noon, 20, bystander)[0]
   for _ in 0..60_000 / inspection_interval { _ = starter.inspect(noon, 20, listener) }
-  expect not starter.on_their_marks(noon).has(listener)
+  expect not starter.on_their_marks(noon, 20, listener).has(listener)
 }
 
 test "a cross at the beam's dim edge is followed by its crack" {
   var starter = Starter(each(0..20), noon)
-  marked = starter.on_their_marks(noon)
+  marked = starter.on_their_marks(noon, 40, bystander)
   origins = starter.cracks_in(30, noon, 40)
   expect marked.all(place => origins.has(place))
 }

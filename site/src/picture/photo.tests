@@ -106,6 +106,14 @@ test "all around the shore, each wave shows at the skate, clear of the land and 
   }
 }
 
+test "a boom's crest isn't wiped out at the skate by other waves, or by a burst" {
+  var paper = Coverage(Lake.at_sunrise()), picture = Photo()
+  paper.set_thickness(10)
+  paper.run_until(each(112_788, 151_641))
+  arrivals = paper.tick()
+  expect_own_crest(edit picture, paper.scene, paper.desk, arrivals[0])
+}
+
 test "a finish photograph shows the two rivals by name, and no other wave" {
   var scene = Lake.at_sunrise(), desk = Results(), picture = Photo(), at_the_line = scene
   while desk.stories.is_empty() {

@@ -1,5 +1,7 @@
+import random
 import ../rules/course { Point, meter }
 import ../rules/coverage { Coverage }
+import ../rules/ice { Thickness }
 import ../rules/judge { Arrival }
 import ./plate { length }
 
@@ -28,7 +30,9 @@ fn crest_beside_listener(picture: Plate, arrival: Arrival) -> F64 {
 
 // How the dots around the listener's skate differ from those of a photograph that lacks only one
 // arrival's crack. So no other wave, pine or spectator can pass for that arrival's crest.
-type Trace { darkened_on_crest: Int = 0, changed_ahead: Int = 0 }
+// Where crests cross there's little paper left, so `inked_on_crest` counts the dots where this one
+// covers a sixth of what's left.
+type Trace { darkened_on_crest: Int = 0, inked_on_crest: Int = 0, changed_ahead: Int = 0 }
 
 fn trace_of(arrival: Arrival, dots: Plate, background: Plate) -> Trace {
   (skate_x, skate_y) = camera.project(arrival.finish_line)
@@ -41,6 +45,9 @@ fn trace_of(arrival: Arrival, dots: Plate, background: Plate) -> Trace {
       (origin_x, origin_y) = camera.project(arrival.origin)
       behind = camera.meters(arrival.distance()) - length(x - origin_x, (y - origin_y) / 0.6)
       if 0.0 <= behind <= 7.5 and change > 0.1 { found.darkened_on_crest += 1 }
+      if 0.0 <= behind <= 7.5 and change > (1.0 - background.tone_at(x, y)) / 6.0 {
+        found.inked_on_crest += 1
+      }
 
       // A listener who skates into a wave may be 1.3 m inside it when it's timed.
       if -15.0 < behind < -1.3 and change != 0.0 { found.changed_ahead += 1 }
@@ -112,6 +119,30 @@ test "a boom's crest isn't wiped out at the skate by other waves, or by a burst"
   paper.run_until(each(112_788, 151_641))
   arrivals = paper.tick()
   expect_own_crest(edit picture, paper.scene, paper.desk, arrivals[0])
+}
+
+test "on the most crowded lake, every arrival still has its own ink at the skate" {
+  set_time_limit(3m)
+  (seed, thickness) = each((1, Thickness(10)), (2, Thickness(25)), (3, Thickness(40)))
+  var paper = Coverage(Lake(seed, Sun.above(0), thickness, Point.in_meters(400, 300)))
+  var picture = Photo(), luck = random.new(seed), seen = 0
+  for time in 0..40_000 {
+    // Throwing the sun about keeps the pistol firing as fast as it can.
+    if time % 500 == 0 { paper.push_sun(Sun.above(luck.below(960 * meter))) }
+    if time % 3000 == 0 {
+      paper.call_listener(Point.in_meters(luck.below(960), luck.below(540)))
+    }
+
+    for arrival in paper.tick() {
+      picture.expose(lake.without_crack(paper.scene, arrival.crack), paper.desk)
+      background = picture.plate
+      picture.expose(paper.scene, paper.desk)
+      expect trace_of(arrival, picture.plate, background).inked_on_crest >= 3
+      seen += 1
+    }
+  }
+
+  expect seen > 120
 }
 
 test "a finish photograph shows the two rivals by name, and no other wave" {

@@ -1,6 +1,5 @@
 // Composes the photograph of the lake, from back to front.
 import ../rules/darkroom { Evidence }
-import ../rules/ice { Runner }
 import ../rules/lake { Lake }
 import ../rules/results { Results }
 import ../rules/sun { Sun }
@@ -19,15 +18,12 @@ pub fn Photo.new() -> Photo { Photo { plate: camera.blank_plate(), land: Shore()
 
 pub fn Photo.expose(edit self, lake: Lake, results: Results) {
   @paint_light(lake.sun)
-  for runner in [Runner.boom, Runner.ping] {
-    for crack in lake.cracks { waves.paint(edit @plate, crack, runner) }
-  }
-
+  waves.paint(edit @plate, lake.cracks, (_, _) => true)
   for place in lake.about_to_crack() { scars.paint_warning(edit @plate, place, lake.time) }
 
   for crack in lake.cracks { scars.paint_scar(edit @plate, crack) }
   @land.lay_over(edit @plate, lake.sun)
-  for crack in lake.cracks { scars.paint_burst(edit @plate, crack) }
+  scars.paint_bursts(edit @plate, lake.cracks, lake.listener.at)
   skater.paint(edit @plate, lake.listener, results, lake.time)
 }
 
@@ -35,12 +31,11 @@ pub fn Photo.expose(edit self, lake: Lake, results: Results) {
 pub fn Photo.expose_finish(edit self, evidence: Evidence) {
   (lake, finish) = (evidence.lake, evidence.story.finish)
   @paint_light(lake.sun)
-  for runner in [Runner.boom, Runner.ping] {
-    for crack in lake.cracks {
-      if crack.number == finish.arrival(runner).crack { waves.paint(edit @plate, crack, runner) }
-    }
-  }
-
+  waves.paint(
+    edit @plate,
+    lake.cracks,
+    (crack, runner) => crack.number == finish.arrival(runner).crack,
+  )
   @land.lay_over(edit @plate, lake.sun)
   diagram.paint(edit @plate, finish)
   skater.paint(edit @plate, lake.listener, Results(), lake.time)

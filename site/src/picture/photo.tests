@@ -1,7 +1,7 @@
 import random
 import ../rules/course { Point, meter }
 import ../rules/coverage { Coverage }
-import ../rules/ice { Thickness }
+import ../rules/ice { Runner, Thickness }
 import ../rules/judge { Arrival }
 import ./plate { length }
 

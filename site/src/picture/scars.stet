@@ -4,12 +4,14 @@ import random
 import ../rules/course { Point }
 import ../rules/crack { Crack }
 import ./camera
-import ./plate { Plate, ramp }
+import ./plate { Area, Plate, length, mix, ramp }
 import ./shapes { Spot, Stroke }
 
 // In milliseconds.
 const burst_time = 700
 const scar_time = 6000
+
+const clearing_radius = 36.0
 
 pub fn paint_warning(edit plate: Plate, place: Point, time: Int) {
   (x, y) = camera.project(place)
@@ -38,8 +40,25 @@ pub fn paint_scar(edit plate: Plate, crack: Crack) {
   }
 }
 
+// The bursts fade out around the listener's skate, so that they can't hide a finish.
+pub fn paint_bursts(edit plate: Plate, cracks: [Crack], finish_line: Point) {
+  (skate_x, skate_y) = camera.project(finish_line)
+  clearing = Area.around(skate_x, skate_y, clearing_radius, clearing_radius)
+  var beneath = Deque<F64>()
+  plate.shade(clearing, (_, _, tone) => {
+    beneath.push_back(tone)
+    tone
+  })
+
+  for crack in cracks { paint_burst(edit plate, crack) }
+  plate.shade(clearing, (x, y, tone) => {
+    ice = beneath.pop_front() else panic("an area has the same dots each time")
+    mix(ice, tone, ramp(length(x - skate_x, y - skate_y), clearing_radius - 10.0, clearing_radius))
+  })
+}
+
 // Sparks fly up from the crack, under a puff of the pistol's smoke.
-pub fn paint_burst(edit plate: Plate, crack: Crack) {
+fn paint_burst(edit plate: Plate, crack: Crack) {
   if crack.age >= burst_time { return }
   spread = (F64(crack.age) / F64(burst_time)).sqrt()
   left = ramp(spread, 1.0, 0.6)

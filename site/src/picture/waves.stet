@@ -30,20 +30,36 @@ pub fn darkening(runner: Runner, behind: F64) -> F64 {
   }
 }
 
-pub fn paint(edit plate: Plate, crack: Crack, runner: Runner) {
+// In meters. This is all of a ping's first crest. If it were all of a boom's, that would bury the
+// ripples that cross it.
+const edge_width = 7.5
+
+type Part = wake | leading_edge
+
+// A trough lightens whatever is under it. So the leading edges, which the results are timed by, go
+// on last, where no other wave can wipe them out.
+pub fn paint(edit plate: Plate, cracks: [Crack], is_shown: fn(Crack, Runner) -> Bool) {
+  for part in [Part.wake, Part.leading_edge] {
+    for runner in [Runner.boom, Runner.ping] {
+      for crack in cracks {
+        if is_shown(crack, runner) { paint_part(edit plate, crack, runner, part) }
+      }
+    }
+  }
+}
+
+fn paint_part(edit plate: Plate, crack: Crack, runner: Runner, part: Part) {
   (x, y) = camera.project(crack.origin)
   front = camera.meters(crack.wave(runner).front)
 
   // A wave tires as it spreads, but can always be seen.
   strength = mix(1.0, if runner == :ping { 0.85 } else { 0.5 }, ramp(front, 0.0, 520.0))
-  ring = Ring {
-    x,
-    y,
-    inner: front - train_length(runner),
-    outer: front,
-    squash: camera.foreshortening,
+  (inner, outer) = match part {
+    :wake => (front - train_length(runner), front - edge_width)
+    :leading_edge => (front - edge_width, front)
   }
 
+  ring = Ring { x, y, inner, outer, squash: camera.foreshortening }
   plate.shade_ring(ring, camera.far_shore, (radius, tone) => {
     change = strength * darkening(runner, front - radius)
 

@@ -9,7 +9,7 @@ fn tone_under(listener: Point, crack: Crack, runner: Runner) -> F64 {
   (x, y) = camera.project(listener)
   var picture = camera.blank_plate()
   picture.shade(Area.around(x, y, 6.0, 6.0), (_, _, _) => still_ice)
-  paint(edit picture, crack, runner)
+  paint(edit picture, [crack], (_, other) => other == runner)
   picture.tone_at(x, y)
 }
 

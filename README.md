@@ -12,7 +12,7 @@ It's written in Stet, whose pages are experimental, and has been tried only in C
 
     stet run --watch                  # serves it on port 8080
     stet prove --thorough             # proves the claims
-    stet test --thorough --scripts    # runs the tests, which need Node 22.15 and Chromium
+    stet test --thorough --scripts    # runs the tests, which need Node 22.15, Python 3.10 and Chromium
 
 ## The rules that it keeps
 

@@ -36,9 +36,13 @@ h3 {
   text-transform: uppercase;
 }
 
+/* The ink is always black, so a browser's own dark theme mustn't darken the paper behind it. */
 canvas {
   display: block;
   width: 100%;
+  background: var(--paper);
+  color-scheme: only light;
+  forced-color-adjust: none;
 }
 
 /* The photograph is as large as it can be with its controls still in the window. */
@@ -81,6 +85,12 @@ h1 {
   cursor: grab;
   touch-action: none;
   user-select: none;
+}
+
+@media (forced-colors: active) {
+  #lake {
+    outline-color: Highlight;
+  }
 }
 
 #lake.held {

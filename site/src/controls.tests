@@ -30,6 +30,16 @@ test "the sun waits while its slider is held, even if it's let go somewhere else
   expect dateline(tab) == "Pike Deep, 8:24 a.m."
 }
 
+test "the sun waits for a thumb on its slider while another finger calls the listener" {
+  set_time_limit(2m)
+  tab = open_paper()
+  tab.finger_down("Sun", 100.0, 10.0, finger: 1)
+  tab.finger_down(lake_canvas(), 400.0, 440.0, finger: 2)
+  held_at = dateline(tab)
+  wait(1s)
+  expect dateline(tab) == held_at
+}
+
 test "ice that's four times as thick is twice as fast" {
   set_time_limit(2m)
   tab = open_paper()

@@ -40,6 +40,44 @@ test "the sun waits for a thumb on its slider while another finger calls the lis
   expect dateline(tab) == held_at
 }
 
+fn is_sun_waiting(tab: BrowserTab) -> Bool {
+  before = dateline(tab)
+  wait(500ms)
+  dateline(tab) == before
+}
+
+type Touch = sky | slider | ice
+
+test "with any two pointers, the sun waits just as long as one of them holds it" {
+  set_time_limit(4m)
+  tab = open_paper()
+  for finger in Touch.all {
+    for mouse in Touch.all.filter(touch => touch != finger) {
+      (target, x, y) = spot_for(finger)
+      tab.finger_down(target, x, y)
+      (other_target, other_x, other_y) = spot_for(mouse)
+      tab.point_at(other_target, other_x, other_y)
+      tab.pointer_down()
+      expect is_sun_waiting(tab)
+
+      tab.pointer_up()
+      tab.hover("Sun")
+      tab.hover("Ice")
+      expect is_sun_waiting(tab) == (finger != :ice)
+      tab.finger_up()
+      expect not is_sun_waiting(tab)
+    }
+  }
+}
+
+fn spot_for(touch: Touch) -> (Text, F64, F64) {
+  match touch {
+    :sky => (lake_canvas(), 300.0, 20.0)
+    :slider => ("Sun", 100.0, 10.0)
+    :ice => (lake_canvas(), 400.0, 440.0)
+  }
+}
+
 test "ice that's four times as thick is twice as fast" {
   set_time_limit(2m)
   tab = open_paper()

@@ -40,10 +40,10 @@ view SunSlider() {
       max={sun.latest_push}
       value={@minute}
       on.input={meeting.push_sun(Sun.at_minute(value))}
-      on.pointerdown={meeting.hold_sun(true)}
-      on.pointerup={meeting.hold_sun(false)}
-      on.pointercancel={meeting.hold_sun(false)}
-      on.pointerleave={meeting.hold_sun(false)}
+      on.pointerdown={meeting.hold_sun(:on_the_slider(event.id), true)}
+      on.pointerup={meeting.hold_sun(:on_the_slider(event.id), false)}
+      on.pointercancel={meeting.hold_sun(:on_the_slider(event.id), false)}
+      on.pointerleave={meeting.hold_sun(:on_the_slider(event.id), false)}
     />
   </label>
 }

@@ -50,7 +50,15 @@ pub fn push_sun(to: Sun) {
   @paper.push_sun(to)
 }
 
-pub fn hold_sun(is_held: Bool) { @paper.hold_sun(is_held) }
+pub type Hold = in_the_sky | on_the_slider(pointer: Int)
+
+// The sun waits until the last of these is let go.
+var holds_on_sun = Set<Hold>()
+
+pub fn hold_sun(hold: Hold, is_held: Bool) {
+  if is_held { _ = @holds_on_sun.add(hold) } else { _ = @holds_on_sun.swap_remove(hold) }
+  @paper.hold_sun(not @holds_on_sun.is_empty())
+}
 
 pub fn call_listener(goal: Point) {
   close_inquiry()

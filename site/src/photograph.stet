@@ -89,7 +89,7 @@ fn let_go(event: PointerEvent) {
 }
 
 fn report_hold_on_sun() {
-  meeting.hold_sun(@grips.any((_, grip) => grip.handle == :sun))
+  meeting.hold_sun(:in_the_sky, @grips.any((_, grip) => grip.handle == :sun))
 }
 
 fn nudge(across: Int, down: Int) {

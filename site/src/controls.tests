@@ -78,6 +78,16 @@ fn spot_for(touch: Touch) -> (Text, F64, F64) {
   }
 }
 
+test "the space bar holds the sun, until it's let go or the focus moves on" {
+  set_time_limit(2m)
+  tab = open_paper()
+  tab.focus("Sun")
+  tab.key_down("space")
+  expect is_sun_waiting(tab)
+  if each(true, false) { tab.key_up("space") } else { tab.focus("Ice") }
+  expect not is_sun_waiting(tab)
+}
+
 test "ice that's four times as thick is twice as fast" {
   set_time_limit(2m)
   tab = open_paper()

@@ -101,6 +101,19 @@ test "a ping and a boom in the same millisecond are both heard, and make a dead 
   expect dateline(tab) == "Photo finish No. 1: Dead heat"
 }
 
+test "the keys can put the listener on the very meter that makes that dead heat" {
+  set_time_limit(2m)
+  tab = open_paper()
+  tab.press_in(lake_canvas(), "down")
+  for _ in 0..5 {
+    tab.press("shift+up")
+    tab.press("shift+left")
+  }
+
+  wait(3500ms)
+  expect score(tab) == "Pings 0 Booms 0 Ties 1"
+}
+
 test "thickening the ice speeds up a race that's under way" {
   set_time_limit(2m)
   tab = open_paper()

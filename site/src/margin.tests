@@ -114,6 +114,33 @@ test "the keys can put the listener on the very meter that makes that dead heat"
   expect score(tab) == "Pings 0 Booms 0 Ties 1"
 }
 
+fn walk(tab: BrowserTab, meters: Int, back: Str, forward: Str) {
+  key = if meters < 0 { back } else { forward }
+  for _ in 0..meters.abs() / 15 { tab.press_in(lake_canvas(), key) }
+  for _ in 0..meters.abs() % 15 { tab.press_in(lake_canvas(), "shift+{key}") }
+}
+
+fn first_report(place_listener: fn(BrowserTab)) -> List<Text> {
+  tab = open_paper()
+  place_listener(tab)
+  wait(3500ms)
+  lines = tab.texts(css(".report"))
+  tab.close()
+  lines
+}
+
+test "in each direction, the keys get the same result as a press on the same spot" {
+  set_time_limit(4m)
+  (across, down) = each((2, 5), (-16, 20), (-3, -5), (17, -20))
+  by_mouse = first_report(tab => press_at(tab, 400.0 + F64(across), 424.0 + 0.6 * F64(down)))
+  by_keys = first_report(tab => {
+    walk(tab, across, "left", "right")
+    walk(tab, down, "up", "down")
+  })
+
+  expect by_keys == by_mouse and not by_mouse.is_empty()
+}
+
 test "thickening the ice speeds up a race that's under way" {
   set_time_limit(2m)
   tab = open_paper()

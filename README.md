@@ -2,8 +2,8 @@
 
 Sunrise cracks a frozen lake, and a newspaper covers it as a sport. Each crack sends out a quick, fine **ping** and a slow, fat **boom** through the dots of a halftone photograph. When a ping and a boom reach the listener within a fifth of a second, a photo-finish strip is stamped in the margin under a headline.
 
-- **Drag the listener,** press a spot on the ice, or select the picture and use the arrow keys. The point of their skate is the finish line.
-- **Push the sun,** in the sky or by its slider. A small cross marks ice that's about to crack. Stand near one, and its boom may beat a distant ping.
+- **Drag the listener,** press a spot on the ice, or select the picture and use the arrow keys, with Shift for a single meter. The point of their skate is the finish line.
+- **Push the sun,** in the sky or by its slider, where the space bar holds it still. A small cross marks ice that's about to crack. Stand near one, and its boom may beat a distant ping.
 - **Thicken the ice** for a faster track, or thin it for more cracks.
 - **See photo** shows a result's two waves as they were when the winner arrived.
 - There's slow motion, a pause and sound. Left alone, the lake keeps racing, day after day.

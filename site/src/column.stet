@@ -28,6 +28,11 @@ pub view Column() {
         "can set off a whole volley."
       </p>
       <p>
+        <b>"At the typewriter,"</b>
+        " Shift and an arrow move the listener by a single meter. On the sun’s slider, Page Up and "
+        "Page Down give it a good shove, and the space bar holds it still."
+      </p>
+      <p>
         <b>"Reading the strips."</b>
         " Ping has the top lane and Boom the bottom. The winner is on the line, and each notch "
         "behind it is a twentieth of a second. Readers who doubt the judges may see the photo."

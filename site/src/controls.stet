@@ -44,6 +44,9 @@ view SunSlider() {
       on.pointerup={meeting.hold_sun(:on_the_slider(event.id), false)}
       on.pointercancel={meeting.hold_sun(:on_the_slider(event.id), false)}
       on.pointerleave={meeting.hold_sun(:on_the_slider(event.id), false)}
+      on.keydown.space.prevent={meeting.hold_sun(:by_space_bar, true)}
+      on.keyup={if event.key == " " { meeting.hold_sun(:by_space_bar, false) }}
+      on.blur={meeting.hold_sun(:by_space_bar, false)}
     />
   </label>
 }

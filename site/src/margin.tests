@@ -129,10 +129,14 @@ fn first_report(place_listener: fn(BrowserTab)) -> List<Text> {
   lines
 }
 
-test "in each direction, the keys get the same result as a press on the same spot" {
+test "in each direction, the keys get the same result as a drag to the same spot" {
   set_time_limit(4m)
   (across, down) = each((2, 5), (-16, 20), (-3, -5), (17, -20))
-  by_mouse = first_report(tab => press_at(tab, 400.0 + F64(across), 424.0 + 0.6 * F64(down)))
+  by_mouse = first_report(tab => {
+    press_at(tab, 400.0, 424.0)
+    tab.point_at(lake_canvas(), 400.0 + F64(across), 424.0 + 0.6 * F64(down))
+  })
+
   by_keys = first_report(tab => {
     walk(tab, across, "left", "right")
     walk(tab, down, "up", "down")

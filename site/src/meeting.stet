@@ -50,7 +50,7 @@ pub fn push_sun(to: Sun) {
   @paper.push_sun(to)
 }
 
-pub type Hold = in_the_sky | on_the_slider(pointer: Int)
+pub type Hold = in_the_sky | on_the_slider(pointer: Int) | by_space_bar
 
 // The sun waits until the last of these is let go.
 var holds_on_sun = Set<Hold>()

@@ -12,8 +12,9 @@ import ./rules/results { Story }
 import ./rules/sun { Sun }
 import ./sportswriting
 
-// How far an arrow key sends the listener.
+// How far an arrow key sends the listener, alone and with Shift.
 const key_step = 15 * meter
+const fine_key_step = meter
 
 // What each pointer that's down is holding, so that one finger can have the sun and another the
 // listener.
@@ -92,9 +93,22 @@ fn report_hold_on_sun() {
   meeting.hold_sun(:in_the_sky, @grips.any((_, grip) => grip.handle == :sun))
 }
 
-fn nudge(across: Int, down: Int) {
+fn nudge(event: KeyEvent) {
+  // These are the browser's own shortcuts, such as Back.
+  if event.alt or event.ctrl or event.meta { return }
+
+  (across, down) = match event.key {
+    "ArrowLeft" => (-1, 0)
+    "ArrowRight" => (1, 0)
+    "ArrowUp" => (0, -1)
+    "ArrowDown" => (0, 1)
+    else => return
+  }
+
+  event.prevent_default()
+  step = if event.shift { fine_key_step } else { key_step }
   goal = meeting.scene.listener.goal
-  meeting.call_listener(Point.clamped(goal.x + across * key_step, goal.y + down * key_step))
+  meeting.call_listener(Point.clamped(goal.x + across * step, goal.y + down * step))
 }
 
 pub view Photograph() {
@@ -110,10 +124,7 @@ pub view Photograph() {
       on.pointermove={drag(event)}
       on.pointerup={let_go(event)}
       on.pointercancel={let_go(event)}
-      on.keydown.left.prevent={nudge(-1, 0)}
-      on.keydown.right.prevent={nudge(1, 0)}
-      on.keydown.up.prevent={nudge(0, -1)}
-      on.keydown.down.prevent={nudge(0, 1)}
+      on.keydown={nudge(event)}
     ></canvas>
     if meeting.inquiry is some(evidence) {
       <FinishCaption story={evidence.story}/>

@@ -98,3 +98,11 @@ test "each arrow key sends the listener its own way" {
     expect dateline(tab).starts_with(place)
   }
 }
+
+test "an arrow with Alt is left to the browser" {
+  set_time_limit(2m)
+  tab = open_paper()
+  for _ in 0..9 { tab.press_in(lake_canvas(), "alt+right") }
+  wait(400ms)
+  expect dateline(tab).starts_with("Pike Deep")
+}

@@ -1,4 +1,4 @@
-import test_tabs { BrowserTab, css, role, wait }
+import test_tabs { BrowserTab, becomes_true, css, role, wait }
 import ./reader { dateline, ink_at, lake_canvas, open_paper, press_at }
 
 with test_tabs
@@ -185,6 +185,20 @@ test "a result's photo holds the race and marks both cracks, and the race then g
   tab.click("See photo 1")
   wait(1200ms)
   expect dateline(tab).starts_with("Pike Deep") and score(tab) == "Pings 1 Booms 1"
+}
+
+test "when the focused story drops out of the margin, the focus stays there, with no scrolling" {
+  set_time_limit(4m)
+  tab = open_paper()
+  wait(3500ms)
+  tab.type("Ice", "10")
+  tab.type("Sun", "720")
+  tab.focus("See photo 1")
+  expect becomes_true(1m, () => tab.is_visible("See photo 6"))
+  tab.scroll_by(lake_canvas(), 0.0, 300.0)
+  top = tab.bounding_box(lake_canvas()).y
+  expect becomes_true(1m, () => not tab.is_visible("See photo 1"))
+  expect tab.is_focused(css(".stories")) and tab.bounding_box(lake_canvas()).y == top
 }
 
 test "touching the lake or any control puts the photo away" {

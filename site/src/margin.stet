@@ -11,7 +11,7 @@ import ./sportswriting
 pub view Margin() {
   <aside class="margin" aria-label="Results">
     <Scoreboard/>
-    <div class="stories">
+    <div class="stories" tabindex="-1">
       for story in meeting.desk.stories { <Article story={story}/> }
     </div>
     if meeting.desk.stories.is_empty() {

@@ -36,6 +36,15 @@ test "the photograph and its controls fit a laptop's window" with test_tabs {
   expect row.y + row.height <= F64(height)
 }
 
+test "the controls stay under the pointer when the caption changes" with test_tabs {
+  set_time_limit(2m)
+  tab = open_tab("/")
+  tab.resize(1366, 660)
+  top = tab.bounding_box(css(".controls")).y
+  tab.click("Pause")
+  expect tab.bounding_box(css(".controls")).y == top
+}
+
 test "a reader who presses things at random breaks nothing" with test_tabs {
   set_time_limit(3m)
   tab = open_tab("/")

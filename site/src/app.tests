@@ -39,10 +39,17 @@ test "the photograph and its controls fit a laptop's window" with test_tabs {
 test "the controls stay under the pointer when the caption changes" with test_tabs {
   set_time_limit(2m)
   tab = open_tab("/")
-  tab.resize(1366, 660)
-  top = tab.bounding_box(css(".controls")).y
-  tab.click("Pause")
-  expect tab.bounding_box(css(".controls")).y == top
+  tab.set_frame_rate(10)
+  wait(3500ms)
+  for width in [320, 360, 390, 430, 600, 768, 1024, 1366] {
+    tab.resize(width, 660)
+    gaps = ["Live", "Pause", "See photo 1"].map(button => {
+      tab.click(button)
+      (tab.bounding_box(css(".controls")).y - tab.bounding_box(css("h1")).y).round()
+    })
+
+    expect gaps.min() == gaps.max()
+  }
 }
 
 test "a reader who presses things at random breaks nothing" with test_tabs {

@@ -98,6 +98,7 @@ h1 {
 }
 
 .photograph figcaption {
+  display: grid;
   margin: 0;
   padding-block: 0.45rem;
   color: var(--ink);
@@ -111,6 +112,15 @@ h1 {
   font-family: var(--font-heading);
   font-weight: 700;
   text-transform: uppercase;
+}
+
+/* All the captions share one space, so that a change of caption can't move the controls. */
+.photograph p {
+  grid-area: 2 / 1;
+}
+
+.photograph p:not(.shown) {
+  visibility: hidden;
 }
 
 .controls {

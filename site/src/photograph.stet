@@ -8,7 +8,6 @@ import ./picture/photo { Photo }
 import ./press { Press }
 import ./rules/course { Point, meter }
 import ./rules/ice { Thickness }
-import ./rules/results { Story }
 import ./rules/sun { Sun }
 import ./sportswriting
 
@@ -126,37 +125,36 @@ pub view Photograph() {
       on.pointercancel={let_go(event)}
       on.keydown={nudge(event)}
     ></canvas>
-    if meeting.inquiry is some(evidence) {
-      <FinishCaption story={evidence.story}/>
-    } else {
-      <LiveCaption/>
-    }
+    <Caption/>
   </figure>
 }
 
-view FinishCaption(story: Story) {
-  <figcaption>
-    <strong>"Photo finish No. {story.number}: {sportswriting.verdict(story.finish)}"</strong>
-    "The two rivals alone, at the instant that the first touched the listener’s skate. "
-    <b>"Press the picture"</b>
-    " to go back to the race."
-  </figcaption>
-}
-
-view LiveCaption() {
-  live place = gazetteer.place(meeting.scene.listener.at)
+view Caption() {
+  live is_inquiry = meeting.inquiry is not none
+  live is_paused = meeting.pace == :paused
 
   <figcaption>
-    <strong>"{@place}, {gazetteer.clock(meeting.scene.sun.minute())}"</strong>
-    if meeting.pace == :paused {
+    if meeting.inquiry?.story is some(story) {
+      <strong>"Photo finish No. {story.number}: {sportswriting.verdict(story.finish)}"</strong>
+    } else {
+      place = gazetteer.place(meeting.scene.listener.at)
+      <strong>"{place}, {gazetteer.clock(meeting.scene.sun.minute())}"</strong>
+    }
+    <p class.shown={@is_inquiry}>
+      "The two rivals alone, at the instant that the first touched the listener’s skate. "
+      <b>"Press the picture"</b>
+      " to go back to the race."
+    </p>
+    <p class.shown={not @is_inquiry and @is_paused}>
       <b>"Paused."</b>
       " Mark a spot on the ice, and the listener will skate there when you choose Live or Slow."
-    } else {
+    </p>
+    <p class.shown={not @is_inquiry and not @is_paused}>
       "Fine pings and fat booms race from every crack. "
       <b>"Drag the listener"</b>
       " to move the finish line, and "
       <b>"push the sun"</b>
       " to start more races."
-    }
+    </p>
   </figcaption>
 }

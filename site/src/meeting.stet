@@ -4,6 +4,7 @@ import ./rules/course { Point }
 import ./rules/coverage { Coverage }
 import ./rules/darkroom { Evidence }
 import ./rules/ice { Thickness }
+import ./rules/judge { Arrival }
 import ./rules/lake { Lake }
 import ./rules/results { Story }
 import ./rules/sun { Sun }
@@ -81,8 +82,17 @@ task race {
 }
 
 fn tick() {
-  // Every arrival goes to the loudspeaker, even if several come in one millisecond.
-  claim any Coverage.tick returned arrivals { loudspeaker.play.calls.size == arrivals.size }
+  claim any Coverage.tick returned heard { sound(arrivals: heard) called }
+  claim sound.calls.size == 1
+  claim never uses loudspeaker.play except [sound]
 
-  for arrival in @paper.tick() { loudspeaker.play(arrival) }
+  sound(@paper.tick())
+}
+
+fn sound(arrivals: List<Arrival>) {
+  // Each goes to the loudspeaker once, even if several come in one millisecond.
+  claim loudspeaker.play.calls.size == arrivals.size
+  claim every heard in arrivals { loudspeaker.play(arrival: heard) called }
+
+  for arrival in arrivals { loudspeaker.play(arrival) }
 }

@@ -134,6 +134,19 @@ test "during a pause, the picture still shows a pushed sun and a marked spot" {
   expect ink_at(tab, lake_canvas(), 812.0, 400.0) > 60
 }
 
+test "during a pause, thickening the ice puts out a cross at the beam's edge" {
+  set_time_limit(2m)
+  tab = open_paper()
+  tab.click("Pause")
+  tab.type("Sun", "896")
+  tab.type("Ice", "10")
+  wait(200ms)
+  expect ink_at(tab, lake_canvas(), 846.0, 366.0) > 60
+  tab.type("Ice", "40")
+  wait(200ms)
+  expect ink_at(tab, lake_canvas(), 846.0, 366.0) < 35
+}
+
 test "a listener who's called during a pause sets off when it ends" {
   set_time_limit(2m)
   tab = open_paper()

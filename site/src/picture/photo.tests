@@ -283,3 +283,77 @@ test "a finish photograph has the shore, the listener, and a dotted lane from ea
   // These are halfway to the cracks, which are at (141, 307) and (268, 512).
   for (x, y) in [(270.0, 365.0), (334.0, 468.0)] { expect dots_near(picture.plate, x, y, 1.0) > 0 }
 }
+
+// How strongly one wave's leading edge is drawn, in percent, going by the dots that differ from a
+// photograph without its crack. A wave that can still count starts at 100, and tires to 85 if it's
+// a ping, or to 50 if it's a boom. So a pale one is at most 42 or 25.
+fn strength_in(scene: Lake, number: Int, runner: Runner, photograph: fn(Lake) -> Plate) -> Int {
+  source = scene.cracks.first_where(crack => crack.number == number) else panic("it's gone")
+  (dots, background) = (photograph(scene), photograph(lake.without_crack(scene, number)))
+  (origin_x, origin_y) = camera.project(source.origin)
+  var readings = List<Int>()
+  for row in 0..dots.rows {
+    for column in 0..dots.columns {
+      (x, y) = (dots.dot_x(column, row), dots.dot_y(row))
+      behind = camera.meters(source.wave(runner).front) - length(x - origin_x, (y - origin_y) / 0.6)
+      change = dots.tone_at(x, y) - background.tone_at(x, y)
+      if not (1.0 < behind < 6.5 and change > 0.0) { continue }
+      most = (1.0 - background.tone_at(x, y)) * waves.darkening(runner, behind)
+      readings.push((100.0 * change / most).round().to_int_clamped())
+    }
+  }
+
+  readings.sorted().get(readings.size / 2) else panic("the wave doesn't show at all")
+}
+
+// The time is from the page's opening, which is 2 s into the morning.
+fn Coverage.strength_at(edit self, time: Int, number: Int, runner: Runner) -> Int {
+  @run_until(2000 + time)
+  var picture = Photo()
+  strength_in(@scene, number, runner, scene => {
+    picture.expose(scene, @desk)
+    picture.plate
+  })
+}
+
+test "two finished waves that the listener outran are pale as they come again, and don't count" {
+  set_time_limit(2m)
+  var paper = Coverage(Lake.at_sunrise())
+  paper.run_until(2000 + 3000)
+  paper.call_listener(Point.in_meters(550, 300))
+  for time in [3100, 3300, 3453, 3577] {
+    expect paper.strength_at(time, 4, :ping) <= 42
+    expect paper.strength_at(time, 3, :boom) <= 25
+  }
+
+  expect paper.strength_at(5140, 5, :ping) >= 85
+  expect Runner.all.map(runner => paper.desk.latest(runner)?.time else 0) == [2000 + 5140, 4908]
+  paper.run_until(2000 + 9000)
+  expect paper.desk.score == results.Score { booms: 1 }
+}
+
+test "a ping fades after it has arrived, and its boom races on at full strength" {
+  set_time_limit(2m)
+  var paper = Coverage(Lake.at_sunrise())
+  expect [4584, 4680].map(time => paper.strength_at(time, 5, :ping)) == [98, 98]
+  expect paper.desk.latest(:ping)?.time == 2000 + 4584
+  expect paper.strength_at(5200, 5, :ping) <= 42
+  expect [5200, 5580].map(time => paper.strength_at(time, 5, :boom)) == [97, 94]
+  expect paper.desk.latest(:boom)?.time == 2000 + 5580
+}
+
+test "a finish photograph has its rivals at full strength, long after they've finished" {
+  var paper = Coverage(Lake.at_sunrise()), picture = Photo()
+  paper.run_until(2000 + 10_000)
+  evidence = paper.evidence(paper.desk.stories.reversed()[0]) else panic("it has no photo")
+  finish = evidence.story.finish
+  strengths = [finish.first, finish.second].map(run => {
+    strength_in(evidence.lake, run.crack, run.runner, scene => {
+      picture.expose_finish(Evidence { ..evidence, lake: scene })
+      picture.plate
+    })
+  })
+
+  // The boom has tired over 324 m, and the ping over 180 m.
+  expect strengths == [66, 96]
+}

@@ -16,6 +16,11 @@ pub view Column() {
         "Drag the listener, press any spot on the ice, or select the picture and use the arrow keys."
       </p>
       <p>
+        <b>"A pale wave"</b>
+        " has already finished, and is only on its lap of honor. It runs on to the shore, and "
+        "doesn’t count if it passes the skate again."
+      </p>
+      <p>
         <b>"To fix a race,"</b>
         " give Boom a rival from another crack. A small cross marks ice that is about to give. "
         "Stand near it, but not so near that the starter calls it off, and let its swell touch "

@@ -111,6 +111,36 @@ test "a pause freezes the picture, and slow motion runs at a quarter of the pace
   expect row_of_ice(tab) != frozen and dateline(tab) == "Pike Deep, 10:02 a.m."
 }
 
+// This row runs through the crack in Pike Deep, at (304, 392), whose ping arrives after 4.584 s.
+fn darkest_between(tab: BrowserTab, left: Int, right: Int) -> Int {
+  var darkest = 0
+  for x in left..right by 3 {
+    darkest = max(darkest, ink_at(tab, lake_canvas(), F64(x), 392.0))
+  }
+
+  darkest
+}
+
+test "a wave that has just finished doesn't fade during a pause, but does afterward" {
+  set_time_limit(2m)
+  tab = open_paper()
+  wait(4650ms)
+  tab.click("Pause")
+  wait(200ms)
+  crest = darkest_between(tab, 170, 200)
+  expect crest > 65
+  wait(1m)
+
+  // Marking a spot has the picture exposed afresh.
+  tab.press_in(lake_canvas(), "shift+left")
+  wait(200ms)
+  expect darkest_between(tab, 170, 200) == crest
+  tab.click("Live")
+  wait(700ms)
+  expect 45 < darkest_between(tab, 581, 620) < 55
+  expect tab.has_text(css(".column"), "A pale wave has already finished")
+}
+
 test "a fast screen runs the race at the same pace, though a frame isn't whole milliseconds" {
   set_time_limit(2m)
   tab = open_paper()

@@ -8,8 +8,9 @@ import ./listener { longest_approach }
 pub const clearance = 32 * meter
 
 // `front` is the radius of the wave's leading edge. The picture draws it there, and the wave is
-// home from the first time that edge reaches the listener.
-pub data Wave { front: Int = 0, is_home: Bool = false }
+// home from the first time that edge reaches the listener. It's outrun from the first time that the
+// listener gets ahead of it again.
+pub data Wave { front: Int = 0, is_home: Bool = false, time_home: Int = 0, is_outrun: Bool = false }
 
 pub type Crack {
   pub readonly number: Int,
@@ -23,6 +24,9 @@ pub type Crack {
   // No wave has passed the listener unheard.
   claim @ping.is_home or @ping.front < @to_listener
   claim @boom.is_home or @boom.front < @to_listener
+  // A wave that's heading for the listener is outrun just if it has already finished.
+  claim if @ping.front < @to_listener { @ping.is_outrun == @ping.is_home }
+  claim if @boom.front < @to_listener { @boom.is_outrun == @boom.is_home }
   // Together these show that the waves are far apart by the time the listener can meet one.
   claim @age >= 0 and @ping.front - @boom.front >= least_gain * @age
   claim @to_listener - @boom.front >= clearance - (longest_approach + ice.fastest_boom) * @age
@@ -69,6 +73,13 @@ pub fn Crack.run(edit self, thickness: Thickness, to_listener: Distance) -> Runn
     @wave(runner).is_home == ((old self).wave(runner).is_home or result == runner)
   }
 
+  // Only getting ahead of a finished wave outruns it, and that's never undone.
+  claim every runner: Runner {
+    @wave(runner).is_outrun
+      == ((old self).wave(runner).is_outrun
+        or ((old self).wave(runner).is_home and @wave(runner).front < to_listener))
+  }
+
   // This is why the lead grows.
   proof ice.ping_gains_on_boom(thickness)
 
@@ -82,7 +93,12 @@ pub fn Crack.run(edit self, thickness: Thickness, to_listener: Distance) -> Runn
 // Returns whether this step brought the wave home.
 fn Wave.run(edit self, step: Int, to_listener: Distance) -> Bool {
   @front += step
-  if @is_home or @front < to_listener { return false }
-  @is_home = true
-  true
+  if @is_home {
+    @time_home += 1
+    if @front < to_listener { @is_outrun = true }
+    return false
+  }
+
+  @is_home = @front >= to_listener
+  @is_home
 }

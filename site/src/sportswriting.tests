@@ -1,5 +1,8 @@
 import ./rules/course { Point }
+import ./rules/coverage { Coverage }
 import ./rules/judge { Arrival }
+import ./rules/lake { Lake }
+import ./rules/results { Score }
 
 type Margin = Int where 0 <= it <= 200
 type Run { crack: Bool, meters: u8 }
@@ -56,4 +59,43 @@ test "a headline names the winner first, and differs from the next" (
     expect first_named == if margin == 0 { none } else { some(winner) }
     expect words != headline(story(number + 1, winner, first, second, margin))
   }
+}
+
+// What a headline can say that the figures under its strip might deny.
+type Boast = long(Runner) | short(Runner)
+
+const phrases: List<(Text, Boast)> = [
+  ("marathon boom", :long(:boom)),
+  ("boom’s long plod", :long(:boom)),
+  ("epic! boom", :long(:boom)),
+  ("boom goes the distance", :long(:boom)),
+  ("boom came all that way", :long(:boom)),
+  ("weary boom", :long(:boom)),
+  ("out-of-town ping", :long(:ping)),
+  ("ping runs out of lake", :long(:ping)),
+  ("ping from the clouds", :long(:ping)),
+  ("ping goes the long way", :long(:ping)),
+  ("local boom", :short(:boom)),
+  ("boom makes home ice count", :short(:boom)),
+  ("ping takes the short cut", :short(:ping)),
+  ("doorstep ping", :short(:ping)),
+]
+
+fn boasts(news: Story) -> List<Boast> {
+  words = headline(news).lower_ascii()
+  phrases.filter(phrase => words.contains(phrase.0)).map(phrase => phrase.1)
+}
+
+test "left alone for ten minutes, the lake gets no talk of distance that it hasn't earned" {
+  set_time_limit(2m)
+  var paper = Coverage(Lake.at_sunrise()), printed = List<Story>()
+  for _ in 0..598_000 {
+    _ = paper.tick()
+    printed.append(paper.desk.stories[..paper.desk.score.total() - printed.size].reversed())
+  }
+
+  expect paper.desk.score == Score { pings: 58, booms: 50, dead_heats: 1 }
+  for number in [6, 8, 35] { expect boasts(printed[number - 1]) == [] }
+  expect boasts(printed[0]) is [] | [:long(:boom)]
+  expect boasts(printed[1]) is [] | [:short(:ping)]
 }

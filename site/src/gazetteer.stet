@@ -21,7 +21,9 @@ pub fn seconds(milliseconds: Int) -> Text {
   "{milliseconds / 1000}.{(milliseconds % 1000).zero_pad(3)} s"
 }
 
-pub fn meters(millimeters: Int) -> Text { "{(millimeters + meter / 2) / meter} m" }
+pub fn whole_meters(millimeters: Int) -> Int { (millimeters + meter / 2) / meter }
+
+pub fn meters(millimeters: Int) -> Text { "{whole_meters(millimeters)} m" }
 
 expect place(Point.in_meters(150, 60)) == "Three Pines"
 expect place(Point.in_meters(1000, 1000)) == "Mitten Cove"

@@ -17,7 +17,7 @@ test "left alone, the lake stamps each close result in the margin, newest first"
   expect not tab.is_visible("Hold the back page!") and score(tab) == "Pings 2 Booms 1"
   expect tab.texts(css(".margin h3")) == [
     "Ping hits the high note! Boom left flat",
-    "Ping out of nowhere! Boom came all that way",
+    "Ping out of nowhere! Boom never saw it coming",
     "Early bird! Boom’s long plod pays off",
   ]
   expect tab.texts(css(".verdict")) == [

@@ -1,11 +1,15 @@
 // The words for each photo finish. They may be breathless, but they have to be true.
-import ./gazetteer { place, seconds }
+import ./gazetteer { place, seconds, whole_meters }
 import ./rules/ice { Runner }
 import ./rules/judge { PhotoFinish }
 import ./rules/results { Story }
 
 // A margin of up to this many milliseconds is a story in itself.
 const whisker = 25
+
+// In meters, as they're printed under the strip.
+const short_run = 150
+const long_run = 300
 
 type Angle =
   | dead_heat
@@ -22,9 +26,23 @@ fn angle(finish: PhotoFinish) -> Angle {
   :from_farther(winner)
 }
 
-// Each names the winner before the loser.
-fn headlines(story_angle: Angle) -> List<Text> {
-  match story_angle {
+// Whether the shorter run may be called short, and whether the longer may be called long.
+fn distances_earned(finish: PhotoFinish) -> (Bool, Bool) {
+  (first, second) = (whole_meters(finish.first.distance()), whole_meters(finish.second.distance()))
+  (shorter, longer) = (min(first, second), max(first, second))
+  is_uneven = 2 * longer >= 3 * shorter
+  (is_uneven and shorter <= short_run, is_uneven and longer >= long_run)
+}
+
+// Each names the winner before the loser. Words that a race hasn't earned give way to plainer ones,
+// so that each headline keeps its place in its list.
+fn headlines(finish: PhotoFinish) -> List<Text> {
+  (is_short, is_long) = distances_earned(finish)
+  has_winner_left_last = finish.first.fired_at > finish.second.fired_at
+
+  // The loser's crack may have fired only after the winner was home.
+  is_chase = finish.second.fired_at < finish.first.time
+  match angle(finish) {
     :dead_heat => ["Dead heat! Judges send for a bigger lens", "Inseparable! Lake demands a rerun"]
     :same_crack => [
       "Family feud! Ping shakes off its own boom",
@@ -42,36 +60,37 @@ fn headlines(story_angle: Angle) -> List<Text> {
       "Boom by a breath! Cocoa spilled in the stands",
     ]
     :from_nearer(:ping) => [
-      "Ambush! Ping pounces on weary boom",
+      "Ambush! Ping pounces on {if is_long { "weary" } else { "unwary" }} boom",
       "Heartbreak! Ping mugs boom at the line",
-      "Ping out of nowhere! Boom came all that way",
-      "Cheek! Late ping steals boom’s big moment",
-      "Ping takes the short cut! Boom cries foul",
-      "Zip! Doorstep ping spoils boom’s parade",
+      "Ping out of nowhere! Boom {if is_long { "came all that way" } else { "never saw it coming" }}",
+      "Cheek! {if has_winner_left_last { "Late" } else { "Saucy" }} ping steals boom’s big moment",
+      "Ping {if is_short { "takes the short cut" } else { "nips in first" }}! Boom cries foul",
+      "Zip! {if is_short { "Doorstep" } else { "Dashing" }} ping spoils boom’s parade",
     ]
     :from_nearer(:boom) => [
       "Upset! Boom waddles home ahead of ping",
-      "Local boom stuns out-of-town ping!",
-      "Boom holds on! Ping runs out of lake",
+      "{if is_short { "Local" } else { "Plucky" }} boom stuns "
+        + "{if is_long { "out-of-town" } else { "red-hot" }} ping!",
+      "Boom holds on! Ping runs out of {if is_long { "lake" } else { "time" }}",
       "Hats in the air! Boom beats the speedster",
       "Slow and low! Boom leaves ping speechless",
-      "Sensation! Boom makes home ice count",
+      "Sensation! Boom {if is_short { "makes home ice count" } else { "tears up the form book" }}",
       "Boom does it! Pike said to be astonished",
     ]
     :from_farther(:ping) => [
-      "What a kick! Ping runs down flagging boom",
-      "Ping from the clouds! Boom caught napping",
+      "What a kick! Ping {if is_chase { "runs down flagging" } else { "gets the jump on" }} boom",
+      "Ping {if is_long { "from the clouds" } else { "like lightning" }}! Boom caught napping",
       "Pipped! Ping snatches it from gallant boom",
       "Ping hits the high note! Boom left flat",
-      "Daylight robbery! Ping flies past at the last",
-      "Scorcher! Ping reels in lumbering boom",
-      "Ping goes the long way and still wins!",
+      "Daylight robbery! Ping {if is_chase { "flies past at the last" } else { "pockets the prize" }}",
+      "Scorcher! Ping {if is_chase { "reels in lumbering" } else { "too hot for" }} boom",
+      "Ping {if is_long { "goes the long way and still wins" } else { "keeps its cool and wins" }}!",
     ]
     :from_farther(:boom) => [
-      "Marathon boom outlasts upstart ping!",
-      "Early bird! Boom’s long plod pays off",
-      "Epic! Boom left first, and it was just enough",
-      "Boom goes the distance! Ping can’t believe it",
+      "{if is_long { "Marathon" } else { "Stubborn" }} boom outlasts upstart ping!",
+      "Early bird! Boom’s {if is_long { "long" } else { "steady" }} plod pays off",
+      "{if is_long { "Epic" } else { "Phew" }}! Boom left first, and it was just enough",
+      "Boom {if is_long { "goes the distance" } else { "digs in" }}! Ping can’t believe it",
       "Grit! Old boom staggers in ahead of ping",
       "Boom’s head start holds! Ping rues its lie-in",
     ]
@@ -80,7 +99,7 @@ fn headlines(story_angle: Angle) -> List<Text> {
 
 // Going by the story's number means that no headline appears twice running.
 pub fn headline(story: Story) -> Text {
-  choices = headlines(angle(story.finish))
+  choices = headlines(story.finish)
   choices[story.number.floor_mod(choices.size)]
 }
 

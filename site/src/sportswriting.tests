@@ -28,9 +28,9 @@ fn story(number: Int, winner: Runner, first: Run, second: Run, margin: Margin) -
 const near = Run { crack: true, meters: 154 }
 const far = Run { crack: false, meters: 221 }
 
-test "a nearby boom that beats a distant ping is written up as one" {
+test "a boom that wins from a little nearer is written up with no talk of distance" {
   upset = story(1, :boom, near, far, 70)
-  expect headline(upset) == "Local boom stuns out-of-town ping!"
+  expect headline(upset) == "Plucky boom stuns red-hot ping!"
   expect verdict(upset.finish) == "Boom by 0.070 s"
   expect report(upset.finish) == [
     "Boom ran 154 m from Pike Deep in 2.000 s.",

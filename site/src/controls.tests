@@ -177,6 +177,29 @@ test "during a pause, thickening the ice puts out a cross at the beam's edge" {
   expect ink_at(tab, lake_canvas(), 846.0, 366.0) < 35
 }
 
+// The ink in a line down the near bank, from the shoreline to the crowd.
+fn edge_of_ice(tab: BrowserTab) -> Int {
+  wait(200ms)
+  List.filled_by(14, step => ink_at(tab, lake_canvas(), 852.0, 546.0 + 3.0 * F64(step))).sum() / 14
+}
+
+test "the photograph shows the ice's thickness during a pause, and an old photo has its own" {
+  set_time_limit(2m)
+  tab = open_paper()
+  wait(10s)
+  tab.click("Pause")
+  edges = ["10", "20", "40"].map(thickness => {
+    tab.type("Ice", thickness)
+    edge_of_ice(tab)
+  })
+
+  expect edges[0] + 8 < edges[1] and edges[1] + 16 < edges[2]
+  tab.click("See photo 1")
+  expect edge_of_ice(tab) == edges[1]
+  tab.click("See photo 1")
+  expect edge_of_ice(tab) == edges[2]
+}
+
 test "a listener who's called during a pause sets off when it ends" {
   set_time_limit(2m)
   tab = open_paper()

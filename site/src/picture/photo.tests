@@ -357,3 +357,37 @@ test "a finish photograph has its rivals at full strength, long after they've fi
   // The boom has tired over 324 m, and the ping over 180 m.
   expect strengths == [66, 96]
 }
+
+test "each centimeter of ice adds ink to a photograph, and takes nothing from the waves" {
+  set_time_limit(2m)
+  var paper = Coverage(Lake.at_sunrise()), picture = Photo()
+  paper.run_until(5000)
+  var evidence = paper.evidence(paper.desk.stories[0]) else panic("it has no photo")
+  is_live = each(true, false)
+  var prints = List<Plate>()
+  for thickness in 10..=40 {
+    evidence.lake.thickness = thickness
+    if is_live {
+      picture.expose(evidence.lake, paper.desk)
+    } else {
+      picture.expose_finish(evidence)
+    }
+
+    prints.push(picture.plate)
+  }
+
+  for step in 1..prints.size {
+    (thinner, thicker) = (prints[step - 1], prints[step])
+    var added = 0.0
+    for row in 0..thinner.rows {
+      for column in 0..thinner.columns {
+        (x, y) = (thinner.dot_x(column, row), thinner.dot_y(row))
+        change = thicker.tone_at(x, y) - thinner.tone_at(x, y)
+        added += change
+        if course.meters_outside(x, camera.depth_at(y)) <= 10.0 { expect change == 0.0 }
+      }
+    }
+
+    expect added > 5.0
+  }
+}

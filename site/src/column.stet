@@ -29,8 +29,8 @@ pub view Column() {
       </p>
       <p>
         <b>"The going."</b>
-        " Thick ice is a faster track, and thin ice cracks more often. Sudden sunshine on cold ice "
-        "can set off a whole volley."
+        " Thick ice is a faster track, and thin ice cracks more often. Its edge shows along the "
+        "near shore. Sudden sunshine on cold ice can set off a whole volley."
       </p>
       <p>
         <b>"At the typewriter,"</b>

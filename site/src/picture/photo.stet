@@ -22,7 +22,7 @@ pub fn Photo.expose(edit self, lake: Lake, results: Results) {
   for place in lake.about_to_crack() { scars.paint_warning(edit @plate, place, lake.time) }
 
   for crack in lake.cracks { scars.paint_scar(edit @plate, crack) }
-  @land.lay_over(edit @plate, lake.sun)
+  @land.lay_over(edit @plate, lake.sun, lake.thickness)
   scars.paint_bursts(edit @plate, lake.cracks, lake.listener.at)
   skater.paint(edit @plate, lake.listener, results, lake.time)
 }
@@ -36,7 +36,7 @@ pub fn Photo.expose_finish(edit self, evidence: Evidence) {
     lake.cracks,
     (crack, runner) => crack.number == finish.arrival(runner).crack,
   )
-  @land.lay_over(edit @plate, lake.sun)
+  @land.lay_over(edit @plate, lake.sun, lake.thickness)
   diagram.paint(edit @plate, finish)
   skater.paint(edit @plate, lake.listener, Results(), lake.time)
 }

@@ -1,25 +1,46 @@
-// The land around the lake. It never moves, so it's painted once and laid over each frame.
+// The land around the lake, and the edge of the ice. They never move, so they're laid over each
+// frame, and only painted again when the thickness changes.
 import random
 import ../rules/course
+import ../rules/ice { Thickness }
 import ../rules/sun { Sun }
 import ./camera
 import ./crowd
 import ./plate { Plate, mix, ramp }
 import ./shapes { Spot }
 
-pub type Shore { morning_mountains: Plate, evening_mountains: Plate, land: Plate }
+pub type Shore {
+  morning_mountains: Plate,
+  evening_mountains: Plate,
+  land: Plate,
+  painted_for: Thickness? = none,
+}
 
 pub fn Shore.new() -> Shore {
+  Shore {
+    morning_mountains: mountains(1.0),
+    evening_mountains: mountains(-1.0),
+    land: camera.blank_plate(),
+  }
+}
+
+fn land_around(thickness: Thickness) -> Plate {
   var land = camera.blank_plate(), luck = random.new(7)
   paint_banks(edit land)
+  paint_edge_of_ice(edit land, thickness)
   paint_forest(edit land, edit luck)
   paint_timekeepers_hut(edit land, (850.0, 250.0))
   for (x, y, height) in lone_pines { paint_pine(edit land, (x, y), height) }
   crowd.paint(edit land, edit luck)
-  Shore { morning_mountains: mountains(1.0), evening_mountains: mountains(-1.0), land }
+  land
 }
 
-pub fn Shore.lay_over(self, edit plate: Plate, sun: Sun) {
+pub fn Shore.lay_over(edit self, edit plate: Plate, sun: Sun, thickness: Thickness) {
+  if @painted_for != thickness {
+    @land = land_around(thickness)
+    @painted_for = thickness
+  }
+
   plate.overlay(@morning_mountains)
   plate.overlay(@evening_mountains, opacity: ramp(camera.meters(sun.x), 400.0, 720.0))
   plate.overlay(@land)
@@ -73,6 +94,20 @@ fn paint_banks(edit land: Plate) {
   )
 }
 
+// The ice is a slab, whose side shows all along the near shore, a unit tall for each centimeter.
+// The side covers only the bank, so it takes nothing from the waves.
+fn paint_edge_of_ice(edit land: Plate, thickness: Thickness) {
+  height = F64(thickness)
+  land.paint(
+    land.band(camera.height / 2.0, camera.height),
+    (x, y) => max(2.0 - inland(x, y), inland(x, y - height)),
+    (x, y) => {
+      icicles = 0.45 + 0.25 * wobble(x / 3.0)
+      mix(0.9, icicles, ramp(min(inland(x, y), -inland(x, y - height)), 2.0, 8.0))
+    },
+  )
+}
+
 fn paint_forest(edit land: Plate, edit luck: random.Rng) {
   for (foot, tone) in [(209.0, 0.55), (217.0, 0.95)] {
     for step in 0..108 {
@@ -110,9 +145,9 @@ fn wobble(t: F64) -> F64 {
 }
 
 test "no land or spectator hides any part of the course" {
-  var picture = camera.blank_plate()
+  var picture = camera.blank_plate(), land = Shore()
   picture.shade(picture.band(0.0, camera.height), (_, _, _) => 0.123)
-  Shore().lay_over(edit picture, Sun.above(0))
+  land.lay_over(edit picture, Sun.above(0), ice.thickest)
   var hidden = 0
   picture.shade(picture.band(0.0, camera.height), (x, y, tone) => {
     if course.meters_outside(x, camera.depth_at(y)) <= 0.0 and tone != 0.123 { hidden += 1 }

@@ -1,4 +1,4 @@
-import test_tabs { css, open_tab, wait }
+import test_tabs { BrowserTab, css, open_tab, wait }
 
 test "the lake races by itself" with test_tabs {
   set_time_limit(2m)
@@ -25,6 +25,20 @@ test "on a phone the paper fits, and a finger calls the listener to the right pl
   tab.finger_up()
   wait(1s)
   expect tab.has_text(css("figcaption"), "Teatime Bend")
+}
+
+fn is_whole_photograph_in(tab: BrowserTab, width: Int, height: Int) -> Bool {
+  picture = tab.bounding_box(css("#lake"))
+  0.0 <= picture.x <= F64(width) - picture.width
+    and 0.0 <= picture.y <= F64(height) - picture.height
+}
+
+test "a phone on its side has the whole photograph on its first screen" with test_tabs {
+  set_time_limit(2m)
+  tab = open_tab("/")
+  tab.resize(844, 390)
+  expect is_whole_photograph_in(tab, 844, 390)
+  expect tab.bounding_box(css("#lake")).width >= 468.0
 }
 
 test "the photograph and its controls fit a laptop's window" with test_tabs {

@@ -41,6 +41,30 @@ test "a phone on its side has the whole photograph on its first screen" with tes
   expect tab.bounding_box(css("#lake")).width >= 468.0
 }
 
+test "every wide window shows the whole photograph, as it opens and after See photo"
+    with test_tabs {
+  set_time_limit(3m)
+  tab = open_tab("/")
+  tab.set_frame_rate(10)
+  wait(3500ms)
+  for is_inquiry in [false, true] {
+    for width in [568, 667, 844, 932, 997, 1100] {
+      for height in [260, 320, 390, 430, 448, 540, 600, 620].filter(height => height < width) {
+        tab.resize(width, height)
+        if is_inquiry {
+          tab.click("See photo 1")
+          wait(100ms)
+        }
+
+        expect is_whole_photograph_in(tab, width, height)
+        expect tab.bounding_box(css("#lake")).height >= min(0.8 * F64(height), 360.0)
+        expect not tab.overflows_horizontally(css("html, h1"))
+        if is_inquiry { tab.click("See photo 1") }
+      }
+    }
+  }
+}
+
 test "the photograph and its controls fit a laptop's window" with test_tabs {
   set_time_limit(2m)
   tab = open_tab("/")

@@ -305,6 +305,39 @@ button {
   }
 }
 
+/* In a short window, the title moves up into the folio to leave room for the whole photograph. */
+@media (orientation: landscape) and (max-height: 33rem),
+  (orientation: landscape) and (max-height: 38rem) and (max-width: 60rem) {
+  .paper > header {
+    display: grid;
+  }
+
+  .folio,
+  h1 {
+    grid-area: 1 / 1;
+  }
+
+  .folio {
+    align-items: center;
+    border-bottom: none;
+  }
+
+  .folio span:nth-child(2) {
+    display: none;
+  }
+
+  h1 {
+    padding-top: 0;
+    font-size: min(4.5cqw, 1.75rem);
+  }
+
+  #lake {
+    max-width: calc((100vh - 2.75rem) * 1.5);
+    margin-inline: auto;
+    scroll-margin-block: 2.5rem 0;
+  }
+}
+
 @media (max-width: 60rem) {
   .paper {
     grid-template-columns: minmax(0, 1fr);

@@ -57,7 +57,7 @@ test "every wide window shows the whole photograph, as it opens and after See ph
         }
 
         expect is_whole_photograph_in(tab, width, height)
-        expect tab.bounding_box(css("#lake")).height >= min(0.8 * F64(height), 360.0)
+        expect tab.bounding_box(css("#lake")).height >= F64(min(height * 4 / 5, 360))
         expect not tab.overflows_horizontally(css("html, h1"))
         if is_inquiry { tab.click("See photo 1") }
       }

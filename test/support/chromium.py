@@ -81,7 +81,8 @@ class Tab:
 
 
 @contextlib.contextmanager
-def open_site(width, height):
+def open_site(width, height, preload=""):
+    """`preload` is JavaScript to run before the page's own."""
     program = os.environ.get("CHROME_PATH") or shutil.which("chromium")
     if not program:
         pathlib.Path(os.environ["SKIP_FILE"]).write_text("Chromium wasn't found. Set CHROME_PATH.")
@@ -100,6 +101,8 @@ def open_site(width, height):
         with subprocess.Popen(command, stdin=subprocess.PIPE, stdout=subprocess.PIPE) as browser:
             try:
                 tab = Tab(browser)
+                tab.send("Page.enable")
+                tab.send("Page.addScriptToEvaluateOnNewDocument", source=preload)
                 tab.send("Page.navigate", url=f"http://127.0.0.1:{server.server_port}/")
                 yield tab
             finally:

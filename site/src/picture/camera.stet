@@ -5,13 +5,14 @@ import ./plate { Plate }
 
 pub const width = 960.0
 pub const height = 640.0
+pub const pitch = 6.0
 pub const horizon = 204.0
 pub const far_shore = 218.0
 pub const foreshortening = 0.6
 
 const far_edge_of_course = 244.0
 
-pub fn blank_plate() -> Plate { Plate(width, height, 6.0) }
+pub fn blank_plate() -> Plate { Plate(width, height, pitch) }
 
 pub fn meters(millimeters: Int) -> F64 { F64(millimeters) / F64(meter) }
 

@@ -1,5 +1,4 @@
-// The land around the lake, and the edge of the ice. They never move, so they're laid over each
-// frame, and only painted again when the thickness changes.
+// The land around the lake. It never moves, so it's painted once and laid over each frame.
 import random
 import ../rules/course
 import ../rules/ice { Thickness }
@@ -12,37 +11,36 @@ import ./shapes { Spot }
 pub type Shore {
   morning_mountains: Plate,
   evening_mountains: Plate,
+  banks: Plate,
+  // The y of the near shoreline under each column of dots, if the lake reaches that far across.
+  shoreline: List<F64?>,
   land: Plate,
-  painted_for: Thickness? = none,
 }
 
 pub fn Shore.new() -> Shore {
-  Shore {
-    morning_mountains: mountains(1.0),
-    evening_mountains: mountains(-1.0),
-    land: camera.blank_plate(),
-  }
-}
-
-fn land_around(thickness: Thickness) -> Plate {
-  var land = camera.blank_plate(), luck = random.new(7)
-  paint_banks(edit land)
-  paint_edge_of_ice(edit land, thickness)
+  var banks = camera.blank_plate(), land = camera.blank_plate(), luck = random.new(7)
+  paint_banks(edit banks)
   paint_forest(edit land, edit luck)
   paint_timekeepers_hut(edit land, (850.0, 250.0))
   for (x, y, height) in lone_pines { paint_pine(edit land, (x, y), height) }
   crowd.paint(edit land, edit luck)
-  land
+  Shore {
+    morning_mountains: mountains(1.0),
+    evening_mountains: mountains(-1.0),
+    banks,
+    shoreline: List.filled_by(
+      2 * Int(banks.columns),
+      step => near_shoreline(F64(step) * camera.pitch / 2.0),
+    ),
+    land,
+  }
 }
 
-pub fn Shore.lay_over(edit self, edit plate: Plate, sun: Sun, thickness: Thickness) {
-  if @painted_for != thickness {
-    @land = land_around(thickness)
-    @painted_for = thickness
-  }
-
+pub fn Shore.lay_over(self, edit plate: Plate, sun: Sun, thickness: Thickness) {
   plate.overlay(@morning_mountains)
   plate.overlay(@evening_mountains, opacity: ramp(camera.meters(sun.x), 400.0, 720.0))
+  plate.overlay(@banks)
+  @paint_edge_of_ice(edit plate, thickness)
   plate.overlay(@land)
 }
 
@@ -94,18 +92,28 @@ fn paint_banks(edit land: Plate) {
   )
 }
 
+// This walks up from the foot of the picture, in strides that shrink as it nears the ice.
+fn near_shoreline(x: F64) -> F64? {
+  var y = camera.height
+  while y > camera.horizon {
+    to_go = inland(x, y) - 2.0
+    if to_go < 0.1 { return y }
+    y -= to_go / 3.0
+  }
+
+  none
+}
+
 // The ice is a slab, whose side shows all along the near shore, a unit tall for each centimeter.
 // The side covers only the bank, so it takes nothing from the waves.
-fn paint_edge_of_ice(edit land: Plate, thickness: Thickness) {
-  height = F64(thickness)
-  land.paint(
-    land.band(camera.height / 2.0, camera.height),
-    (x, y) => max(2.0 - inland(x, y), inland(x, y - height)),
-    (x, y) => {
-      icicles = 0.45 + 0.25 * wobble(x / 3.0)
-      mix(0.9, icicles, ramp(min(inland(x, y), -inland(x, y - height)), 2.0, 8.0))
-    },
-  )
+fn Shore.paint_edge_of_ice(self, edit plate: Plate, thickness: Thickness) {
+  plate.shade(plate.band(camera.height / 2.0, camera.height), (x, y, tone) => {
+    top = @shoreline[(2.0 * x / camera.pitch).to_int_clamped()] else return tone
+    (down, up) = (y - top, top + F64(thickness) - y)
+    if down < 0.0 or up < 0.0 { return tone }
+    icicles = 0.5 + 0.25 * wobble(x / 3.0)
+    mix(tone, mix(0.9, icicles, ramp(min(down, up - 2.0), 0.5, 4.5)), ramp(up, 0.0, 2.0))
+  })
 }
 
 fn paint_forest(edit land: Plate, edit luck: random.Rng) {
@@ -145,9 +153,9 @@ fn wobble(t: F64) -> F64 {
 }
 
 test "no land or spectator hides any part of the course" {
-  var picture = camera.blank_plate(), land = Shore()
+  var picture = camera.blank_plate()
   picture.shade(picture.band(0.0, camera.height), (_, _, _) => 0.123)
-  land.lay_over(edit picture, Sun.above(0), ice.thickest)
+  Shore().lay_over(edit picture, Sun.above(0), ice.thickest)
   var hidden = 0
   picture.shade(picture.band(0.0, camera.height), (x, y, tone) => {
     if course.meters_outside(x, camera.depth_at(y)) <= 0.0 and tone != 0.123 { hidden += 1 }

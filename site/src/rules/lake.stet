@@ -171,6 +171,9 @@ fn Lake.run_waves(edit self) -> List<Arrival> {
   var arrivals = List<Arrival>()
   for index in 0..@cracks.size {
     invariant every arrival in arrivals { @is_explained(old self, arrival, index) }
+    invariant every done in 0..index {
+      @cracks[done].to_listener == distance(@cracks[done].origin, @listener.at)
+    }
 
     edit crack = @cracks[index]
     runner = crack.run(@thickness, distance(crack.origin, @listener.at)) else continue

@@ -7,6 +7,7 @@ Sunrise cracks a frozen lake, and a newspaper covers it as a sport. Each crack s
 - **Thicken the ice** for a faster track, or thin it for more cracks. Its edge shows along the near shore.
 - **A pale wave** has finished, and doesn't count if it passes again.
 - **See photo** shows a result's two waves, and the ice, as they were when the winner arrived.
+- **Take the tip,** by its mark on the ice or by its button, and the listener skates to a spot where a nearby boom will just beat a distant ping. That result is a **scoop**.
 - There's slow motion, a pause and sound. Left alone, the lake keeps racing, day after day.
 
 It's written in Stet, whose pages are experimental, and has been tried only in Chromium.
@@ -47,6 +48,16 @@ The race runs in whole millimeters and milliseconds, whatever the frame rate. Th
 - Only tested: that the sun sets and rises, and that its warmth lies in a beam, which is drawn bright. Cracks do fire all along it, even if it's pushed to and fro, and never ashore. They're drawn with a cross, a burst and a scar. While the sun, the ice and the listener stay put, each cross cracks within ten seconds.
 
 It's proved that the page calls the loudspeaker once for each arrival, assuming Stet's experimental model of a page. The sound itself is only tested: a script has Chromium render the page's output, and finds each of the first nine arrivals in it with Sound on, and no new note with Sound off. Nobody has listened to it.
+
+## Tips
+
+An **upset** is a photo finish that the boom wins, where the ping's run is at least one and a half times the boom's, in the printed meters. A **tip** is a spot, and the upset that the listener will get within 10 s by being sent there now. Times are race time.
+
+**A tip that's taken at any moment while it's on offer, and isn't called off, comes true to the millisecond.** One at most is on offer, and none while the sun is held, a taken tip is running or Tips is off. Untouched, it stays for at least 2 s, and goes as soon as it would no longer work. Left alone, the first comes within 3 s, and over ten minutes there's one at least half the time, with no wait over 20 s.
+
+**Tips never fix a race.** Every crack, arrival and result is what it would be had the reader sent the listener to that spot by hand.
+
+**The scoops counted are exactly the taken tips that came in.** Sending the listener elsewhere, pushing or holding the sun, changing the ice or turning Tips off calls a taken tip off for good. The latest scoop stays in the margin, once, with its photo.
 
 ## Settled by the owner
 

@@ -1,5 +1,5 @@
 // How the paper writes places, times and distances.
-import ./rules/course { Point, meter }
+import ./rules/course { Point, meter, whole_meters }
 
 // The lake's parts as they lie in the photograph, in rows from the far shore to the near one.
 const places: List<List<Text>> = [
@@ -20,8 +20,6 @@ pub fn clock(minute: Int) -> Text {
 pub fn seconds(milliseconds: Int) -> Text {
   "{milliseconds / 1000}.{(milliseconds % 1000).zero_pad(3)} s"
 }
-
-pub fn whole_meters(millimeters: Int) -> Int { (millimeters + meter / 2) / meter }
 
 pub fn meters(millimeters: Int) -> Text { "{whole_meters(millimeters)} m" }
 

@@ -1,5 +1,6 @@
 // The words for each photo finish. They may be breathless, but they have to be true.
-import ./gazetteer { place, seconds, whole_meters }
+import ./gazetteer { place, seconds }
+import ./rules/course { whole_meters }
 import ./rules/ice { Runner }
 import ./rules/judge { PhotoFinish }
 import ./rules/results { Story }

@@ -21,6 +21,9 @@ pub fn Point.clamped(x: Int, y: Int) -> Point {
 
 pub fn Point.in_meters(x: Int, y: Int) -> Point { Point.clamped(x * meter, y * meter) }
 
+// A length as the paper prints it.
+pub fn whole_meters(millimeters: Int) -> Int { (millimeters + meter / 2) / meter }
+
 spec fn squared_distance(a: Point, b: Point) -> Int {
   (a.x - b.x) * (a.x - b.x) + (a.y - b.y) * (a.y - b.y)
 }

@@ -13,7 +13,7 @@ pub type Lake {
   pub is_sun_held: Bool = false,
   pub thickness: Thickness,
   pub readonly listener: Listener,
-  starter: Starter,
+  pub readonly starter: Starter,
   pub readonly cracks: List<Crack> = [],
   pub readonly time: Int = 0,
   cracks_fired: Int = 0,

@@ -32,6 +32,26 @@ pub fn Listener.stride(edit self) {
   }
 }
 
+// Where a listener is in each millisecond of a skate, from the start to the goal.
+pub type Route { pub readonly places: List<Point> }
+
+pub fn Route.new(from: Point, to: Point) -> Route {
+  var here = from, places: List<Point> = [from]
+  while here != to {
+    here = here.toward(to, skating_speed)
+    places.push(here)
+  }
+
+  Route { places }
+}
+
+pub fn Route.strides(self) -> Int { @places.size - 1 }
+
+// The listener waits at the start until they set off, and afterward at the goal.
+pub fn Route.place_after(self, milliseconds: Int) -> Point {
+  @places[milliseconds.clamp(0, @strides())]
+}
+
 test "the listener takes time to skate to a goal, and stops at the edge of the ice" {
   var listener = Listener(Point.in_meters(500, 100))
   listener.head_for(Point.in_meters(500, 800))

@@ -57,17 +57,23 @@ pub fn Starter.inspect(edit self, sun: Sun, thickness: Thickness, listener: Poin
     sun.warmth(origin) > 0 and distance(origin, listener) >= clearance
   }
 
+  if not @warm(sun, thickness) { return none }
+  @fire(sun, listener)
+}
+
+// The part of an inspection that's the same wherever the listener is. Returns whether the pistol is
+// loaded.
+pub fn Starter.warm(edit self, sun: Sun, thickness: Thickness) -> Bool {
   for edit seam in @seams { seam.warm(sun.warmth(seam.at), thickness) }
   @reload_left = max(@reload_left - 1, 0)
-  if @reload_left > 0 { return none }
-  @fire(sun, listener)
+  @reload_left == 0
 }
 
 spec fn Seam.is_waiting(self, sun: Sun, listener: Point) -> Bool {
   @strain >= breaking_strain and sun.warmth(@at) > 0 and distance(@at, listener) >= 32 * meter
 }
 
-fn Starter.fire(edit self, sun: Sun, listener: Point) -> Point? {
+pub fn Starter.fire(edit self, sun: Sun, listener: Point) -> Point? {
   // If any seam is waiting then one gives, and none is passed over for one under less strain.
   claim (result is none) == every seam in old @seams { not seam.is_waiting(sun, listener) }
   claim if result is some(origin) {
@@ -78,16 +84,25 @@ fn Starter.fire(edit self, sun: Sun, listener: Point) -> Point? {
     }
   }
 
-  // A pushed sun readies seams faster than the pistol can fire, so they have to take turns.
-  waiting = List.filled_by(@seams.size, index => index).filter(index => {
-    @seams[index].strain >= breaking_strain and may_fire(@seams[index].at, sun, listener)
-  })
-
-  next = try waiting.max_by(index => @seams[index].strain)
+  next = try @pick(@overstrained(), sun, listener)
   edit weakest = @seams[next]
   weakest.strain = 0
   @reload_left = reload_time
   replace(edit weakest.at, somewhere_near(weakest.home, edit @luck))
+}
+
+// The indexes of the seams that only shade, the listener or the pistol can hold back.
+pub fn Starter.overstrained(self) -> List<Int> {
+  List
+    .filled_by(@seams.size, index => index)
+    .filter(index => @seams[index].strain >= breaking_strain)
+}
+
+// A pushed sun readies seams faster than the pistol can fire, so they have to take turns.
+pub fn Starter.pick(self, overstrained: [Int], sun: Sun, listener: Point) -> Int? {
+  overstrained
+    .filter(index => may_fire(@seams[index].at, sun, listener))
+    .max_by(index => @seams[index].strain)
 }
 
 fn may_fire(place: Point, sun: Sun, listener: Point) -> Bool {

@@ -8,10 +8,12 @@ import ./lake { Lake }
 import ./logbook
 import ./results { Results, Story }
 import ./sun { Sun }
+import ./tipster { Tipster }
 
 pub type Coverage {
   pub readonly scene: Lake,
   pub readonly desk: Results = Results(),
+  pub readonly tips: Tipster = Tipster(),
   archive: Darkroom = Darkroom(),
   opened_at: Int,
 }
@@ -46,13 +48,25 @@ spec fn is_from_the_past_of(negative: Lake, scene: Lake) -> Bool {
 
 pub fn Coverage.new(take scene: Lake) -> Coverage { Coverage { opened_at: scene.time, scene } }
 
-pub fn Coverage.set_thickness(edit self, to: Thickness) { @scene.thickness = to }
+pub fn Coverage.set_thickness(edit self, to: Thickness) {
+  if to != @scene.thickness { @tips.start_over(@scene.time) }
+  @scene.thickness = to
+}
 
-pub fn Coverage.push_sun(edit self, to: Sun) { @scene.sun = to }
+pub fn Coverage.push_sun(edit self, to: Sun) {
+  @tips.start_over(@scene.time)
+  @scene.sun = to
+}
 
-pub fn Coverage.hold_sun(edit self, is_held: Bool) { @scene.is_sun_held = is_held }
+pub fn Coverage.hold_sun(edit self, is_held: Bool) {
+  if is_held { @tips.start_over(@scene.time) }
+  @scene.is_sun_held = is_held
+}
 
-pub fn Coverage.call_listener(edit self, goal: Point) { @scene.call_listener(goal) }
+pub fn Coverage.call_listener(edit self, goal: Point) {
+  if course.nearest_on_course(goal) != @scene.listener.goal { @tips.start_over(@scene.time) }
+  @scene.call_listener(goal)
+}
 
 pub fn Coverage.evidence(self, story: Story) -> Evidence? {
   // Each story in the margin has a photo, with the winner at the listener and the loser short.
@@ -89,6 +103,7 @@ pub fn Coverage.tick(edit self) -> List<Arrival> {
 
   proof true_stories_have_no_family_upset(@desk, @scene.heard)
   if not arrivals.is_empty() { @archive.keep(@scene, @desk.stories) }
+  @tips.watch(@scene)
   arrivals
 }
 

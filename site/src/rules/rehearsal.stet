@@ -15,7 +15,7 @@ const longest_span = 500
 // Returns a time up to which the listener can be sent, at `sent_at` or any later millisecond, and
 // get the tip's upset. It's none if that doesn't work at `sent_at`.
 pub fn sure_until(lake: Lake, tip: Tip, sent_at: Int) -> Int? {
-  if not tip.is_upset() or tip.ping.time - sent_at > horizon { return none }
+  if not tip.is_upset() or tip.ping.time - lake.time > horizon { return none }
   if lake.is_sun_held or lake.listener.at != lake.listener.goal { return none }
   if course.nearest_on_course(tip.spot) != tip.spot { return none }
 

@@ -22,6 +22,7 @@ fn run_of(arrival: Arrival) -> Run {
   Run { start: Start { origin: arrival.origin, fired_at: arrival.fired_at }, time: arrival.time }
 }
 
+// Whether sending the listener to the tip's spot now gets just the two arrivals that it names.
 pub fn works_by_hand(scene: Lake, tip: Tip) -> Bool {
   heard = heard_by_hand(scene, tip.spot, tip.ping.time)
   [Runner.boom, Runner.ping].all(runner => {

@@ -148,7 +148,7 @@ test "on the most crowded lake, every arrival still has its own ink at the skate
 test "a finish photograph shows the two rivals by name, and no other wave" {
   var scene = Lake.at_sunrise(), desk = Results(), picture = Photo(), at_the_line = scene
   while desk.stories.is_empty() {
-    for arrival in scene.tick() { desk.record(arrival, 0) }
+    for arrival in scene.tick() { _ = desk.record(arrival, 0) }
     if scene.time == 4908 { at_the_line = scene }
   }
 

@@ -6,7 +6,7 @@ import ./plate { Area }
 fn calls(runner: Runner, milliseconds_later: Int) -> (Bool, Bool) {
   place = Point.in_meters(480, 260)
   var desk = Results(), picture = camera.blank_plate()
-  desk.record(
+  _ = desk.record(
     Arrival { runner, crack: 1, origin: place, finish_line: place, fired_at: 0, time: 0 },
     0,
   )

@@ -49,24 +49,34 @@ spec fn is_from_the_past_of(negative: Lake, scene: Lake) -> Bool {
 pub fn Coverage.new(take scene: Lake) -> Coverage { Coverage { opened_at: scene.time, scene } }
 
 pub fn Coverage.set_thickness(edit self, to: Thickness) {
-  if to != @scene.thickness { @tips.start_over(@scene.time) }
+  if to != @scene.thickness { @tips.call_off(:ice_changed, @scene.time) }
   @scene.thickness = to
 }
 
 pub fn Coverage.push_sun(edit self, to: Sun) {
-  @tips.start_over(@scene.time)
+  @tips.call_off(:sun_pushed, @scene.time)
   @scene.sun = to
 }
 
 pub fn Coverage.hold_sun(edit self, is_held: Bool) {
-  if is_held { @tips.start_over(@scene.time) }
+  if is_held { @tips.call_off(:sun_held, @scene.time) }
   @scene.is_sun_held = is_held
 }
 
 pub fn Coverage.call_listener(edit self, goal: Point) {
-  if course.nearest_on_course(goal) != @scene.listener.goal { @tips.start_over(@scene.time) }
+  if course.nearest_on_course(goal) != @scene.listener.goal {
+    @tips.call_off(:listener_sent, @scene.time)
+  }
+
   @scene.call_listener(goal)
 }
+
+pub fn Coverage.take_tip(edit self) {
+  tip = @tips.accept() else return
+  @scene.call_listener(tip.spot)
+}
+
+pub fn Coverage.switch_tips(edit self, is_on: Bool) { @tips.switch(is_on, @scene.time) }
 
 pub fn Coverage.evidence(self, story: Story) -> Evidence? {
   // Each story in the margin has a photo, with the winner at the listener and the loser short.
@@ -98,11 +108,12 @@ pub fn Coverage.tick(edit self) -> List<Arrival> {
       story.finish.first.time == @scene.time or @archive.has_negative_at(story.finish.first.time)
     }
 
-    @desk.record(arrival, @scene.sun.minute())
+    has_come_in = @desk.record(arrival, @scene.sun.minute(), taken: @tips.taken())
+    if has_come_in { @tips.celebrate(@scene.time) }
   }
 
   proof true_stories_have_no_family_upset(@desk, @scene.heard)
-  if not arrivals.is_empty() { @archive.keep(@scene, @desk.stories) }
+  if not arrivals.is_empty() { @archive.keep(@scene, @desk.in_margin()) }
   @tips.watch(@scene)
   arrivals
 }

@@ -1,3 +1,7 @@
+import ./rehearsal { lake_at, opening, tip_heard }
+import ./results { Score }
+import ./tipster { Status }
+
 fn Coverage.run_until(edit self, time: Int) {
   while @scene.time < time { _ = @tick() }
 }
@@ -15,4 +19,116 @@ test "a result has its photo even if the loser's crack fired after the winner ha
   expect (story.finish.first.time, story.finish.second.time) == (4160, 4336)
   photo = paper.evidence(story) else panic("the story has no photo")
   expect photo.lake.time == 4160 and photo.lake.cracks.map(crack => crack.number) == [1, 2, 3]
+}
+
+// The paper at 1 s, just as the reader takes "Boom by 0.060 s" at (460 m, 170 m).
+fn paper_with_tip_taken() -> Coverage {
+  scene = lake_at(1000)
+  tip = tip_heard(scene, Point.in_meters(460, 170), 8549, 8609)
+  var paper = Coverage { ..Coverage(scene), tips: tipster.offering(tip, scene.time) }
+  paper.take_tip()
+  paper
+}
+
+fn numbers(stories: [Story]) -> List<Int> { stories.map(story => story.number) }
+
+test "a taken tip is the only scoop, and stays in the margin with its photo" {
+  var paper = paper_with_tip_taken()
+  paper.run_until(opening + 8608)
+  expect paper.desk.score.scoops == 0 and paper.tips.taken() is not none
+  expect paper.desk.stories.last()?.finish.margin() == 174
+  paper.run_until(opening + 8609)
+  expect paper.desk.score.scoops == 1 and numbers(paper.desk.in_margin()) == [3, 2, 1]
+
+  paper.run_until(opening + 22_000)
+  expect paper.desk.score == Score { pings: 3, booms: 6, scoops: 1 }
+  expect numbers(paper.desk.in_margin()) == [9, 8, 7, 6, 5, 4, 3]
+  expect numbers(paper.desk.in_margin().filter(story => story.is_scoop)) == [3]
+
+  paper.run_until(opening + 120_000)
+  expect paper.evidence(paper.desk.in_margin()[6])?.lake.time == opening + 8549
+}
+
+test "the next scoop takes the last one's place in the margin" {
+  var paper = paper_with_tip_taken()
+  paper.run_until(opening + 22_000)
+  while paper.desk.score.scoops < 2 {
+    expect numbers(paper.desk.in_margin()).last() == 3
+    paper.take_tip()
+    _ = paper.tick()
+  }
+
+  expect paper.desk.in_margin() == paper.desk.stories and paper.desk.stories[0].is_scoop
+}
+
+test "a tip that's called off stays off, though the same upset comes" {
+  var paper = paper_with_tip_taken()
+
+  // The second is between the boom and the ping.
+  paper.run_until(opening + each(3000, 8608))
+  reason = each(tipster.Reason.all)
+  match reason {
+    :ice_changed => for thickness in [21, 20] { paper.set_thickness(thickness) }
+    :listener_sent => for y in [171, 170] { paper.call_listener(Point.in_meters(460, y)) }
+    :sun_pushed => paper.push_sun(paper.scene.sun)
+    :sun_held => for is_held in [true, false] { paper.hold_sun(is_held) }
+    :switched_off => paper.switch_tips(false)
+  }
+
+  paper.run_until(paper.scene.time + 3999)
+  expect paper.tips.status == Status.called_off(reason)
+  paper.switch_tips(true)
+  paper.run_until(opening + 13_000)
+  expect paper.desk.stories.any(story => story.finish.margin() == 60 and story.number == 3)
+  expect paper.desk.score.scoops == 0 and not paper.desk.in_margin().any(story => story.is_scoop)
+}
+
+test "a touch that changes nothing doesn't call a tip off" {
+  var paper = paper_with_tip_taken()
+  paper.run_until(opening + 3000)
+  paper.set_thickness(20)
+  paper.hold_sun(false)
+  paper.call_listener(Point.in_meters(460, 170))
+  paper.switch_tips(true)
+  paper.take_tip()
+  paper.run_until(opening + 8609)
+  expect paper.desk.score.scoops == 1
+}
+
+// Moves on to the last millisecond of the offer.
+fn Coverage.dither(edit self) {
+  var ahead = copy self
+  while ahead.tips.offer() is not none { _ = ahead.tick() }
+  @run_until(ahead.scene.time - 1)
+}
+
+fn plain(stories: [Story]) -> List<Story> {
+  stories.map(story => Story { ..story, is_scoop: false })
+}
+
+test "for ten minutes, each tip comes in, whether it's taken first thing or last, and fixes no race" {
+  set_time_limit(3m)
+  var paper = Coverage(Lake.at_sunrise()), by_hand = Coverage(Lake.at_sunrise()), fallen_due = 0
+  by_hand.switch_tips(false)
+  while paper.scene.time < opening + 600_000 {
+    expect paper.tick() == by_hand.tick() and paper.desk.score.scoops == fallen_due
+    tip = paper.tips.offer() else continue
+    if fallen_due % 2 == 1 { paper.dither() }
+    by_hand.run_until(paper.scene.time)
+    paper.take_tip()
+    by_hand.call_listener(tip.spot)
+    while paper.scene.time < tip.ping.time {
+      expect paper.tips.taken() == tip and paper.desk.score.scoops == fallen_due
+      expect paper.tick() == by_hand.tick() and by_hand.tips.offer() is none
+    }
+
+    fallen_due += 1
+    finish = paper.desk.latest_scoop?.finish else panic("there's no scoop")
+    expect (finish.winner(), finish.margin(), finish.first.time)
+      == (some(:boom), tip.margin(), tip.boom.time)
+    expect paper.scene.cracks == by_hand.scene.cracks
+    expect plain(paper.desk.stories) == by_hand.desk.stories
+  }
+
+  expect fallen_due > 30 and by_hand.desk.score == Score { ..paper.desk.score, scoops: 0 }
 }

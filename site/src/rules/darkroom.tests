@@ -14,7 +14,7 @@ test "each story's negative has the winner at the listener and the loser short, 
     if time % 1700 == 0 { scene.call_listener(Point.in_meters(time % 930, time % 530)) }
     arrivals = scene.tick()
     if arrivals.is_empty() { continue }
-    for arrival in arrivals { desk.record(arrival, 0) }
+    for arrival in arrivals { _ = desk.record(arrival, 0) }
     darkroom.keep(scene, desk.stories)
     for story in desk.stories {
       evidence = darkroom.evidence(story) else panic("a story has no negative")

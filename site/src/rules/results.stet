@@ -1,14 +1,16 @@
 // The sports desk's record of the meeting: the latest times, the close results and the score.
 import ./ice { Runner }
 import ./judge { Arrival, Judge, Pair, PhotoFinish, pairs_completed, widest_margin }
+import ./tip { Tip }
 
 // The margin has room for this many stories.
 pub const most_stories = 6
 
 // `minute` is the time of day by the sun.
-pub data Story { key number: Int, minute: Int, finish: PhotoFinish }
+pub data Story { key number: Int, minute: Int, finish: PhotoFinish, is_scoop: Bool = false }
 
-pub data Score { pings: Int = 0, booms: Int = 0, dead_heats: Int = 0 }
+// Each scoop is also one of the booms.
+pub data Score { pings: Int = 0, booms: Int = 0, dead_heats: Int = 0, scoops: Int = 0 }
 
 pub fn Score.total(self) -> Int { @pings + @booms + @dead_heats }
 
@@ -16,6 +18,7 @@ pub type Results {
   pub readonly score: Score = Score {},
   // The newest comes first.
   pub readonly stories: List<Story> = [],
+  pub readonly latest_scoop: Story? = none,
   judge: Judge = Judge(),
   latest_ping: Arrival? = none,
   latest_boom: Arrival? = none,
@@ -73,7 +76,17 @@ pub fn Results.latest(self, runner: Runner) -> Arrival? {
   }
 }
 
-pub fn Results.record(edit self, arrival: Arrival, minute: Int) {
+// The latest six stories, and then the latest scoop if it's older than those.
+pub fn Results.in_margin(self) -> List<Story> {
+  if @latest_scoop is some(scoop) and not @stories.has(scoop) {
+    @stories + [scoop]
+  } else {
+    @stories
+  }
+}
+
+// `taken` is the tip that's running, if there is one. Returns whether it has just come in.
+pub fn Results.record(edit self, arrival: Arrival, minute: Int, taken: Tip? = none) -> Bool {
   proved require every earlier in @heard { earlier.time <= arrival.time }
 
   claim @heard == old @heard + [arrival]
@@ -95,6 +108,7 @@ pub fn Results.record(edit self, arrival: Arrival, minute: Int) {
   finishes = @judge.record(arrival)
   spec pairs = finishes.map(finish => finish.pair())
   prove pairs == pairs_completed(@heard, arrival)
+  scoop_at = finishes.find_where(finish => taken is some(tip) and tip.is_met_by(finish))
   for done, finish in finishes {
     invariant @score.counts(close_pairs(@heard) + pairs[..done])
     invariant are_latest(@stories, close_pairs(@heard) + pairs[..done])
@@ -107,11 +121,15 @@ pub fn Results.record(edit self, arrival: Arrival, minute: Int) {
       edit @stories,
       finish,
       minute,
+      done == scoop_at,
       proof_only(close_pairs(@heard) + pairs[..done]),
     )
+
+    if done == scoop_at { @latest_scoop = @stories[0] }
   }
 
   @heard = proof_only(@heard + [arrival])
+  scoop_at is not none
 }
 
 // `earlier` has the pairs that have been published already, and is only for the proof.
@@ -120,6 +138,7 @@ fn publish(
   edit stories: List<Story>,
   finish: PhotoFinish,
   minute: Int,
+  is_scoop: Bool,
   earlier: ProofOnly<List<Pair>>,
 ) {
   proved require score.counts(earlier) and are_latest(stories, earlier)
@@ -138,7 +157,8 @@ fn publish(
     none => score.dead_heats += 1
   }
 
-  stories.insert(0, Story { number: score.total(), minute, finish })
+  if is_scoop { score.scoops += 1 }
+  stories.insert(0, Story { number: score.total(), minute, finish, is_scoop })
   stories.truncate(most_stories)
 }
 

@@ -1,7 +1,7 @@
 // A racing tip: a spot on the ice, and the upset that the listener will get there.
 import ./course { Point, distance, whole_meters }
 import ./ice { Runner }
-import ./judge { widest_margin }
+import ./judge { Arrival, PhotoFinish, widest_margin }
 
 // Both waves arrive within this many milliseconds.
 pub const horizon = 10_000
@@ -28,6 +28,15 @@ fn Tip.meters(self, runner: Runner) -> Int {
 
 pub fn Tip.is_upset(self) -> Bool {
   0 < @margin() <= widest_margin and 2 * @meters(:ping) >= 3 * @meters(:boom)
+}
+
+pub fn Tip.foretells(self, arrival: Arrival) -> Bool {
+  start = Start { origin: arrival.origin, fired_at: arrival.fired_at }
+  @run(arrival.runner) == Run { start, time: arrival.time } and arrival.finish_line == @spot
+}
+
+pub fn Tip.is_met_by(self, finish: PhotoFinish) -> Bool {
+  @foretells(finish.first) and @foretells(finish.second)
 }
 
 test "an upset is a photo finish that the boom wins, by the printed meters" {

@@ -16,12 +16,19 @@ const longest_study = 1000
 // The gap after an offer, so that a late press doesn't take the next one unread.
 const breather = 400
 
+// The news of a taken tip's end has the line to itself for this long.
+const reading_time = 4000
+
 // The tip works if it's taken at any time up to `sure_until`.
 pub data Prospect { tip: Tip, sure_until: Int }
 
-pub type Status = studying | offering(Prospect)
+pub type Reason = listener_sent | sun_pushed | sun_held | ice_changed | switched_off
+
+// The last two stand until the next offer.
+pub type Status = studying | offering(Prospect) | taken(Tip) | came_in(Tip) | called_off(Reason)
 
 pub type Tipster {
+  pub readonly is_on: Bool = true,
   pub readonly status: Status = :studying,
   // One that's still being rehearsed.
   prospect: Prospect? = none,
@@ -34,25 +41,59 @@ pub fn Tipster.offer(self) -> Tip? {
   if @status is :offering(prospect) { prospect.tip } else { none }
 }
 
-// The reader has changed the race, so nothing that was worked out can be trusted.
-pub fn Tipster.start_over(edit self, time: Int) {
-  @status = :studying
+pub fn Tipster.taken(self) -> Tip? {
+  if @status is :taken(tip) { tip } else { none }
+}
+
+// Takes the tip that's on offer, and returns it.
+pub fn Tipster.accept(edit self) -> Tip? {
+  tip = try @offer()
+  @status = :taken(tip)
+  tip
+}
+
+pub fn Tipster.celebrate(edit self, time: Int) {
+  tip = @taken() else return
+  @status = :came_in(tip)
+  @next_study = time + reading_time
+}
+
+// Drops whatever has been taken, offered or worked out.
+pub fn Tipster.call_off(edit self, reason: Reason, time: Int) {
   @prospect = none
-  @next_study = time + breather
+  @next_study = max(@next_study, time + if @status is :taken(_) { reading_time } else { breather })
+  match @status {
+    :taken(_) => @status = :called_off(reason)
+    :offering(_) => @status = :studying
+    else => {}
+  }
+}
+
+pub fn Tipster.switch(edit self, is_on: Bool, time: Int) {
+  if is_on == @is_on { return }
+
+  // Older news goes, so that the line agrees with the switch.
+  if @status is not :taken(_) { @status = :studying }
+  @call_off(:switched_off, time)
+  @is_on = is_on
+  if is_on { @next_study = time }
 }
 
 // Catches up with a lake that has moved on by a millisecond.
 pub fn Tipster.watch(edit self, lake: Lake) {
   match @status {
     :offering(prospect) => if lake.time > prospect.sure_until { @renew(lake, prospect.tip) }
-    :studying => if lake.time >= @next_study { @study(lake) }
+    :taken(_) => {}
+    else => if @is_on and lake.time >= @next_study { @study(lake) }
   }
 }
 
 fn Tipster.renew(edit self, lake: Lake, tip: Tip) {
-  match rehearsal.sure_until(lake, tip, lake.time) {
-    some(sure_until) => @status = :offering(Prospect { tip, sure_until })
-    none => @start_over(lake.time)
+  if rehearsal.sure_until(lake, tip, lake.time) is some(sure_until) {
+    @status = :offering(Prospect { tip, sure_until })
+  } else {
+    @status = :studying
+    @next_study = lake.time + breather
   }
 }
 

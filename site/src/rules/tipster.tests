@@ -20,13 +20,13 @@ fn Coverage.run_for(edit self, milliseconds: Int) {
   for _ in 0..milliseconds { _ = @tick() }
 }
 
-fn Coverage.next_offer(edit self) -> Tip {
-  for _ in 0..20_000 {
+fn Coverage.next_offer(edit self, within: Int = 20_000) -> Tip {
+  for _ in 0..within {
     if @tips.offer() is some(tip) { return tip }
     _ = @tick()
   }
 
-  panic("no tip came in 20 s")
+  panic("no tip came")
 }
 
 // The ticket's terms for a tip, worked out afresh.
@@ -91,7 +91,9 @@ test "whatever the reader has moved, a tip comes, and it works for just as long 
 
   // A move that changes nothing leaves an old offer standing.
   paper.push_sun(paper.scene.sun)
-  tip = paper.next_offer()
+
+  // Thick ice under a low sun cracks too seldom to make an upset in every 20 s.
+  tip = paper.next_offer(within: 120_000)
   var last_on_offer = paper.scene, life = 0
   while paper.tips.offer() == tip {
     if life % 401 == Int(phase) or life == 0 { expect_true_tip(paper.scene, tip) }

@@ -203,7 +203,9 @@ button {
 }
 
 .score {
+  flex-wrap: wrap;
   justify-content: space-evenly;
+  column-gap: 0.4rem;
   font-size: 1.1rem;
   text-transform: uppercase;
 }
@@ -211,6 +213,67 @@ button {
 .score b {
   font-size: 2.1rem;
   font-weight: 700;
+}
+
+.tip {
+  display: grid;
+  grid-template-columns: 1fr auto auto;
+  align-items: center;
+  gap: 0.3rem 0.5rem;
+  margin-bottom: 0.6rem;
+  padding: 0.4rem 0.5rem;
+  border: 3px double;
+  font-size: 0.95rem;
+  line-height: 1.3;
+}
+
+.tip [aria-live] {
+  grid-column: 1 / -1;
+}
+
+/* The words have a line to themselves, so that no news of a tip can move what's below. */
+.tip b {
+  display: block;
+}
+
+.tip b,
+.tip label,
+.tip [role="timer"],
+.scoop-label {
+  font-family: var(--font-heading);
+  font-weight: 700;
+}
+
+.tip b,
+.tip label,
+.scoop-label {
+  text-transform: uppercase;
+}
+
+.tip [role="timer"] {
+  white-space: nowrap;
+}
+
+.tip button {
+  padding-inline: 0.6rem;
+}
+
+.tip button[aria-disabled="false"],
+.tip.scoop b,
+.scoop-label {
+  background: var(--ink);
+  color: var(--paper);
+}
+
+.tip.scoop b,
+.scoop-label {
+  width: fit-content;
+  padding-inline: 0.4rem;
+  letter-spacing: 0.1em;
+}
+
+.scoop-label {
+  margin-bottom: 0.3rem;
 }
 
 .margin h3 {
@@ -340,7 +403,7 @@ button {
 
 @media (max-width: 60rem) {
   .paper {
-    grid-template-columns: minmax(0, 1fr);
+    grid-template: none / minmax(0, 1fr);
     padding-inline: 0.6rem;
   }
 
@@ -350,15 +413,48 @@ button {
     margin-inline: auto;
   }
 
+  /* The margin goes below, but the tip stays with the photograph. */
+  .photograph,
   .margin {
-    grid-area: auto;
-    padding: 0.5rem 0 0;
-    box-shadow: none;
+    display: contents;
+  }
+
+  .tip {
+    grid-row: 3;
+    margin-block: 0.5rem 0;
+  }
+
+  .margin > header {
+    padding-top: 0.5rem;
   }
 
   .stories {
     display: grid;
     grid-template-columns: repeat(auto-fill, minmax(17rem, 1fr));
     column-gap: 1.25rem;
+  }
+}
+
+/* A phone on its side has no room under the photograph, so the tip stands beside it. */
+@media (max-width: 60rem) and (min-aspect-ratio: 17 / 10) {
+  .paper {
+    grid-template-columns: 120vh minmax(0, 1fr);
+  }
+
+  .paper > *,
+  .photograph > *,
+  .margin > * {
+    grid-column: 1 / -1;
+  }
+
+  #lake {
+    grid-column: 1;
+  }
+
+  .tip {
+    grid-area: 2 / 2;
+    grid-template: 1fr 1lh auto auto / minmax(0, 1fr);
+    align-items: start;
+    margin: 0;
   }
 }

@@ -18,7 +18,7 @@ test "on a phone the paper fits, and a finger calls the listener to the right pl
   tab.set_frame_rate(10)
   wait(3500ms)
   expect tab.count(css(".margin article")) == 1
-  expect not tab.overflows_horizontally(css("html, h1, .controls, .margin, .column"))
+  expect not tab.overflows_horizontally(css("html, h1, .controls, .margin > *, .column"))
 
   picture = tab.bounding_box(css("#lake"))
   tab.finger_down(css("#lake"), 0.85 * picture.width, 0.63 * picture.height)

@@ -28,6 +28,12 @@ pub view Column() {
         "and works. Slow motion helps."
       </p>
       <p>
+        <b>"Our tipster"</b>
+        " rings a spot where a nearby Boom is about to upset a distant Ping, and is never wrong. "
+        "Press the ring or “Take the tip”, and the result is your scoop. But send the listener "
+        "elsewhere, touch the sun or change the ice, and the tip is off. Purists may switch off Tips."
+      </p>
+      <p>
         <b>"The going."</b>
         " Thick ice is a faster track, and thin ice cracks more often. Its edge shows along the "
         "near shore. Sudden sunshine on cold ice can set off a whole volley."

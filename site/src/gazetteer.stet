@@ -21,10 +21,17 @@ pub fn seconds(milliseconds: Int) -> Text {
   "{milliseconds / 1000}.{(milliseconds % 1000).zero_pad(3)} s"
 }
 
+// It rounds up, so that it shows zero only once the time has come.
+pub fn countdown(milliseconds: Int) -> Text {
+  tenths = max(milliseconds, 0).ceil_div(100)
+  "{tenths / 10}.{tenths % 10} s"
+}
+
 pub fn meters(millimeters: Int) -> Text { "{whole_meters(millimeters)} m" }
 
 expect place(Point.in_meters(150, 60)) == "Three Pines"
 expect place(Point.in_meters(1000, 1000)) == "Mitten Cove"
 expect [clock(545), clock(720), clock(940)] == ["9:05 a.m.", "12:00 p.m.", "3:40 p.m."]
 expect [seconds(7), seconds(12_340)] == ["0.007 s", "12.340 s"]
+expect [9901, 100, 1, 0, -199].map(countdown) == ["10.0 s", "0.1 s", "0.1 s", "0.0 s", "0.0 s"]
 expect [meters(99_499), meters(99_500)] == ["99 m", "100 m"]

@@ -7,12 +7,14 @@ import ./press { Press }
 import ./rules/judge { PhotoFinish }
 import ./rules/results { Story }
 import ./sportswriting
+import ./tip_line { TipLine }
 
 pub view Margin() {
   <aside class="margin" aria-label="Results">
     <Scoreboard/>
+    <TipLine/>
     <div class="stories" tabindex="-1">
-      for story in meeting.desk.stories { <Article story={story}/> }
+      for story in meeting.desk.in_margin() { <Article story={story}/> }
     </div>
     if meeting.desk.stories.is_empty() {
       <div class="waiting">
@@ -38,6 +40,10 @@ view Scoreboard() {
         " "
         <span>"Ties " <b>"{@score.dead_heats}"</b></span>
       }
+      if @score.scoops > 0 {
+        " "
+        <span>"Scoops " <b>"{@score.scoops}"</b></span>
+      }
     </p>
   </header>
 }
@@ -55,6 +61,7 @@ view Article(story: Story) {
   }
 
   <article>
+    if story.is_scoop { <p class="scoop-label">"Scoop"</p> }
     <h3>{sportswriting.headline(story)}</h3>
     <canvas
       role="img"

@@ -21,6 +21,7 @@ pub table Pace | label: Str | rate: F64 {
 var paper = Coverage(Lake.at_sunrise())
 pub live scene = @paper.scene
 pub live desk = @paper.desk
+pub live tips = @paper.tips
 
 pub var pace: Pace = if Window.matches_media("(prefers-reduced-motion: reduce)") {
   :paused
@@ -65,6 +66,14 @@ pub fn call_listener(goal: Point) {
   close_inquiry()
   @paper.call_listener(goal)
 }
+
+pub live can_take_tip = @inquiry is none and @tips.offer() is not none
+
+pub fn take_tip() {
+  if @can_take_tip { @paper.take_tip() }
+}
+
+pub fn switch_tips(is_on: Bool) { @paper.switch_tips(is_on) }
 
 task race {
   run while @inquiry is none and @pace != :paused

@@ -19,6 +19,8 @@ pub fn press_at(tab: BrowserTab, x: F64, y: F64) {
 
 pub fn dateline(tab: BrowserTab) -> Text { tab.texts(css("figcaption strong"))[0] }
 
+pub fn tip_line(tab: BrowserTab) -> Text { tab.texts(css(".tip [aria-live]"))[0] }
+
 // How much of the paper is inked in one cell of a canvas's screen, from 0 to 100.
 pub fn ink_at(tab: BrowserTab, canvas: Str, x: F64, y: F64) -> Int {
   var ink = 0

@@ -45,6 +45,11 @@ pub fn Tipster.taken(self) -> Tip? {
   if @status is :taken(tip) { tip } else { none }
 }
 
+// The tip that has a mark and a countdown.
+pub fn Tipster.marked(self) -> Tip? {
+  if @status is :taken(tip) { tip } else { @offer() }
+}
+
 // Takes the tip that's on offer, and returns it.
 pub fn Tipster.accept(edit self) -> Tip? {
   tip = try @offer()

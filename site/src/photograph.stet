@@ -20,7 +20,14 @@ const fine_key_step = meter
 var grips = Map<Int, Grip>()
 
 // The picture stays the same until one of these changes.
-type Subject { time: Int, sun: Sun, thickness: Thickness, goal: Point, story_on_show: Int? }
+type Subject {
+  time: Int,
+  sun: Sun,
+  thickness: Thickness,
+  goal: Point,
+  tipped: Point?,
+  story_on_show: Int?,
+}
 
 fn current_subject() -> Subject {
   Subject {
@@ -28,6 +35,7 @@ fn current_subject() -> Subject {
     sun: meeting.scene.sun,
     thickness: meeting.scene.thickness,
     goal: meeting.scene.listener.goal,
+    tipped: meeting.tips.marked()?.spot,
     story_on_show: meeting.inquiry?.story.number,
   }
 }
@@ -41,7 +49,7 @@ fn keep_printing(canvas: HTMLCanvasElement) {
     if subject != exposed {
       match meeting.inquiry {
         some(evidence) => picture.expose_finish(evidence)
-        none => picture.expose(meeting.scene, meeting.desk)
+        none => picture.expose(meeting.scene, meeting.desk, tipped: subject.tipped)
       }
 
       exposed = subject
@@ -66,6 +74,14 @@ fn grab(event: PointerEvent) {
   }
 
   (x, y) = place_in_picture(event)
+  if meeting.tips.marked() is some(tip)
+      and aim.is_on_mark(meeting.scene, tip.spot, x, y, camera.width / event.width) {
+    // No pointer is left holding the listener, since its wobble would call the tip off.
+    @grips.retain((_, other) => other.handle != :listener)
+    meeting.take_tip()
+    return
+  }
+
   grip = aim.grip_at(meeting.scene, x, y)
   @grips.retain((_, other) => other.handle != grip.handle)
   @grips[event.id] = grip

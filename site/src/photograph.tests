@@ -1,5 +1,5 @@
-import test_tabs { BrowserTab, TestColor, wait }
-import ./reader { dateline, ink_at, lake_canvas, open_paper, press_at }
+import test_tabs { BrowserTab, TestColor, css, role, wait }
+import ./reader { dateline, ink_at, lake_canvas, open_paper, press_at, tip_line }
 
 with test_tabs
 
@@ -105,4 +105,84 @@ test "an arrow with Alt is left to the browser" {
   for _ in 0..9 { tab.press_in(lake_canvas(), "alt+right") }
   wait(400ms)
   expect dateline(tab).starts_with("Pike Deep")
+}
+
+// The first tip's spot is at (622, 249). This looks for its ring, clear of the listener and the
+// trees.
+fn has_mark(tab: BrowserTab) -> Bool {
+  wait(200ms)
+  [(579.0, 255.0), (622.0, 292.0), (665.0, 255.0)].all(((x, y)) => {
+    ink_at(tab, lake_canvas(), x, y) > 75
+  })
+}
+
+test "the mark shows while its tip is offered or taken, but not in a photo or with Tips off" {
+  set_time_limit(2m)
+  tab = open_paper()
+  wait(3500ms)
+  tab.click("Pause")
+  expect has_mark(tab)
+
+  // A press where the mark was only puts the photo away.
+  tab.click("See photo 1")
+  expect not has_mark(tab)
+  press_at(tab, 622.0, 249.0)
+  tab.pointer_up()
+  expect has_mark(tab) and tip_line(tab).starts_with("Hot tip")
+
+  if each(true, false) {
+    press_at(tab, 622.0, 249.0)
+    tab.pointer_up()
+    tab.click("Live")
+    wait(1s)
+    tab.click("Pause")
+    expect has_mark(tab) and tip_line(tab).starts_with("Tip taken")
+  }
+
+  tab.click("Tips")
+  expect not has_mark(tab)
+}
+
+test "on a phone, a wobbly press beside the mark takes the tip, and only the race can call it off" {
+  set_time_limit(4m)
+  tab = open_paper()
+  tab.resize(390, 800)
+  wait(3500ms)
+  tab.click("Pause")
+  scale = tab.bounding_box(lake_canvas()).width / 960.0
+  (x, y) = (622.0 * scale + 15.0, 249.0 * scale)
+  tab.finger_down(lake_canvas(), x, y)
+  tab.finger_move(lake_canvas(), x + 3.0, y)
+  tab.finger_up()
+  wait(1s)
+  expect tip_line(tab).starts_with("Tip taken") and dateline(tab).starts_with("Pike Deep")
+
+  for control in ["Slow", "Sound", "See photo 1", "See photo 1"] { tab.click(control) }
+  wait(24500ms)
+  expect tip_line(tab).starts_with("Scoop!") and tab.texts(role(:status))[0].ends_with("Scoops 1")
+  expect tab.texts(css(".scoop-label ~ .byline .verdict b")) == ["Boom by 0.168 s"]
+}
+
+test "a taken tip survives a second press on its mark, but the listener can still be dragged off" {
+  set_time_limit(2m)
+  tab = open_paper()
+  wait(1s)
+
+  // One finger is resting on the listener as another takes the tip.
+  tab.finger_down(lake_canvas(), 400.0, 380.0, finger: 1)
+  tab.finger_down(lake_canvas(), 660.0, 270.0, finger: 2)
+  tab.finger_move(lake_canvas(), 403.0, 380.0, finger: 1)
+  tab.cancel_touch()
+  wait(1s)
+  for y in [280.0, 220.0] {
+    press_at(tab, 622.0, y)
+    tab.pointer_up()
+    expect tip_line(tab).starts_with("Tip taken")
+  }
+
+  press_at(tab, 622.0, 220.0)
+  tab.point_at(lake_canvas(), 622.0, 400.0)
+  wait(500ms)
+  expect tip_line(tab) == "Called off The listener was sent elsewhere."
+  expect dateline(tab).starts_with("the Long Acre") and not has_mark(tab)
 }

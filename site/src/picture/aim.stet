@@ -1,9 +1,14 @@
 // What a press on the photograph takes hold of.
+import ../rules/course { Point }
 import ../rules/lake { Lake }
 import ./camera
 import ./light
 import ./plate { length }
 import ./skater
+import ./tip_mark
+
+// However small the picture, a tip's mark takes a press this many pixels to each side.
+const finger_reach = 23.0
 
 pub type Handle = sun | listener
 
@@ -12,8 +17,8 @@ pub data Grip { handle: Handle, offset_x: F64 = 0.0, offset_y: F64 = 0.0 }
 
 // A press on the open sky fetches the sun, and one on the open ice calls the listener.
 pub fn grip_at(lake: Lake, x: F64, y: F64) -> Grip {
-  (skate_x, skate_y) = camera.project(lake.listener.at)
-  if (x - skate_x).abs() <= 34.0 and 0.0 <= skate_y - y <= skater.height {
+  if is_on_listener(lake, x, y) {
+    (skate_x, skate_y) = camera.project(lake.listener.at)
     return Grip { handle: :listener, offset_x: skate_x - x, offset_y: skate_y - y }
   }
 
@@ -23,4 +28,17 @@ pub fn grip_at(lake: Lake, x: F64, y: F64) -> Grip {
   }
 
   Grip { handle: if y < camera.horizon { :sun } else { :listener } }
+}
+
+fn is_on_listener(lake: Lake, x: F64, y: F64) -> Bool {
+  (skate_x, skate_y) = camera.project(lake.listener.at)
+  (x - skate_x).abs() <= 34.0 and 0.0 <= skate_y - y <= skater.height
+}
+
+// `pixel` is the size of one of the screen's, in the picture. The listener is in front of the mark.
+pub fn is_on_mark(lake: Lake, spot: Point, x: F64, y: F64, pixel: F64) -> Bool {
+  (mark_x, mark_y) = camera.project(spot)
+  (across, down) = ((x - mark_x).abs(), (y - mark_y).abs())
+  (length(across, down) <= tip_mark.radius or max(across, down) <= finger_reach * pixel)
+    and not is_on_listener(lake, x, y)
 }

@@ -1,4 +1,5 @@
 // Composes the photograph of the lake, from back to front.
+import ../rules/course { Point }
 import ../rules/darkroom { Evidence }
 import ../rules/lake { Lake }
 import ../rules/results { Results }
@@ -10,20 +11,25 @@ import ./plate { Plate }
 import ./scars
 import ./shore { Shore }
 import ./skater
+import ./tip_mark
 import ./waves
 
 pub type Photo { pub readonly plate: Plate, land: Shore }
 
 pub fn Photo.new() -> Photo { Photo { plate: camera.blank_plate(), land: Shore() } }
 
-pub fn Photo.expose(edit self, lake: Lake, results: Results) {
+pub fn Photo.expose(edit self, lake: Lake, results: Results, tipped: Point? = none) {
   @paint_light(lake.sun)
   waves.paint(edit @plate, lake.cracks, (_, _) => true)
   for place in lake.about_to_crack() { scars.paint_warning(edit @plate, place, lake.time) }
 
   for crack in lake.cracks { scars.paint_scar(edit @plate, crack) }
   @land.lay_over(edit @plate, lake.sun, lake.thickness)
-  scars.paint_bursts(edit @plate, lake.cracks, lake.listener.at)
+  scars.paint_clear_of(lake.listener.at, edit @plate, (edit dots) => {
+    for crack in lake.cracks { scars.paint_burst(edit dots, crack) }
+    if tipped is some(spot) { tip_mark.paint(edit dots, spot) }
+  })
+
   skater.paint(edit @plate, lake.listener, results, lake.time)
 }
 

@@ -391,3 +391,35 @@ test "each centimeter of ice adds ink to a photograph, and takes nothing from th
     expect added > 5.0
   }
 }
+
+test "on a crowded lake, a tip's mark is a black ring between white ones, and hides no arrival" {
+  set_time_limit(3m)
+  var paper = Coverage(Lake(1, Sun.above(0), 10, Point.in_meters(400, 300)))
+  var picture = Photo(), luck = random.new(1), seen = 0
+  for time in 0..20_000 {
+    if time % 500 == 0 { paper.push_sun(Sun.above(luck.below(960 * meter))) }
+    for arrival in paper.tick() {
+      // The listener is on the mark, or crossing its ring.
+      spot = Point.in_meters(400 + 20 * (seen % 4), 300)
+      picture.expose(lake.without_crack(paper.scene, arrival.crack), paper.desk, tipped: spot)
+      background = picture.plate
+      picture.expose(paper.scene, paper.desk, tipped: spot)
+      expect trace_of(arrival, picture.plate, background).inked_on_crest >= 3
+
+      picture.expose(paper.scene, paper.desk, tipped: Point.in_meters(700, 300))
+      for step in 0..24 {
+        (across, down) = ((0.26 * F64(step)).cos(), (0.26 * F64(step)).sin())
+        expect picture.plate.tone_at(700.0 + 43.0 * across, 424.0 + 43.0 * down) > 0.9
+      }
+
+      for side in [-1.0, 1.0] {
+        expect picture.plate.tone_at(700.0, 424.0 + 27.0 * side) < 0.1
+        expect picture.plate.tone_at(700.0, 424.0 + 53.0 * side) < 0.1
+      }
+
+      seen += 1
+    }
+  }
+
+  expect seen > 40
+}

@@ -40,8 +40,8 @@ pub fn paint_scar(edit plate: Plate, crack: Crack) {
   }
 }
 
-// The bursts fade out around the listener's skate, so that they can't hide a finish.
-pub fn paint_bursts(edit plate: Plate, cracks: [Crack], finish_line: Point) {
+// Whatever is painted fades out around the listener's skate, so that it can't hide a finish.
+pub fn paint_clear_of(finish_line: Point, edit plate: Plate, paint: fn(edit Plate)) {
   (skate_x, skate_y) = camera.project(finish_line)
   clearing = Area.around(skate_x, skate_y, clearing_radius, clearing_radius)
   var beneath = Deque<F64>()
@@ -50,7 +50,7 @@ pub fn paint_bursts(edit plate: Plate, cracks: [Crack], finish_line: Point) {
     tone
   })
 
-  for crack in cracks { paint_burst(edit plate, crack) }
+  paint(edit plate)
   plate.shade(clearing, (x, y, tone) => {
     ice = beneath.pop_front() else panic("an area has the same dots each time")
     mix(ice, tone, ramp(length(x - skate_x, y - skate_y), clearing_radius - 10.0, clearing_radius))
@@ -58,7 +58,7 @@ pub fn paint_bursts(edit plate: Plate, cracks: [Crack], finish_line: Point) {
 }
 
 // Sparks fly up from the crack, under a puff of the pistol's smoke.
-fn paint_burst(edit plate: Plate, crack: Crack) {
+pub fn paint_burst(edit plate: Plate, crack: Crack) {
   if crack.age >= burst_time { return }
   spread = (F64(crack.age) / F64(burst_time)).sqrt()
   left = ramp(spread, 1.0, 0.6)

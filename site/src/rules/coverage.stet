@@ -24,6 +24,7 @@ pub type Coverage {
   claim has_no_family_upset(@desk.stories)
   // There's a true negative of each winner, and of each arrival that may yet turn out to be one.
   claim every story in @desk.stories { @archive.has_negative_at(story.finish.first.time) }
+  claim if @desk.latest_scoop is some(scoop) { @archive.has_negative_at(scoop.finish.first.time) }
   claim every arrival in @desk.heard {
     if @scene.time - arrival.time <= widest_margin { @archive.has_negative_at(arrival.time) }
   }
@@ -46,6 +47,18 @@ spec fn is_from_the_past_of(negative: Lake, scene: Lake) -> Bool {
     }
 }
 
+spec fn sent_by_hand(scene: Lake, goal: Point) -> Lake {
+  var sent = scene
+  sent.call_listener(goal)
+  sent
+}
+
+spec fn ticked_alone(scene: Lake) -> Lake {
+  var later = scene
+  _ = later.tick()
+  later
+}
+
 pub fn Coverage.new(take scene: Lake) -> Coverage { Coverage { opened_at: scene.time, scene } }
 
 pub fn Coverage.set_thickness(edit self, to: Thickness) {
@@ -64,6 +77,8 @@ pub fn Coverage.hold_sun(edit self, is_held: Bool) {
 }
 
 pub fn Coverage.call_listener(edit self, goal: Point) {
+  claim identical(@scene, sent_by_hand(old @scene, goal)) and identical(@desk, old @desk)
+
   if course.nearest_on_course(goal) != @scene.listener.goal {
     @tips.call_off(:listener_sent, @scene.time)
   }
@@ -72,17 +87,28 @@ pub fn Coverage.call_listener(edit self, goal: Point) {
 }
 
 pub fn Coverage.take_tip(edit self) {
+  // To the lake, this is just like sending the listener by hand.
+  claim identical(@desk, old @desk) and @tips.taken() == (old @tips).marked()
+  claim match (old @tips).offer() {
+    some(offered) => identical(@scene, sent_by_hand(old @scene, offered.spot))
+    none => identical(@scene, old @scene)
+  }
+
   tip = @tips.accept() else return
   @scene.call_listener(tip.spot)
 }
 
-pub fn Coverage.switch_tips(edit self, is_on: Bool) { @tips.switch(is_on, @scene.time) }
+pub fn Coverage.switch_tips(edit self, is_on: Bool) {
+  claim identical(@scene, old @scene) and identical(@desk, old @desk)
+
+  @tips.switch(is_on, @scene.time)
+}
 
 pub fn Coverage.evidence(self, story: Story) -> Evidence? {
   // Each story in the margin has a photo, with the winner at the listener and the loser short.
   spec winner = story.finish.first
   spec rival = story.finish.second
-  claim if @desk.stories.has(story) {
+  claim if @desk.stories.has(story) or story == @desk.latest_scoop {
     result is some(photo)
       and photo.story == story
       and photo.lake.shows(winner)
@@ -99,6 +125,9 @@ pub fn Coverage.tick(edit self) -> List<Arrival> {
   claim @scene.time == old @scene.time + 1
   claim @scene.heard == old @scene.heard + result and @desk.heard == old @desk.heard + result
 
+  // The lake goes on just as it would with no tipster.
+  claim identical(@scene, ticked_alone(old @scene))
+
   arrivals = @scene.tick()
   prove is_from_the_past_of(@scene, @scene)
   prove every negative in @archive.negatives { is_from_the_past_of(negative, @scene) }
@@ -106,6 +135,10 @@ pub fn Coverage.tick(edit self) -> List<Arrival> {
     invariant @desk.heard == old @desk.heard + arrivals[..done]
     invariant every story in @desk.stories {
       story.finish.first.time == @scene.time or @archive.has_negative_at(story.finish.first.time)
+    }
+
+    invariant if @desk.latest_scoop is some(scoop) {
+      scoop.finish.first.time == @scene.time or @archive.has_negative_at(scoop.finish.first.time)
     }
 
     has_come_in = @desk.record(arrival, @scene.sun.minute(), taken: @tips.taken())

@@ -30,6 +30,13 @@ pub type Results {
   claim every story in @stories {
     @heard.has(story.finish.first) and @heard.has(story.finish.second)
   }
+  // The latest scoop was really heard, and is among the six until it's too old.
+  claim if @latest_scoop is some(scoop) {
+    scoop.is_scoop
+      and @heard.has(scoop.finish.first)
+      and @heard.has(scoop.finish.second)
+      and (@stories.has(scoop) or scoop.number <= close_pairs(@heard).size - 6)
+  }
   // The judge has forgotten only those that are too old to be in another photo finish.
   claim @judge.recent == still_in_contention(@heard)
 
@@ -78,6 +85,15 @@ pub fn Results.latest(self, runner: Runner) -> Arrival? {
 
 // The latest six stories, and then the latest scoop if it's older than those.
 pub fn Results.in_margin(self) -> List<Story> {
+  claim every story in @stories { result.has(story) }
+  claim if @latest_scoop is some(scoop) { result.has(scoop) }
+  claim every story in result { @stories.has(story) or story == @latest_scoop }
+
+  // So none appears twice.
+  claim every later in 0..result.size {
+    every earlier in 0..later { result[earlier].number > result[later].number }
+  }
+
   if @latest_scoop is some(scoop) and not @stories.has(scoop) {
     @stories + [scoop]
   } else {
@@ -92,6 +108,26 @@ pub fn Results.record(edit self, arrival: Arrival, minute: Int, taken: Tip? = no
   claim @heard == old @heard + [arrival]
   claim every story in @stories {
     (old @stories).has(story) or is_news(story, old @heard, arrival, minute)
+  }
+
+  // There's a scoop just if this arrival completes the tip's pair, and it's that pair alone.
+  claim result
+    == (taken is some(tip)
+      and tip.foretells(arrival)
+      and any rival in old @heard { judge.are_close(rival, arrival) and tip.foretells(rival) })
+
+  claim @score.scoops == old @score.scoops + if result { 1 } else { 0 }
+  claim if result {
+    @latest_scoop is some(scoop)
+      and is_news(scoop, old @heard, arrival, minute)
+      and taken is some(tip)
+      and tip.is_met_by(scoop.finish)
+  } else {
+    @latest_scoop == old @latest_scoop
+  }
+
+  claim every story in @stories {
+    if story.is_scoop { (old @stories).has(story) or story == @latest_scoop }
   }
 
   claim every runner: Runner {
@@ -114,6 +150,28 @@ pub fn Results.record(edit self, arrival: Arrival, minute: Int, taken: Tip? = no
     invariant are_latest(@stories, close_pairs(@heard) + pairs[..done])
     invariant every story in @stories {
       (old @stories).has(story) or is_news(story, @heard, arrival, minute)
+    }
+
+    spec has_scooped = scoop_at is some(at) and at < done
+
+    invariant @score.scoops == old @score.scoops + if has_scooped { 1 } else { 0 }
+    invariant if scoop_at is some(at) and at < done {
+      @latest_scoop is some(scoop)
+        and scoop.is_scoop
+        and scoop.finish == finishes[at]
+        and scoop.minute == minute
+    } else {
+      @latest_scoop == old @latest_scoop
+    }
+
+    invariant if @latest_scoop is some(scoop) {
+      @stories.has(scoop) or scoop.number <= close_pairs(@heard).size + done - 6
+    }
+
+    invariant every story in @stories {
+      if story.is_scoop {
+        (old @stories).has(story) or (has_scooped and story == @latest_scoop)
+      }
     }
 
     publish(

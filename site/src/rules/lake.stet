@@ -1,6 +1,6 @@
 // The whole meeting, which moves on a millisecond at a time, whatever the screen's frame rate.
 import ./course { Point, distance, meter }
-import ./crack { Crack }
+import ./crack { Crack, Wave }
 import ./ice { Runner, Thickness, speed }
 import ./judge { Arrival }
 import ./listener { Listener }
@@ -89,10 +89,66 @@ spec fn Lake.has_fired(self, crack: Crack) -> Bool {
     and distance(crack.origin, @listener.at) >= 32 * meter
 }
 
+// Whether the wave has either just been heard, or is still short of the listener.
+spec fn Lake.has_timed(self, crack: Crack, runner: Runner) -> Bool {
+  opaque
+
+  if crack.wave(runner).front >= distance(crack.origin, @listener.at) {
+    any arrival in @heard { arrival.runner == runner and @bears_out(arrival, crack) }
+  } else {
+    not crack.wave(runner).is_home
+  }
+}
+
+spec fn Lake.has_set_off(self, crack: Crack) -> Bool {
+  crack.age == 0
+    and crack.ping == Wave {}
+    and crack.boom == Wave {}
+    and @sun.warmth(crack.origin) > 0
+    and distance(crack.origin, @listener.at) >= 32 * meter
+}
+
+// Whether a race that stood like this a millisecond ago has gone on, and been timed.
+spec fn Lake.has_run(self, earlier: Crack) -> Bool {
+  any crack in @cracks {
+    crack.follows(earlier, @thickness)
+      and every runner: Runner { earlier.wave(runner).is_home or @has_timed(crack, runner) }
+  }
+}
+
+// Whether this is the same lake as `before`, a millisecond on, in all that a tip relies on.
+pub spec fn Lake.follows(self, before: Lake) -> Bool {
+  @time == before.time + 1
+    and @thickness == before.thickness
+    and @is_sun_held == before.is_sun_held
+    and (@is_sun_held or @sun == before.sun.drifted())
+    and @listener.goal == before.listener.goal
+    and @listener.at == before.listener.at.toward(@listener.goal, listener.skating_speed)
+    and every arrival in before.heard { @heard.has(arrival) }
+    and @has_inspected(before)
+    and every earlier in before.cracks { earlier.boom.is_home or @has_run(earlier) }
+}
+
+spec fn Lake.has_inspected(self, before: Lake) -> Bool {
+  if before.time % starter.inspection_interval != 0 { return identical(@starter, before.starter) }
+  (later, fired) = starter.inspected(
+    before.starter, before.sun, before.thickness, before.listener.at,
+  ) else return false
+  identical(@starter, later)
+    and if fired is some(origin) {
+      any crack in @cracks {
+        crack.origin == origin
+          and before.has_fired(crack)
+          and every runner: Runner { @has_timed(crack, runner) }
+      }
+    }
+}
+
 // Moves on by a millisecond, and returns the waves that reached the listener in it.
 pub fn Lake.tick(edit self) -> List<Arrival> {
   claim @time == old @time + 1 and @heard == old @heard + result
   claim every arrival in result { @shows(arrival) }
+  claim @follows(old self)
 
   // Each race goes on at the ice's pace until both waves are home, and no other comes from nowhere.
   claim every earlier in old @cracks {
@@ -110,8 +166,18 @@ pub fn Lake.tick(edit self) -> List<Arrival> {
     @fire_if_ready()
   }
 
+  spec field = @cracks
+  prove every crack in field { (old @cracks).has(crack) or (old self).has_set_off(crack) }
+  prove every earlier in old @cracks { earlier.boom.is_home or field.has(earlier) }
+
   if not @is_sun_held { @sun.drift() }
-  @run_waves()
+  arrivals = @run_waves()
+  prove every crack in @cracks {
+    any earlier in field { crack.follows(earlier, @thickness) }
+  }
+
+  prove every earlier in field { @has_run(earlier) }
+  arrivals
 }
 
 fn Lake.fire_if_ready(edit self) {
@@ -163,6 +229,12 @@ fn Lake.run_waves(edit self) -> List<Arrival> {
           arrival.runner == runner and @bears_out(arrival, @cracks[index])
         }
       }
+    }
+  }
+
+  claim every index, crack in @cracks {
+    every runner: Runner {
+      (old @cracks)[index].wave(runner).is_home or @has_timed(crack, runner)
     }
   }
 

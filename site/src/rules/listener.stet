@@ -34,16 +34,29 @@ pub fn Listener.stride(edit self) {
 
 // Where a listener is in each millisecond of a skate, from the start to the goal.
 pub type Route { pub readonly places: List<Point> }
+  claim @places.size > 0
+  claim every stride in 1..@places.size {
+    @places[stride] == @places[stride - 1].toward(@places[@places.size - 1], skating_speed)
+  }
 
 pub fn Route.new(from: Point, to: Point) -> Route {
+  claim result.places[0] == from and result.goal() == to
+
   var here = from, places: List<Point> = [from]
   while here != to {
+    invariant places.size > 0 and places[0] == from and places[places.size - 1] == here
+    invariant every stride in 1..places.size {
+      places[stride] == places[stride - 1].toward(to, skating_speed)
+    }
+
     here = here.toward(to, skating_speed)
     places.push(here)
   }
 
   Route { places }
 }
+
+pub spec fn Route.goal(self) -> Point { @places[@places.size - 1] }
 
 pub fn Route.strides(self) -> Int { @places.size - 1 }
 

@@ -2,10 +2,11 @@
 // be right for each millisecond at which they might be sent: they can meet a wave on the way, and
 // they hold back the ice that they're near, so when they leave can change which cracks fire.
 import ./course { Point, distance }
-import ./ice { Runner, Speed, speed }
+import ./form_book { along, fires, is_on_form, is_sure, meets }
+import ./ice { Thickness, Runner, Speed, speed }
 import ./lake { Lake }
 import ./listener { Route }
-import ./starter { Starter, inspection_interval }
+import ./starter { Starter, inspected, inspection_interval }
 import ./sun { Sun }
 import ./tip { Run, Start, Tip, horizon }
 
@@ -15,6 +16,10 @@ const longest_span = 500
 // Returns a time up to which the listener can be sent, at `sent_at` or any later millisecond, and
 // get the tip's upset. It's none if that doesn't work at `sent_at`.
 pub fn sure_until(lake: Lake, tip: Tip, sent_at: Int) -> Int? {
+  proved require sent_at >= lake.time
+
+  claim if result is some(until) { until >= sent_at and is_sure(lake, tip, sent_at, until) }
+
   if not tip.is_upset() or tip.ping.time - lake.time > horizon { return none }
   if lake.is_sun_held or lake.listener.at != lake.listener.goal { return none }
   if course.nearest_on_course(tip.spot) != tip.spot { return none }
@@ -45,21 +50,87 @@ pub fn entrant(lake: Lake, start: Start, runner: Runner) -> Entrant? {
 }
 
 pub fn Entrant.time_at(self, place: Point) -> Int {
+  claim result == @due_at(place)
+
   @now + (distance(@start.origin, place) - @front).ceil_div(@speed)
+}
+
+spec fn Entrant.due_at(self, place: Point) -> Int {
+  @now + (distance(@start.origin, place) - @front).ceil_div(@speed)
+}
+
+spec fn Entrant.front_at(self, time: Int) -> Int { @front + (time - @now) * @speed }
+
+proof fn is_there_when_due(wave: Entrant, place: Point, time: Int) {
+  claim (wave.front_at(time) >= distance(wave.start.origin, place)) == (time >= wave.due_at(place))
 }
 
 // The last time at which the listener can set off, and be at the spot for this wave without meeting
 // it on the way. It's none if the wave isn't due there when the tip says.
 fn last_chance(lake: Lake, route: Route, tip: Tip, runner: Runner) -> Int? {
+  proved require route.places[0] == lake.listener.at and route.goal() == tip.spot
+
+  // All that can still go wrong is that its crack doesn't fire.
+  spec start = tip.run(runner).start
+  claim if result is some(until) {
+    until < tip.run(runner).time and every sent_at in lake.time..=until {
+      if start.fired_at < lake.time or is_fired_if_sent(lake, route, sent_at, start) {
+        is_on_form(lake, tip, runner, sent_at - lake.time)
+      }
+    }
+  }
+
   run = tip.run(runner)
   wave = try entrant(lake, run.start, runner)
-  if wave.time_at(tip.spot) != run.time { return none }
-  var last = run.time - route.strides()
+  if wave.time_at(tip.spot) != run.time or run.time <= run.start.fired_at { return none }
+  var last = run.time - max(route.strides(), 1)
   for stride in 0..route.strides() {
+    invariant last <= run.time - max(route.strides(), 1)
+    invariant every passed in 0..stride { last + passed < wave.due_at(route.places[passed]) }
+
     last = min(last, wave.time_at(route.places[stride]) - stride - 1)
   }
 
+  prove every sent_at in lake.time..=last {
+    meets(
+      wave.start.origin,
+      wave.front,
+      wave.speed,
+      along(route, lake.time - sent_at),
+      run.time - lake.time,
+    )
+  } by {
+    is_met_at_goal(wave, route, sent_at, lake.time)
+  }
+
   last
+}
+
+proof fn is_met_at_goal(wave: Entrant, route: Route, sent_at: Int, time: Int) {
+  spec due = wave.due_at(route.goal())
+
+  require time < due and sent_at + max(route.places.size - 1, 1) <= due
+  require every stride in 0..route.places.size - 1 {
+    sent_at + stride < wave.due_at(route.places[stride])
+  }
+
+  decreases due - time
+
+  claim meets(
+    wave.start.origin,
+    wave.front_at(time),
+    wave.speed,
+    along(route, time - sent_at),
+    due - time,
+  )
+
+  form_book.skate_keeps_to_route(route, time - sent_at)
+  is_there_when_due(wave, along(route, time + 1 - sent_at).at, time + 1)
+  if time + 1 < due { is_met_at_goal(wave, route, sent_at, time + 1) }
+}
+
+spec fn is_fired_if_sent(lake: Lake, route: Route, sent_at: Int, start: Start) -> Bool {
+  fires(lake.starter, lake.sun, lake.thickness, lake.time, along(route, lake.time - sent_at), start)
 }
 
 // The cracks to come, which are the same if the listener sets off as late as `same_until`.
@@ -67,12 +138,62 @@ pub data Card { starts: List<Start>, same_until: Int }
 
 // Runs a copy of the starter up to `end`, for a listener who sets off at `sent_at`.
 pub fn race_card(lake: Lake, route: Route, sent_at: Int, latest: Int, end: Int) -> Card {
+  proved require sent_at <= latest
+
+  claim sent_at <= result.same_until <= latest
+  claim every later in sent_at..=result.same_until {
+    every start in result.starts { is_fired_if_sent(lake, route, later, start) }
+  }
+
   var pistol = copy lake.starter, sun = lake.sun, starts = List<Start>(), same_until = latest
   for time in lake.time..end {
-    if time % inspection_interval == 0 and pistol.warm(sun, lake.thickness) {
-      same_until = time - least_lead(pistol, sun, route, time - same_until, time - sent_at)
-      if pistol.fire(sun, route.place_after(time - sent_at)) is some(origin) {
-        starts.push(Start { origin, fired_at: time })
+    invariant sent_at <= same_until <= latest
+    invariant every later in sent_at..=same_until {
+      every start in starts { is_fired_if_sent(lake, route, later, start) }
+    }
+
+    // The copy is where the real starter would be.
+    invariant every later in sent_at..=same_until {
+      every start: Start {
+        if fires(pistol, sun, lake.thickness, time, along(route, time - later), start) {
+          is_fired_if_sent(lake, route, later, start)
+        }
+      }
+    }
+
+    spec before = pistol
+    prove every later in sent_at..=same_until {
+      along(route, time - later).next() == along(route, time + 1 - later)
+    } by {
+      form_book.skate_keeps_to_route(route, time - later)
+    }
+
+    if time % inspection_interval == 0 {
+      (fired, lead) =
+        inspect(edit pistol, sun, lake.thickness, route, time - same_until, time - sent_at)
+      same_until = time - lead
+      if fired is some(origin) {
+        start = Start { origin, fired_at: time }
+        prove every later in sent_at..=same_until {
+          fires(before, sun, lake.thickness, time, along(route, time - later), start)
+        }
+
+        starts.push(start)
+      }
+    }
+
+    prove every later in sent_at..=same_until {
+      every start: Start {
+        if fires(
+          pistol,
+          sun.drifted(),
+          lake.thickness,
+          time + 1,
+          along(route, time + 1 - later),
+          start,
+        ) {
+          fires(before, sun, lake.thickness, time, along(route, time - later), start)
+        }
       }
     }
 
@@ -82,12 +203,46 @@ pub fn race_card(lake: Lake, route: Route, sent_at: Int, latest: Int, end: Int) 
   Card { starts, same_until }
 }
 
-// The listener set off `most` milliseconds ago. Returns how few that could be, down to `least`,
-// without the starter picking another seam.
+// Inspects the ice for a listener who set off `most` milliseconds ago. Also returns how few that
+// could have been, down to `least`, with the same outcome.
+fn inspect(
+  edit pistol: Starter,
+  sun: Sun,
+  thickness: Thickness,
+  route: Route,
+  least: Int,
+  most: Int,
+) -> (Point?, Int) {
+  proved require least <= most
+
+  claim least <= result.1 <= most
+  claim every lead in result.1..=most {
+    if inspected(old pistol, sun, thickness, along(route, lead).at) is some((later, fired)) {
+      identical(later, pistol) and fired == result.0
+    }
+  }
+
+  if not pistol.warm(sun, thickness) { return (none, least) }
+  lead = least_lead(pistol, sun, route, least, most)
+  (pistol.fire(sun, route.place_after(most)), lead)
+}
+
 fn least_lead(pistol: Starter, sun: Sun, route: Route, least: Int, most: Int) -> Int {
+  proved require least <= most
+
+  claim least <= result <= most
+  claim every lead in result..=most {
+    pistol.pick(pistol.overstrained(), sun, along(route, lead).at)
+      == pistol.pick(pistol.overstrained(), sun, along(route, most).at)
+  }
+
   seams = pistol.overstrained()
   picked = pistol.pick(seams, sun, route.place_after(most))
   for stride in reverse max(least, 0)..min(most, route.strides()) {
+    invariant every same in stride..min(most, route.strides()) {
+      pistol.pick(seams, sun, route.places[same]) == picked
+    }
+
     if pistol.pick(seams, sun, route.places[stride]) != picked { return stride + 1 }
   }
 

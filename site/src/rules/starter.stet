@@ -61,6 +61,18 @@ pub fn Starter.inspect(edit self, sun: Sun, thickness: Thickness, listener: Poin
   @fire(sun, listener)
 }
 
+// An inspection as the proofs see it. To them, it's none if the inspection panics.
+pub fn inspected(
+  pistol: Starter,
+  sun: Sun,
+  thickness: Thickness,
+  listener: Point,
+) -> (Starter, Point?)? {
+  var later = pistol
+  origin = later.inspect(sun, thickness, listener)
+  (later, origin)
+}
+
 // The part of an inspection that's the same wherever the listener is. Returns whether the pistol is
 // loaded.
 pub fn Starter.warm(edit self, sun: Sun, thickness: Thickness) -> Bool {
@@ -84,8 +96,11 @@ pub fn Starter.fire(edit self, sun: Sun, listener: Point) -> Point? {
     }
   }
 
-  next = try @pick(@overstrained(), sun, listener)
-  edit weakest = @seams[next]
+  @give_way(try @pick(@overstrained(), sun, listener))
+}
+
+fn Starter.give_way(edit self, index: Int) -> Point {
+  edit weakest = @seams[index]
   weakest.strain = 0
   @reload_left = reload_time
   replace(edit weakest.at, somewhere_near(weakest.home, edit @luck))

@@ -32,6 +32,12 @@ pub fn Sun.drift(edit self) {
   @x = (@x + if @daylight() == 100 { 8 } else { 20 }) % sky_width
 }
 
+pub spec fn Sun.drifted(self) -> Sun {
+  var later = self
+  later.drift()
+  later
+}
+
 pub fn Sun.warmth(self, point: Point) -> Percent {
   // So a sun that's behind the hills fires no cracks.
   claim result <= @daylight()

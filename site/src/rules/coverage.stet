@@ -2,12 +2,14 @@
 // lose an arrival on its way to the judge, or slip in one of its own.
 import ./course { Point }
 import ./darkroom { Darkroom, Evidence }
-import ./ice { Thickness }
-import ./judge { Arrival, widest_margin }
+import ./form_book { sent_by_hand }
+import ./ice { Runner, Thickness }
+import ./judge { Arrival, PhotoFinish, widest_margin }
 import ./lake { Lake }
 import ./logbook
 import ./results { Results, Story }
 import ./sun { Sun }
+import ./tip { Tip }
 import ./tipster { Tipster }
 
 pub type Coverage {
@@ -29,6 +31,10 @@ pub type Coverage {
     if @scene.time - arrival.time <= widest_margin { @archive.has_negative_at(arrival.time) }
   }
   claim every negative in @archive.negatives { is_from_the_past_of(negative, @scene) }
+  // A tip that's on offer works if it's taken now, and one that's taken is yet to fall due.
+  claim @tips.is_right(@scene)
+  claim if @tips.status is :offering(offered) { @scene.time <= offered.sure_until }
+  claim if @tips.taken() is some(tip) { @opened_at < tip.boom.time and @scene.time < tip.ping.time }
 
 spec fn has_no_family_upset(stories: [Story]) -> Bool {
   every story in stories {
@@ -47,10 +53,13 @@ spec fn is_from_the_past_of(negative: Lake, scene: Lake) -> Bool {
     }
 }
 
-spec fn sent_by_hand(scene: Lake, goal: Point) -> Lake {
-  var sent = scene
-  sent.call_listener(goal)
-  sent
+// Whether the result is an upset, at the spot and the times that the tip gave.
+spec fn is_as_tipped(finish: PhotoFinish, tip: Tip) -> Bool {
+  (boom, ping) = finish.pair()
+  (boom.runner, boom.time, boom.finish_line) == (Runner.boom, tip.boom.time, tip.spot)
+    and (ping.runner, ping.time, ping.finish_line) == (Runner.ping, tip.ping.time, tip.spot)
+    and boom.time < ping.time
+    and 2 * ((ping.distance() + 500) / 1000) >= 3 * ((boom.distance() + 500) / 1000)
 }
 
 spec fn ticked_alone(scene: Lake) -> Lake {
@@ -59,25 +68,39 @@ spec fn ticked_alone(scene: Lake) -> Lake {
   later
 }
 
+// Whether the results are untouched, and any tip has gone just if it should have.
+spec fn Coverage.only_calls_off(self, before: Coverage, should: Bool) -> Bool {
+  identical(@desk, before.desk)
+    and @tips.taken() == (if should { none } else { before.tips.taken() })
+    and @tips.offer() == (if should { none } else { before.tips.offer() })
+}
+
 pub fn Coverage.new(take scene: Lake) -> Coverage { Coverage { opened_at: scene.time, scene } }
 
 pub fn Coverage.set_thickness(edit self, to: Thickness) {
+  claim @only_calls_off(old self, to != old @scene.thickness)
+
   if to != @scene.thickness { @tips.call_off(:ice_changed, @scene.time) }
   @scene.thickness = to
 }
 
 pub fn Coverage.push_sun(edit self, to: Sun) {
+  claim @only_calls_off(old self, true)
+
   @tips.call_off(:sun_pushed, @scene.time)
   @scene.sun = to
 }
 
 pub fn Coverage.hold_sun(edit self, is_held: Bool) {
+  claim @only_calls_off(old self, is_held)
+
   if is_held { @tips.call_off(:sun_held, @scene.time) }
   @scene.is_sun_held = is_held
 }
 
 pub fn Coverage.call_listener(edit self, goal: Point) {
-  claim identical(@scene, sent_by_hand(old @scene, goal)) and identical(@desk, old @desk)
+  claim identical(@scene, sent_by_hand(old @scene, goal))
+  claim @only_calls_off(old self, @scene.listener.goal != old @scene.listener.goal)
 
   if course.nearest_on_course(goal) != @scene.listener.goal {
     @tips.call_off(:listener_sent, @scene.time)
@@ -94,12 +117,17 @@ pub fn Coverage.take_tip(edit self) {
     none => identical(@scene, old @scene)
   }
 
+  proof if @tips.status is :offering(offered) {
+    form_book.sure_tip_runs_once_taken(@scene, offered.tip, offered.sure_until)
+  }
+
   tip = @tips.accept() else return
   @scene.call_listener(tip.spot)
 }
 
 pub fn Coverage.switch_tips(edit self, is_on: Bool) {
-  claim identical(@scene, old @scene) and identical(@desk, old @desk)
+  claim identical(@scene, old @scene) and @tips.is_on == is_on
+  claim @only_calls_off(old self, not is_on)
 
   @tips.switch(is_on, @scene.time)
 }
@@ -128,7 +156,33 @@ pub fn Coverage.tick(edit self) -> List<Arrival> {
   // The lake goes on just as it would with no tipster.
   claim identical(@scene, ticked_alone(old @scene))
 
+  // A taken tip runs until the millisecond that it names, and is then the one new scoop.
+  spec taken = (old @tips).taken()
+  spec is_due = taken is some(tip) and tip.ping.time == old @scene.time + 1
+  claim @tips.taken() == if is_due { none } else { taken }
+  claim @desk.score.scoops == old @desk.score.scoops + if is_due { 1 } else { 0 }
+  claim if is_due {
+    taken is some(tip) and @desk.latest_scoop is some(scoop) and is_as_tipped(scoop.finish, tip)
+  } else {
+    @desk.latest_scoop == old @desk.latest_scoop
+  }
+
+  // A new offer is sure for two seconds, and stands for as long as it's sure.
+  claim if @tips.status is :offering(offered) and offered.tip != (old @tips).offer() {
+    offered.sure_until >= @scene.time + 2000
+  }
+
+  claim if old @tips.status is :offering(offered) and @scene.time <= offered.sure_until {
+    @tips.status == old @tips.status
+  }
+
   arrivals = @scene.tick()
+  proof @tips.stays_right(old @scene, @scene)
+  prove if taken is some(tip) and is_due {
+    (any boom in old @desk.heard { boom.runner == :boom and tip.foretells(boom) })
+      and any ping in arrivals { ping.runner == :ping and tip.foretells(ping) }
+  }
+
   prove is_from_the_past_of(@scene, @scene)
   prove every negative in @archive.negatives { is_from_the_past_of(negative, @scene) }
   for done, arrival in arrivals {
@@ -139,6 +193,18 @@ pub fn Coverage.tick(edit self) -> List<Arrival> {
 
     invariant if @desk.latest_scoop is some(scoop) {
       scoop.finish.first.time == @scene.time or @archive.has_negative_at(scoop.finish.first.time)
+    }
+
+    spec has_scooped = taken is some(tip)
+      and any ping in arrivals[..done] { ping.runner == :ping and tip.foretells(ping) }
+
+    invariant @tips.is_right(@scene) and @tips.taken() == if has_scooped { none } else { taken }
+    invariant if has_scooped { @tips.offer() is none } else { identical(@tips, old @tips) }
+    invariant @desk.score.scoops == old @desk.score.scoops + if has_scooped { 1 } else { 0 }
+    invariant if has_scooped {
+      taken is some(tip) and @desk.latest_scoop is some(scoop) and tip.is_met_by(scoop.finish)
+    } else {
+      @desk.latest_scoop == old @desk.latest_scoop
     }
 
     has_come_in = @desk.record(arrival, @scene.sun.minute(), taken: @tips.taken())

@@ -71,9 +71,16 @@ pub spec fn is_on_form(lake: Lake, tip: Tip, runner: Runner, wait: Int) -> Bool 
   }
 }
 
+// The proofs' own account of an upset, which shares none of the tip's code.
+spec fn promises_an_upset(tip: Tip) -> Bool {
+  boom_meters = (distance(tip.boom.start.origin, tip.spot) + 500) / 1000
+  ping_meters = (distance(tip.ping.start.origin, tip.spot) + 500) / 1000
+  0 < tip.ping.time - tip.boom.time <= 200 and 2 * ping_meters >= 3 * boom_meters
+}
+
 // Whether the tip works for a listener who's sent at any time from `first` to `last`.
 pub spec fn is_sure(lake: Lake, tip: Tip, first: Int, last: Int) -> Bool {
-  tip.is_upset()
+  promises_an_upset(tip)
     and last < tip.boom.time
     and tip.ping.time - lake.time <= 10_000
     and course.nearest_on_course(tip.spot) == tip.spot
@@ -86,10 +93,26 @@ pub spec fn is_sure(lake: Lake, tip: Tip, first: Int, last: Int) -> Bool {
 
 // Whether the listener is on their way to a tip that works.
 pub spec fn is_running(lake: Lake, tip: Tip) -> Bool {
-  tip.is_upset()
+  promises_an_upset(tip)
     and not lake.is_sun_held
     and lake.listener.goal == tip.spot
     and every runner: Runner { is_on_form(lake, tip, runner, 0) }
+}
+
+pub spec fn sent_by_hand(scene: Lake, goal: Point) -> Lake {
+  var sent = scene
+  sent.call_listener(goal)
+  sent
+}
+
+pub proof fn sure_tip_runs_once_taken(lake: Lake, tip: Tip, last: Int) {
+  require lake.time <= last and is_sure(lake, tip, lake.time, last)
+  claim is_running(sent_by_hand(lake, tip.spot), tip)
+
+  prove is_on_form(lake, tip, :boom, 0) and is_on_form(lake, tip, :ping, 0)
+
+  unfold is_on_form(sent_by_hand(lake, tip.spot), tip, :boom, 0)
+  unfold is_on_form(sent_by_hand(lake, tip.spot), tip, :ping, 0)
 }
 
 pub proof fn form_holds(before: Lake, after: Lake, tip: Tip, runner: Runner, wait: Int) {

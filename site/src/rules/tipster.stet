@@ -1,4 +1,6 @@
 // The paper's tipster, who only ever looks at the lake. Times are in milliseconds.
+import ./form_book { is_running, is_sure }
+import ./ice { Runner }
 import ./lake { Lake }
 import ./rehearsal
 import ./scout
@@ -33,6 +35,45 @@ pub type Tipster {
   // One that's still being rehearsed.
   prospect: Prospect? = none,
   next_study: Int = 0,
+}
+  claim @is_on or (@status is not :offering(_) and @status is not :taken(_))
+  claim @prospect is none or (@status is not :offering(_) and @status is not :taken(_))
+
+spec fn Prospect.is_right(self, lake: Lake) -> Bool {
+  @sure_until < lake.time or is_sure(lake, @tip, lake.time, @sure_until)
+}
+
+// Whether all that's been taken, offered or worked out will come true on this lake.
+pub spec fn Tipster.is_right(self, lake: Lake) -> Bool {
+  (if @prospect is some(prospect) { prospect.is_right(lake) })
+    and (if @status is :offering(offered) { offered.is_right(lake) })
+    and (if @status is :taken(tip) { is_running(lake, tip) })
+}
+
+pub proof fn Tipster.stays_right(self, before: Lake, after: Lake) {
+  require @is_right(before) and after.follows(before)
+  claim @is_right(after)
+
+  if @prospect is some(prospect) { prospect.stays_right(before, after) }
+  if @status is :offering(offered) { offered.stays_right(before, after) }
+  if @status is :taken(tip) {
+    form_book.form_holds(before, after, tip, :boom, 0)
+    form_book.form_holds(before, after, tip, :ping, 0)
+  }
+}
+
+proof fn Prospect.stays_right(self, before: Lake, after: Lake) {
+  require @is_right(before) and after.follows(before)
+  claim @is_right(after)
+
+  prove every sent_at in after.time..=@sure_until {
+    every runner: Runner {
+      form_book.is_on_form(after, @tip, runner, sent_at - after.time)
+    }
+  } by {
+    form_book.form_holds(before, after, @tip, :boom, sent_at - before.time)
+    form_book.form_holds(before, after, @tip, :ping, sent_at - before.time)
+  }
 }
 
 pub fn Tipster.new() -> Tipster { Tipster {} }
@@ -86,6 +127,21 @@ pub fn Tipster.switch(edit self, is_on: Bool, time: Int) {
 
 // Catches up with a lake that has moved on by a millisecond.
 pub fn Tipster.watch(edit self, lake: Lake) {
+  proved require @is_right(lake)
+
+  claim @is_right(lake) and @taken() == (old self).taken()
+  claim if @status is :offering(offered) { lake.time <= offered.sure_until }
+
+  // A new offer is good for two seconds, and none goes early or gives way to another.
+  claim if @status is :offering(offered) {
+    offered.tip == (old self).offer()
+      or ((old self).offer() is none and offered.sure_until >= lake.time + 2000)
+  }
+
+  claim if old @status is :offering(offered) and lake.time <= offered.sure_until {
+    @status == old @status
+  }
+
   match @status {
     :offering(prospect) => if lake.time > prospect.sure_until { @renew(lake, prospect.tip) }
     :taken(_) => {}
@@ -94,6 +150,8 @@ pub fn Tipster.watch(edit self, lake: Lake) {
 }
 
 fn Tipster.renew(edit self, lake: Lake, tip: Tip) {
+  proved require @status is :offering(_)
+
   if rehearsal.sure_until(lake, tip, lake.time) is some(sure_until) {
     @status = :offering(Prospect { tip, sure_until })
   } else {
@@ -103,6 +161,8 @@ fn Tipster.renew(edit self, lake: Lake, tip: Tip) {
 }
 
 fn Tipster.study(edit self, lake: Lake) {
+  proved require @is_on and @marked() is none
+
   @next_study = lake.time + study_interval
   if lake.is_sun_held or lake.listener.at != lake.listener.goal { return }
   if @prospect.take() is some(prospect) {

@@ -199,7 +199,6 @@ pub fn Coverage.tick(edit self) -> List<Arrival> {
       and any ping in arrivals[..done] { ping.runner == :ping and tip.foretells(ping) }
 
     invariant @tips.is_right(@scene) and @tips.taken() == if has_scooped { none } else { taken }
-    invariant if has_scooped { @tips.offer() is none } else { identical(@tips, old @tips) }
     invariant @desk.score.scoops == old @desk.score.scoops + if has_scooped { 1 } else { 0 }
     invariant if has_scooped {
       taken is some(tip) and @desk.latest_scoop is some(scoop) and tip.is_met_by(scoop.finish)

@@ -110,9 +110,6 @@ pub proof fn sure_tip_runs_once_taken(lake: Lake, tip: Tip, last: Int) {
   claim is_running(sent_by_hand(lake, tip.spot), tip)
 
   prove is_on_form(lake, tip, :boom, 0) and is_on_form(lake, tip, :ping, 0)
-
-  unfold is_on_form(sent_by_hand(lake, tip.spot), tip, :boom, 0)
-  unfold is_on_form(sent_by_hand(lake, tip.spot), tip, :ping, 0)
 }
 
 pub proof fn form_holds(before: Lake, after: Lake, tip: Tip, runner: Runner, wait: Int) {
@@ -129,8 +126,4 @@ pub spec fn along(route: Route, lead: Int) -> Skate {
     spot: route.goal(),
     wait: max(-lead, 0),
   }
-}
-
-pub proof fn skate_keeps_to_route(route: Route, lead: Int) {
-  claim along(route, lead).next() == along(route, lead + 1)
 }

@@ -177,6 +177,8 @@ pub fn Lake.tick(edit self) -> List<Arrival> {
   }
 
   prove every earlier in field { @has_run(earlier) }
+  prove every earlier in old @cracks { earlier.boom.is_home or @has_run(earlier) }
+  prove @has_inspected(old self)
   arrivals
 }
 

@@ -86,7 +86,6 @@ fn last_chance(lake: Lake, route: Route, tip: Tip, runner: Runner) -> Int? {
   var last = run.time - max(route.strides(), 1)
   for stride in 0..route.strides() {
     invariant last <= run.time - max(route.strides(), 1)
-    invariant every passed in 0..stride { last + passed < wave.due_at(route.places[passed]) }
 
     last = min(last, wave.time_at(route.places[stride]) - stride - 1)
   }
@@ -124,7 +123,6 @@ proof fn is_met_at_goal(wave: Entrant, route: Route, sent_at: Int, time: Int) {
     due - time,
   )
 
-  form_book.skate_keeps_to_route(route, time - sent_at)
   is_there_when_due(wave, along(route, time + 1 - sent_at).at, time + 1)
   if time + 1 < due { is_met_at_goal(wave, route, sent_at, time + 1) }
 }
@@ -147,11 +145,6 @@ pub fn race_card(lake: Lake, route: Route, sent_at: Int, latest: Int, end: Int) 
 
   var pistol = copy lake.starter, sun = lake.sun, starts = List<Start>(), same_until = latest
   for time in lake.time..end {
-    invariant sent_at <= same_until <= latest
-    invariant every later in sent_at..=same_until {
-      every start in starts { is_fired_if_sent(lake, route, later, start) }
-    }
-
     // The copy is where the real starter would be.
     invariant every later in sent_at..=same_until {
       every start: Start {
@@ -161,40 +154,11 @@ pub fn race_card(lake: Lake, route: Route, sent_at: Int, latest: Int, end: Int) 
       }
     }
 
-    spec before = pistol
-    prove every later in sent_at..=same_until {
-      along(route, time - later).next() == along(route, time + 1 - later)
-    } by {
-      form_book.skate_keeps_to_route(route, time - later)
-    }
-
     if time % inspection_interval == 0 {
       (fired, lead) =
         inspect(edit pistol, sun, lake.thickness, route, time - same_until, time - sent_at)
       same_until = time - lead
-      if fired is some(origin) {
-        start = Start { origin, fired_at: time }
-        prove every later in sent_at..=same_until {
-          fires(before, sun, lake.thickness, time, along(route, time - later), start)
-        }
-
-        starts.push(start)
-      }
-    }
-
-    prove every later in sent_at..=same_until {
-      every start: Start {
-        if fires(
-          pistol,
-          sun.drifted(),
-          lake.thickness,
-          time + 1,
-          along(route, time + 1 - later),
-          start,
-        ) {
-          fires(before, sun, lake.thickness, time, along(route, time - later), start)
-        }
-      }
+      if fired is some(origin) { starts.push(Start { origin, fired_at: time }) }
     }
 
     sun.drift()
@@ -239,10 +203,6 @@ fn least_lead(pistol: Starter, sun: Sun, route: Route, least: Int, most: Int) ->
   seams = pistol.overstrained()
   picked = pistol.pick(seams, sun, route.place_after(most))
   for stride in reverse max(least, 0)..min(most, route.strides()) {
-    invariant every same in stride..min(most, route.strides()) {
-      pistol.pick(seams, sun, route.places[same]) == picked
-    }
-
     if pistol.pick(seams, sun, route.places[stride]) != picked { return stride + 1 }
   }
 

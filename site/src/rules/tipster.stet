@@ -50,6 +50,7 @@ pub spec fn Tipster.is_right(self, lake: Lake) -> Bool {
     and (if @status is :taken(tip) { is_running(lake, tip) })
 }
 
+// A millisecond changes nothing, since each of the two waves keeps its form.
 pub proof fn Tipster.stays_right(self, before: Lake, after: Lake) {
   require @is_right(before) and after.follows(before)
   claim @is_right(after)

@@ -26,7 +26,7 @@ The race runs in whole millimeters and milliseconds, whatever the frame rate. Th
 
 **Every result matches what visibly reached the listener.**
 - Proved, of the arrivals: a wave is reported once, exactly when its front first reaches the listener. The report has its true crack, starting place, finishing place and times. No crack is cleared away before both of its waves have arrived.
-- Proved, of the results: the judge gets every arrival since the page opened, and no others. Each ping and boom that arrive within 0.2 s count once in the score, for the earlier one or as a tie, even in a bunch. The margin's list is the latest six of those pairs, newest first.
+- Proved, of the results: the judge gets every arrival since the page opened, and no others. Each ping and boom that arrive within 0.2 s count once in the score, for the earlier one or as a tie, even in a bunch. The margin's list is the latest six of those pairs, newest first, apart from an older scoop.
 - Proved, of "See photo": for each result in that list, the lake is kept as it was when the winner arrived. In it the winner has reached the listener, and the other has only if it's a dead heat.
 - Only tested: that the page keeps the race going at the right pace, and everything that's shown. Each ring is drawn at its front, to within a dot. Each arrival's own crest shows at the skate, on the open ice, on three very crowded lakes and at 15 places around the shore, and so does the winner's in a finish photograph. The strips, headlines, figures, times of day and photos agree with their results.
 
@@ -53,11 +53,19 @@ It's proved that the page calls the loudspeaker once for each arrival, assuming 
 
 An **upset** is a photo finish that the boom wins, where the ping's run is at least one and a half times the boom's, in the printed meters. A **tip** is a spot, and the upset that the listener will get within 10 s by being sent there now. Times are race time.
 
-**A tip that's taken at any moment while it's on offer, and isn't called off, comes true to the millisecond.** One at most is on offer, and none while the sun is held, a taken tip is running or Tips is off. Untouched, it stays for at least 2 s, and goes as soon as it would no longer work. Left alone, the first comes within 3 s, and over ten minutes there's one at least half the time, with no wait over 20 s.
+**A tip that's taken at any moment while it's on offer, and isn't called off, comes true to the millisecond.**
+- Proved, over a whole meeting: whichever millisecond it's taken in, its boom and its ping reach the listener at its spot, at just the times that it gave, and make an upset. Its ping is due within 10 s of any moment on offer.
+- Proved: one tip at most is offered or running. None is while the sun is held or Tips is off. Untouched, an offer stays the same for at least 2 s. Sending the listener elsewhere, pushing or holding the sun, changing the ice or turning Tips off drops it at once, taken or not.
+- Only tested: that tips come at all, and that one stays for as long as it works. Left alone, the first comes within 3 s, and over ten minutes there's one at least half the time, with no wait over 20 s. They come again after the reader's moves.
 
-**Tips never fix a race.** Every crack, arrival and result is what it would be had the reader sent the listener to that spot by hand.
+**Tips never fix a race.**
+- Proved: taking a tip does to the lake just what sending the listener there by hand does. The switch does nothing to it, and each millisecond runs as it would with no tipster. The results follow from the arrivals, as above.
 
-**The scoops counted are exactly the taken tips that came in.** Sending the listener elsewhere, pushing or holding the sun, changing the ice or turning Tips off calls a taken tip off for good. The latest scoop stays in the margin, once, with its photo.
+**The scoops counted are exactly the taken tips that came in.**
+- Proved: the count goes up by one in the millisecond that a running tip falls due, and at no other time. That tip's own result becomes the latest scoop, and no other is newly labeled as one, even in a bunch.
+- Proved: the margin's list has the latest six and the latest scoop, each once, and the lake is kept for the scoop's photo.
+
+Only tested, of all three: the line's words and countdown, the button, the switch, the labels and the mark, and that the pace, Sound and "See photo" leave a tip running. The mark hides no arrival's crest, and takes a press over 44 by 44 pixels in a picture as small as 300 wide. Frame times were only measured by hand, and rose by about 0.5 ms.
 
 ## Settled by the owner
 
@@ -71,15 +79,19 @@ An **upset** is a photo finish that the boom wins, where the ping's run is at le
 
 - The listener skates quickly to the pointer and never jumps, so no wave can be skipped. During a pause they wait, and their goal is marked.
 - Cracks fire at least 0.4 s apart. A pushed sun can fire one with no cross before it, or leave a cross's ice to wait for more sun.
-- Only a ping and a boom make a photo finish. In a bunch, each such pair gets a strip, and the same millisecond is a dead heat. The margin keeps the latest six, and the score counts them all.
+- Only a ping and a boom make a photo finish. In a bunch, each such pair gets a strip, and the same millisecond is a dead heat. The margin keeps the latest six and the latest scoop, and the score counts them all.
 - A note that's already sounding dies away when Sound is turned off.
 - "Weary", "epic", "from the clouds", "runs out of lake" and "home ice" count as talk of distance.
 - In a short window, the masthead is one line. If it's also over 960 pixels wide and under about 470 tall, the photograph may shrink so that all of it shows.
 - In a finish photograph the names move aside for the listener, and a crack's mark is left out if it would cover the finish.
+- Tips are found as the race runs, so no new one comes during a pause, or until the listener has stood still for a moment. Any change to the race withdraws an offer, even one that would still have worked. On thick ice, which seldom cracks, a wait can be over 20 s.
+- A tip's spot is at least 110 m east or west of the listener, so that a finger can tell them apart. A press on a taken tip's mark does nothing, and a press on the listener calls it off only if it moves them.
+- The line gives news of a scoop or a call-off until the next offer, which waits at least 4 s. Working the switch clears that news. The score shows scoops once there is one, and an earlier scoop keeps its label while it's among the latest six.
+- The line is at the head of the margin in a wide window, under the photograph in a narrow one, and beside it on a phone that's on its side.
 - Every visit opens two seconds into the same morning, and nothing is saved. No race is run in a hidden tab, and the page opens paused for someone who has asked for less motion.
 
 ## The code
 
-In site/src, rules/ has the race, and picture/ turns it into the tones of dots. Neither has any vars or views. rules/coverage.stet joins the lake to its results, and rules/logbook.stet and rules/time_trial.stet are only for the proofs. meeting.stet has the state, press.stet prints the dots, and app.stet lays out the page.
+In site/src, rules/ has the race, and picture/ turns it into the tones of dots. Neither has any vars or views. rules/coverage.stet joins the lake to its results and its tips. rules/scout.stet guesses at a tip, rules/rehearsal.stet decides for how long it's true, and rules/tipster.stet spreads that work over many frames. rules/logbook.stet, rules/time_trial.stet and rules/form_book.stet are only for the proofs. meeting.stet has the state, press.stet prints the dots, and app.stet lays out the page.
 
-It uses Stet's look and icons, with the browser's own sliders. It leaves extra/gestures, which merges all fingers into one pan or zoom, since here each finger holds its own thing. It leaves widgets/shortcuts too, since the only keys are the arrows on the focused picture.
+It uses Stet's look and icons, with the browser's own sliders and switch. It leaves extra/gestures, which merges all fingers into one pan or zoom, since here each finger holds its own thing. It leaves widgets/shortcuts too, since the only keys are the arrows on the focused picture.

@@ -207,6 +207,7 @@ pub fn Coverage.tick(edit self) -> List<Arrival> {
     }
 
     has_come_in = @desk.record(arrival, @scene.sun.minute(), taken: @tips.taken())
+    prove if has_come_in { @tips.taken() is not none }
     if has_come_in { @tips.celebrate(@scene.time) }
   }
 

@@ -100,6 +100,8 @@ pub fn Tipster.accept(edit self) -> Tip? {
 }
 
 pub fn Tipster.celebrate(edit self, time: Int) {
+  claim if (old self).taken() is not none { @marked() is none and @prospect is none }
+
   tip = @taken() else return
   @status = :came_in(tip)
   @next_study = time + reading_time

@@ -2,8 +2,9 @@
 
 Sunrise cracks a frozen lake, and a newspaper covers it as a sport. Each crack sends out a quick, fine **ping** and a slow, fat **boom** through the dots of a halftone photograph. When a ping and a boom reach the listener within a fifth of a second, a photo-finish strip is stamped in the margin under a headline.
 
-- **Drag the listener,** press a spot on the ice, or select the picture and use the arrow keys, with Shift for a single meter. The point of their skate is the finish line.
+- **Drag the listener,** press an open spot on the ice, or select the picture and use the arrow keys, with Shift for a single meter. The point of their skate is the finish line.
 - **Push the sun,** in the sky or by its slider, where the space bar holds it still. A small cross marks ice that's about to crack. Stand near one, and its boom may beat a distant ping.
+- **Fire the starting pistol** by pressing a cross, or with Enter for the one nearest the listener, and that ice cracks at once.
 - **Thicken the ice** for a faster track, or thin it for more cracks. Its edge shows along the near shore.
 - **A pale wave** has finished, and doesn't count if it passes again.
 - **See photo** shows a result's two waves, and the ice, as they were when the winner arrived.
@@ -55,7 +56,7 @@ An **upset** is a photo finish that the boom wins, where the ping's run is at le
 
 **A tip that's taken at any moment while it's on offer, and isn't called off, comes true to the millisecond.**
 - Proved, over a whole meeting: whichever millisecond it's taken in, its boom and its ping reach the listener at its spot, at just the times that it gave, and make an upset. Its ping is due within 10 s of any moment on offer.
-- Proved: one tip at most is offered or running. None is while the sun is held or Tips is off. Untouched, an offer stays the same for at least 2 s. Sending the listener elsewhere, pushing or holding the sun, changing the ice or turning Tips off drops it at once, taken or not.
+- Proved: one tip at most is offered or running. None is while the sun is held or Tips is off. Untouched, an offer stays the same for at least 2 s. Sending the listener elsewhere, pushing or holding the sun, changing the ice, firing a cross or turning Tips off drops it at once, taken or not.
 - Only tested: that tips come at all, and that one stays for as long as it works. Left alone, the first comes within 3 s, and over ten minutes there's one at least half the time, with no wait over 20 s. They come again after the reader's moves.
 
 **Tips never fix a race.**
@@ -67,6 +68,14 @@ An **upset** is a photo finish that the boom wins, where the ping's run is at le
 
 Only tested, of all three: the line's words and countdown, the button, the switch, the labels and the mark, and that the pace, Sound and "See photo" leave a tip running. The mark hides no arrival's crest, and takes a press over 44 by 44 pixels in a picture as small as 300 wide. Frame times were only measured by hand, and rose by about 0.5 ms.
 
+## The reader's pistol
+
+A press within 16 screen pixels of a cross's middle fires it, or the nearest if there are several, and sends the listener nowhere. The listener and the tip's mark are in front of the crosses, and a drag fires nothing. Enter fires the cross that's nearest the listener on the ice, once however long it's held. Both work during a pause, and neither while "See photo" is open. It's an ordinary crack, except that it neither waits 0.4 s after another nor makes the next one wait.
+
+**Each press on a cross fires exactly one crack, there and then. Ice that has no cross is never cracked by hand.**
+
+**Left alone, the lake races just as it did before the reader had a pistol.**
+
 ## Settled by the owner
 
 - A wave never counts again. It fades once it has finished.
@@ -74,17 +83,20 @@ Only tested, of all three: the line's words and countdown, the button, the switc
 - "By more the farther they travel" has to hold only within one race, for a listener who stands still.
 - A loser whose crack fired after the winner arrived still counts.
 - No crack fires within 32 m of the listener.
+- The headline "Upset! Boom waddles home ahead of ping" begins "Shock!" when its result is no upset by the printed meters.
+- A wait of over 20 s for a tip on thick ice is fine.
 
 ## Choices that the brief left open
 
 - The listener skates quickly to the pointer and never jumps, so no wave can be skipped. During a pause they wait, and their goal is marked.
-- Cracks fire at least 0.4 s apart. A pushed sun can fire one with no cross before it, or leave a cross's ice to wait for more sun.
+- The sun's own cracks fire at least 0.4 s apart. A pushed sun can fire one with no cross before it, or leave a cross's ice to wait for more sun.
 - Only a ping and a boom make a photo finish. In a bunch, each such pair gets a strip, and the same millisecond is a dead heat. The margin keeps the latest six and the latest scoop, and the score counts them all.
 - A note that's already sounding dies away when Sound is turned off.
 - "Weary", "epic", "from the clouds", "runs out of lake" and "home ice" count as talk of distance.
 - In a short window, the masthead is one line. If it's also over 960 pixels wide and under about 470 tall, the photograph may shrink so that all of it shows.
 - In a finish photograph the names move aside for the listener, and a crack's mark is left out if it would cover the finish.
-- Tips are found as the race runs, so no new one comes during a pause, or until the listener has stood still for a moment. Any change to the race withdraws an offer, even one that would still have worked. On thick ice, which seldom cracks, a wait can be over 20 s.
+- Tips are found as the race runs, so no new one comes during a pause, or until the listener has stood still for a moment. Any change to the race withdraws an offer, even one that would still have worked.
+- Firing a cross is a change to the race, so it withdraws an offer and calls off a taken tip, and the line says so. Otherwise a tip could fail, since the shot may take away one of its cracks or move a later one. Enter with no cross leaves a tip alone.
 - A tip's spot is at least 110 m east or west of the listener, so that a finger can tell them apart. A press on a taken tip's mark does nothing, and a press on the listener calls it off only if it moves them.
 - The line gives news of a scoop or a call-off until the next offer, which waits at least 4 s. Working the switch clears that news. The score shows scoops once there is one, and an earlier scoop keeps its label while it's among the latest six.
 - The line is at the head of the margin in a wide window, under the photograph in a narrow one, and beside it on a phone that's on its side.

@@ -27,18 +27,19 @@ fn angle(finish: PhotoFinish) -> Angle {
   :from_farther(winner)
 }
 
-// Whether the shorter run may be called short, and whether the longer may be called long.
-fn distances_earned(finish: PhotoFinish) -> (Bool, Bool) {
+// Whether the runs differ enough to speak of, whether the shorter may be called short, and whether
+// the longer may be called long.
+fn distances_earned(finish: PhotoFinish) -> (Bool, Bool, Bool) {
   (first, second) = (whole_meters(finish.first.distance()), whole_meters(finish.second.distance()))
   (shorter, longer) = (min(first, second), max(first, second))
   is_uneven = 2 * longer >= 3 * shorter
-  (is_uneven and shorter <= short_run, is_uneven and longer >= long_run)
+  (is_uneven, is_uneven and shorter <= short_run, is_uneven and longer >= long_run)
 }
 
 // Each names the winner before the loser. Words that a race hasn't earned give way to plainer ones,
 // so that each headline keeps its place in its list.
 fn headlines(finish: PhotoFinish) -> List<Text> {
-  (is_short, is_long) = distances_earned(finish)
+  (is_uneven, is_short, is_long) = distances_earned(finish)
   has_winner_left_last = finish.first.fired_at > finish.second.fired_at
 
   // The loser's crack may have fired only after the winner was home.
@@ -69,7 +70,7 @@ fn headlines(finish: PhotoFinish) -> List<Text> {
       "Zip! {if is_short { "Doorstep" } else { "Dashing" }} ping spoils boom’s parade",
     ]
     :from_nearer(:boom) => [
-      "Upset! Boom waddles home ahead of ping",
+      "{if is_uneven { "Upset" } else { "Shock" }}! Boom waddles home ahead of ping",
       "{if is_short { "Local" } else { "Plucky" }} boom stuns "
         + "{if is_long { "out-of-town" } else { "red-hot" }} ping!",
       "Boom holds on! Ping runs out of {if is_long { "lake" } else { "time" }}",

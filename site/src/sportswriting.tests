@@ -63,7 +63,7 @@ test "a headline names the winner first, and differs from the next" (
 }
 
 // What a headline can say that the figures under its strip might deny.
-type Boast = long(Runner) | short(Runner) | left_first(Runner) | loser_had_started
+type Boast = long(Runner) | short(Runner) | left_first(Runner) | loser_had_started | upset
 
 const phrases: List<(Text, Boast)> = [
   ("marathon boom", :long(:boom)),
@@ -89,6 +89,7 @@ const phrases: List<(Text, Boast)> = [
   ("runs down", :loser_had_started),
   ("flies past", :loser_had_started),
   ("reels in", :loser_had_started),
+  ("upset", :upset),
 ]
 
 // A new headline with one of these words fails, until its phrase is listed above.
@@ -115,6 +116,12 @@ test "left alone for ten minutes, the lake gets no talk of distance that it hasn
   for number in [6, 8, 35] { expect talk[number - 1] == [] }
   expect talk[0] is [] | [:long(:boom)]
   expect talk[1] is [] | [:short(:ping)]
+
+  for (number, boom, ping, cry) in [(7, 155, 264, "Upset"), (14, 312, 343, "Shock")] {
+    news = printed[number - 1]
+    expect (figures(news, :boom).0, figures(news, :ping).0) == (boom, ping)
+    expect headline(news) == "{cry}! Boom waddles home ahead of ping"
+  }
 }
 
 type Millimeters = Int where 0 <= it <= 880_000
@@ -150,6 +157,7 @@ fn is_borne_out(boast: Boast, news: Story) -> Bool {
   runner = match boast {
     :long(subject) | :short(subject) | :left_first(subject) => subject
     :loser_had_started => news.finish.second.runner
+    :upset => :boom
   }
 
   (meters, time) = figures(news, runner)
@@ -160,6 +168,7 @@ fn is_borne_out(boast: Boast, news: Story) -> Bool {
     :short(_) => meters <= 150 and F64(rival_meters) >= 1.5 * F64(meters)
     :left_first(_) => time + lead > rival_time
     :loser_had_started => time + lead > 0
+    :upset => lead > 0 and F64(rival_meters) >= 1.5 * F64(meters)
   }
 }
 
@@ -212,4 +221,16 @@ test "a run that has earned it is still called short or long" {
   expect called(winner, 200_499, 299_500) == (false, true)
   expect called(winner, 200_500, 300_499) == (false, false)
   expect called(winner, 100_499, 149_500) == (true, false)
+}
+
+test "a boom's win is an upset just if the ping ran half as far again, in the printed meters" {
+  (boom, ping, cry) = each(
+    (200_499, 299_500, "Upset"),
+    (200_500, 299_500, "Shock"),
+    (200_499, 299_499, "Shock"),
+    (160_000, 240_000, "Upset"),
+  )
+
+  race = Race { winner: :boom, ping: Leg { length: ping }, boom: Leg { length: boom } }
+  expect headline(race.story(7)) == "{cry}! Boom waddles home ahead of ping"
 }

@@ -9,6 +9,7 @@ table cause(reason: Reason) -> Str {
   :sun_pushed    => "The sun was pushed."
   :sun_held      => "The sun was held."
   :ice_changed   => "The ice was changed."
+  :pistol_fired  => "You fired the pistol."
   :switched_off  => "Tips were switched off."
 }
 

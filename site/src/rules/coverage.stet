@@ -109,6 +109,11 @@ pub fn Coverage.call_listener(edit self, goal: Point) {
   @scene.call_listener(goal)
 }
 
+// A shot may take away one of a tip's cracks, or move one that's yet to come.
+pub fn Coverage.fire_by_hand(edit self, place: Point) {
+  if @scene.fire_by_hand(place) { @tips.call_off(:pistol_fired, @scene.time) }
+}
+
 pub fn Coverage.take_tip(edit self) {
   // To the lake, this is just like sending the listener by hand.
   claim identical(@desk, old @desk) and @tips.taken() == (old @tips).marked()

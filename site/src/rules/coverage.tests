@@ -1,3 +1,4 @@
+import ./course { whole_meters }
 import ./rehearsal { lake_at, opening, tip_heard }
 import ./results { Score }
 import ./tipster { Status }
@@ -65,13 +66,15 @@ test "a tip that's called off stays off, though the same upset comes" {
   var paper = paper_with_tip_taken()
 
   // The second is between the boom and the ping.
-  paper.run_until(opening + each(3000, 8608))
+  time = each(3000, 8608)
+  paper.run_until(opening + time)
   reason = each(tipster.Reason.all)
   match reason {
     :ice_changed => for thickness in [21, 20] { paper.set_thickness(thickness) }
     :listener_sent => for y in [171, 170] { paper.call_listener(Point.in_meters(460, y)) }
     :sun_pushed => paper.push_sun(paper.scene.sun)
     :sun_held => for is_held in [true, false] { paper.hold_sun(is_held) }
+    :pistol_fired => paper.fire_by_hand(paper.scene.about_to_crack()[0])
     :switched_off => paper.switch_tips(false)
   }
 
@@ -79,7 +82,10 @@ test "a tip that's called off stays off, though the same upset comes" {
   expect paper.tips.status == Status.called_off(reason)
   paper.switch_tips(true)
   paper.run_until(opening + 13_000)
-  expect paper.desk.stories.any(story => story.finish.margin() == 60 and story.number == 3)
+
+  // The early shot does away with a result that would have come first.
+  number = if reason == :pistol_fired and time == 3000 { 2 } else { 3 }
+  expect paper.desk.stories.any(story => story.finish.margin() == 60 and story.number == number)
   expect paper.desk.score.scoops == 0 and not paper.desk.in_margin().any(story => story.is_scoop)
 }
 
@@ -89,6 +95,7 @@ test "a touch that changes nothing doesn't call a tip off" {
   paper.set_thickness(20)
   paper.hold_sun(false)
   paper.call_listener(Point.in_meters(460, 170))
+  paper.fire_by_hand(Point.in_meters(700, 300))
   paper.switch_tips(true)
   paper.take_tip()
   paper.run_until(opening + 8609)
@@ -131,4 +138,59 @@ test "for ten minutes, each tip comes in, whether it's taken first thing or last
   }
 
   expect fallen_due > 30 and by_hand.desk.score == Score { ..paper.desk.score, scoops: 0 }
+}
+
+fn Coverage.heard_until(edit self, time: Int) -> List<Arrival> {
+  var arrivals = List<Arrival>()
+  while @scene.time < opening + time { arrivals.append(@tick()) }
+  arrivals
+}
+
+fn is_at(place: Point, x: Int, y: Int) -> Bool {
+  (whole_meters(place.x), whole_meters(place.y)) == (x, y)
+}
+
+fn Coverage.fire_cross_at(edit self, x: Int, y: Int) {
+  @fire_by_hand(@scene.about_to_crack().first_where(cross => is_at(cross, x, y)) else panic("none"))
+}
+
+// When the crack at this place fired, and when each of its waves arrived.
+fn times_from(arrivals: [Arrival], x: Int, y: Int) -> List<(Int, Int)> {
+  arrivals
+    .filter(arrival => is_at(arrival.origin, x, y))
+    .map(arrival => (arrival.fired_at - opening, arrival.time - opening))
+}
+
+test "a cross that's fired at 4.1 s races from then, and doesn't hold up the next crack" {
+  var paper = Coverage(Lake.at_sunrise()), left_alone = Coverage(Lake.at_sunrise())
+  expect times_from(left_alone.heard_until(7000), 242, 198) == [(5700, 6441)]
+
+  paper.run_until(opening + 4100)
+  paper.fire_cross_at(242, 198)
+  heard = paper.heard_until(5800)
+  expect paper.scene.cracks.all(crack => paper.scene.time - crack.age != opening + 5700)
+  expect times_from(heard + paper.heard_until(7000), 242, 198) == [(4100, 4841), (4100, 6542)]
+  expect times_from(heard, 305, 245)[0].0 == 4150
+  third = paper.desk.stories.first_where(story => story.number == 3)?.finish else panic("no No. 3")
+  expect (third.winner(), third.margin(), third.second.time) == (some(:boom), 76, opening + 4841)
+}
+
+test "several crosses can be fired in the same millisecond" {
+  var paper = Coverage(Lake.at_sunrise())
+  paper.run_until(opening + 14_000)
+  for (x, y) in [(457, 491), (456, 451), (343, 250)] { paper.fire_cross_at(x, y) }
+  heard = paper.heard_until(14_800)
+  expect times_from(heard, 457, 491) == [(14_000, 14_787)]
+  expect times_from(heard, 456, 451) == [(14_000, 14_634)]
+  expect times_from(heard, 343, 250) == [(14_000, 14_298)]
+}
+
+test "firing a tip's own crack too soon spoils its upset, so the tip is off" {
+  var paper = paper_with_tip_taken()
+  paper.run_until(opening + 4000)
+  expect paper.tips.taken() is some(tip) and is_at(tip.boom.start.origin, 242, 198)
+  paper.fire_cross_at(242, 198)
+  expect paper.tips.status == Status.called_off(:pistol_fired)
+  expect paper.heard_until(9000).all(arrival => arrival.time != opening + 8549)
+  expect paper.desk.score.scoops == 0
 }

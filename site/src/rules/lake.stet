@@ -57,6 +57,13 @@ pub fn Lake.about_to_crack(self) -> List<Point> {
   @starter.on_their_marks(@sun, @thickness, @listener.at)
 }
 
+// Cracks the ice at once if there's a cross at this place, and returns whether there was.
+pub fn Lake.fire_by_hand(edit self, place: Point) -> Bool {
+  if not @starter.fire_by_hand(place, @sun, @thickness, @listener.at) { return false }
+  @start_race(place)
+  true
+}
+
 // Whether a front of this crack is at the listener, and all that's written on the arrival is true.
 spec fn Lake.bears_out(self, arrival: Arrival, crack: Crack) -> Bool {
   crack.wave(arrival.runner).front >= distance(crack.origin, @listener.at)
@@ -184,6 +191,12 @@ pub fn Lake.tick(edit self) -> List<Arrival> {
 
 fn Lake.fire_if_ready(edit self) {
   origin = @starter.inspect(@sun, @thickness, @listener.at) else return
+  @start_race(origin)
+}
+
+fn Lake.start_race(edit self, origin: Point) {
+  proved require distance(origin, @listener.at) >= crack.clearance
+
   @cracks_fired += 1
   @cracks.push(Crack(@cracks_fired, origin, distance(origin, @listener.at)))
 }

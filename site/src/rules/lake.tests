@@ -1,5 +1,5 @@
 type Pause = Int where 0 <= it <= 1500
-type Move = push_sun(course.Coordinate) | set_ice(Thickness) | drag(Point)
+type Move = push_sun(course.Coordinate) | set_ice(Thickness) | drag(Point) | fire_every_cross
 
 fn noon_lake(seed: Int) -> Lake {
   Lake(seed, Sun.at_minute(12 * 60), 20, Point.in_meters(300, 300))
@@ -9,6 +9,15 @@ fn Lake.run_for(edit self, milliseconds: Int) -> List<Arrival> {
   var arrivals = List<Arrival>()
   for _ in 0..milliseconds { arrivals.append(@tick()) }
   arrivals
+}
+
+fn Lake.make(edit self, move: Move) {
+  match move {
+    :push_sun(x) => @sun = Sun.above(x)
+    :set_ice(thickness) => @thickness = thickness
+    :drag(goal) => @call_listener(goal)
+    :fire_every_cross => for cross in @about_to_crack() { expect @fire_by_hand(cross) }
+  }
 }
 
 test "each running time is the distance over the runner's speed" {
@@ -27,12 +36,7 @@ test "whatever the player does, a crack is heard as a ping and later as a boom" 
 ) {
   var lake = noon_lake(seed), arrivals = List<Arrival>()
   for (move, pause) in moves[..min(moves.size, 8)] {
-    match move {
-      :push_sun(x) => lake.sun = Sun.above(x)
-      :set_ice(thickness) => lake.thickness = thickness
-      :drag(goal) => lake.call_listener(goal)
-    }
-
+    lake.make(move)
     arrivals.append(lake.run_for(pause))
   }
 
@@ -69,5 +73,43 @@ test "while nothing is changed, each cross cracks within ten seconds, and each c
     }
 
     expect crossed_since.all((_, since) => second + 1 - since < 10)
+  }
+}
+
+test "left alone for ten minutes, the lake has the very arrivals that it always had" {
+  set_time_limit(2m)
+  var lake = Lake.at_sunrise(), digest = 0
+  arrivals = lake.run_for(598_000)
+  for run in arrivals {
+    for fact in [Int(run.runner), run.crack, run.origin.x, run.origin.y, run.fired_at, run.time] {
+      digest = (digest * 31 + fact) % 1_000_000_007
+    }
+  }
+
+  // These were taken before the reader had a pistol.
+  expect (arrivals.size, digest) == (832, 336_058_820)
+}
+
+test "just the places that have a cross can be fired, and each only once" (
+  seed: u8,
+  moves: List<(Move, Pause)>,
+  elsewhere: Point,
+) {
+  var lake = noon_lake(seed), seen = lake.about_to_crack()
+  for (move, pause) in moves[..min(moves.size, 8)] {
+    lake.make(move)
+    _ = lake.run_for(pause)
+    seen.append(lake.about_to_crack())
+  }
+
+  // Some of those crosses have since cracked, fallen into shade or been stood on.
+  for place in seen + seen + [elsewhere] {
+    before = copy lake
+    crosses = before.about_to_crack()
+    expect lake.fire_by_hand(place) == crosses.has(place)
+    expect lake.about_to_crack() == crosses.filter(cross => cross != place)
+    expect lake.cracks[..before.cracks.size] == before.cracks
+    fresh = lake.cracks[before.cracks.size..].map(crack => (crack.origin, crack.age))
+    expect fresh == if crosses.has(place) { [(place, 0)] } else { [] }
   }
 }

@@ -96,13 +96,29 @@ pub fn Starter.fire(edit self, sun: Sun, listener: Point) -> Point? {
     }
   }
 
-  @give_way(try @pick(@overstrained(), sun, listener))
+  index = try @pick(@overstrained(), sun, listener)
+  @reload_left = reload_time
+  @give_way(index)
+}
+
+// Cracks the ice under the cross at this place, and returns whether there was one. The reader has
+// their own pistol, so this has nothing to do with reloading.
+pub fn Starter.fire_by_hand(
+  edit self,
+  place: Point,
+  sun: Sun,
+  thickness: Thickness,
+  listener: Point,
+) -> Bool {
+  index = @seams.find_where(seam => seam.at == place and seam.has_cross(sun, thickness, listener))
+    else return false
+  _ = @give_way(index)
+  true
 }
 
 fn Starter.give_way(edit self, index: Int) -> Point {
   edit weakest = @seams[index]
   weakest.strain = 0
-  @reload_left = reload_time
   replace(edit weakest.at, somewhere_near(weakest.home, edit @luck))
 }
 
@@ -140,9 +156,11 @@ pub fn Starter.on_their_marks(
   thickness: Thickness,
   listener: Point,
 ) -> List<Point> {
-  @seams
-    .filter(seam => seam.is_about_to_give(sun, thickness) and may_fire(seam.at, sun, listener))
-    .map(seam => seam.at)
+  @seams.filter(seam => seam.has_cross(sun, thickness, listener)).map(seam => seam.at)
+}
+
+fn Seam.has_cross(self, sun: Sun, thickness: Thickness, listener: Point) -> Bool {
+  @is_about_to_give(sun, thickness) and may_fire(@at, sun, listener)
 }
 
 fn Seam.is_about_to_give(self, sun: Sun, thickness: Thickness) -> Bool {

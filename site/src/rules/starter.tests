@@ -103,3 +103,19 @@ test "a cross at the beam's dim edge is followed by its crack" {
   origins = starter.cracks_in(30, noon, 40)
   expect marked.all(place => origins.has(place))
 }
+
+test "ice that's fired by hand starts afresh, just as if the sun had fired it" {
+  var by_sun = Starter(1, noon)
+  while by_sun.pick(by_sun.overstrained(), noon, bystander) is none { _ = by_sun.warm(noon, 20) }
+  var by_hand = copy by_sun
+  origin = by_sun.fire(noon, bystander) else panic("a seam was ready")
+  expect by_hand.fire_by_hand(origin, noon, 20, bystander) and by_hand.seams == by_sun.seams
+}
+
+test "a shot neither waits for the starter to reload, nor makes the starter wait" {
+  var starter = Starter(1, noon)
+  starter.reload_left = each(0, 3, reload_time)
+  left = starter.reload_left
+  cross = starter.on_their_marks(noon, 20, bystander)[0]
+  expect starter.fire_by_hand(cross, noon, 20, bystander) and starter.reload_left == left
+}

@@ -24,7 +24,7 @@ const reading_time = 4000
 // The tip works if it's taken at any time up to `sure_until`.
 pub data Prospect { tip: Tip, sure_until: Int }
 
-pub type Reason = listener_sent | sun_pushed | sun_held | ice_changed | switched_off
+pub type Reason = listener_sent | sun_pushed | sun_held | ice_changed | pistol_fired | switched_off
 
 // The last two stand until the next offer.
 pub type Status = studying | offering(Prospect) | taken(Tip) | came_in(Tip) | called_off(Reason)

@@ -6,13 +6,14 @@ import ./results { Score }
 import ./sun { Sun }
 
 type Pause = Int where 0 <= it <= 1500
-type Move = push_sun(course.Coordinate) | set_ice(Thickness) | drag(Point)
+type Move = push_sun(course.Coordinate) | set_ice(Thickness) | drag(Point) | fire_every_cross
 
 fn Coverage.make(edit self, move: Move) {
   match move {
     :push_sun(x) => @push_sun(Sun.above(x))
     :set_ice(thickness) => @set_thickness(thickness)
     :drag(goal) => @call_listener(goal)
+    :fire_every_cross => for cross in @scene.about_to_crack() { @fire_by_hand(cross) }
   }
 }
 
@@ -110,7 +111,14 @@ test "whatever the reader has moved, a tip comes, and it works for just as long 
 test "a change to the race withdraws the offer at once, and another comes" {
   var paper = Coverage(Lake.at_sunrise())
   _ = paper.next_offer()
-  paper.make(each(Move.push_sun(700_000), Move.set_ice(21), Move.drag(Point.in_meters(401, 300))))
+  paper.make(
+    each(
+      Move.push_sun(700_000),
+      Move.set_ice(21),
+      Move.drag(Point.in_meters(401, 300)),
+      Move.fire_every_cross,
+    )
+  )
   expect paper.tips.offer() is none
   tip = paper.next_offer()
   expect_true_tip(paper.scene, tip)

@@ -67,6 +67,10 @@ pub fn call_listener(goal: Point) {
   @paper.call_listener(goal)
 }
 
+pub fn fire(cross: Point) {
+  if @inquiry is none { @paper.fire_by_hand(cross) }
+}
+
 pub live can_take_tip = @inquiry is none and @tips.offer() is not none
 
 pub fn take_tip() {

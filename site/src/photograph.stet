@@ -1,4 +1,5 @@
-// The live photograph, and the dragging of the sun and the listener in it.
+// The live photograph, the dragging of the sun and the listener in it, and the firing of its
+// crosses.
 import browser
 import ./gazetteer
 import ./meeting
@@ -25,6 +26,7 @@ type Subject {
   sun: Sun,
   thickness: Thickness,
   goal: Point,
+  crack_count: Int,
   tipped: Point?,
   story_on_show: Int?,
 }
@@ -35,6 +37,7 @@ fn current_subject() -> Subject {
     sun: meeting.scene.sun,
     thickness: meeting.scene.thickness,
     goal: meeting.scene.listener.goal,
+    crack_count: meeting.scene.cracks.size,
     tipped: meeting.tips.marked()?.spot,
     story_on_show: meeting.inquiry?.story.number,
   }
@@ -74,11 +77,17 @@ fn grab(event: PointerEvent) {
   }
 
   (x, y) = place_in_picture(event)
-  if meeting.tips.marked() is some(tip)
-      and aim.is_on_mark(meeting.scene, tip.spot, x, y, camera.width / event.width) {
+  pixel = camera.width / event.width
+  if meeting.tips.marked() is some(tip) and aim.is_on_mark(meeting.scene, tip.spot, x, y, pixel) {
     // No pointer is left holding the listener, since its wobble would call the tip off.
     @grips.retain((_, other) => other.handle != :listener)
     meeting.take_tip()
+    return
+  }
+
+  // This pointer takes hold of nothing, so its wobble can't send the listener.
+  if aim.cross_at(meeting.scene, x, y, pixel) is some(cross) {
+    meeting.fire(cross)
     return
   }
 

@@ -186,3 +186,142 @@ test "a taken tip survives a second press on its mark, but the listener can stil
   expect tip_line(tab) == "Called off The listener was sent elsewhere."
   expect dateline(tab).starts_with("the Long Acre") and not has_mark(tab)
 }
+
+// These are the crosses' places in the picture, at 4 s and at 14 s.
+const crosses_at_4 = [(242.4, 362.5), (304.7, 391.0)]
+const crosses_at_14 = [(343.3, 394.1), (456.3, 514.5), (457.3, 538.9)]
+
+fn open_without_tips(time: Duration) -> BrowserTab {
+  tab = open_paper()
+  tab.click("Tips")
+  wait(time)
+  tab
+}
+
+fn click_at(tab: BrowserTab, x: F64, y: F64) {
+  press_at(tab, x, y)
+  tab.pointer_up()
+}
+
+fn verdicts(tab: BrowserTab) -> List<Text> { tab.texts(css(".verdict b")) }
+
+// The ink just above each cross, where a burst's first sparks fly.
+fn ink_over(tab: BrowserTab, crosses: [(F64, F64)]) -> List<Int> {
+  wait(200ms)
+  scale = tab.bounding_box(lake_canvas()).width / 960.0
+  crosses.map(((x, y)) => {
+    [-11.0, 11.0].sum(side => ink_at(tab, lake_canvas(), (x + side) * scale, (y - 9.0) * scale))
+  })
+}
+
+// Which of the crosses a step makes burst, while the race is paused.
+fn bursts(tab: BrowserTab, crosses: [(F64, F64)], step: fn()) -> List<Bool> {
+  before = ink_over(tab, crosses)
+  step()
+  after = ink_over(tab, crosses)
+  List.filled_by(crosses.size, index => after[index] > before[index] + 30)
+}
+
+test "a press on a cross starts its race there and then, and the listener stays put" {
+  set_time_limit(2m)
+  tab = open_without_tips(4100ms)
+  click_at(tab, 242.0, 362.0)
+  wait(1s)
+  expect verdicts(tab) == ["Boom by 0.076 s", "Ping by 0.181 s", "Boom by 0.070 s"]
+  expect tab.texts(css(".report"))[1] == "Ping ran 188 m from Pike Deep in 0.741 s."
+  expect is_listener_at(tab, 400.0, 424.0)
+}
+
+test "on a phone, a wobbly press beside a cross fires it during a pause, and its waves wait" {
+  set_time_limit(2m)
+  tab = open_without_tips(4s)
+  tab.click("Pause")
+  tab.resize(390, 800)
+  scale = tab.bounding_box(lake_canvas()).width / 960.0
+  (x, y) = (242.4 * scale - 12.0, 362.5 * scale)
+  fired = bursts(tab, crosses_at_4, () => {
+    tab.finger_down(lake_canvas(), x, y)
+    tab.finger_move(lake_canvas(), x + 3.0, y)
+    tab.finger_up()
+  })
+
+  wait(1s)
+  expect fired == [true, false] and verdicts(tab) == ["Boom by 0.070 s"]
+  tab.click("Live")
+  wait(1s)
+  expect verdicts(tab) == ["Ping by 0.024 s", "Ping by 0.181 s", "Boom by 0.070 s"]
+  tab.resize(1440, 880)
+  wait(200ms)
+  expect is_listener_at(tab, 400.0, 424.0)
+}
+
+test "a press 20 pixels from a cross calls the listener, and a drag over the crosses fires none" {
+  set_time_limit(2m)
+  tab = open_without_tips(4s)
+  tab.click("Pause")
+  fired = bursts(tab, crosses_at_4, () => {
+    press_at(tab, 262.4, 362.5)
+    if each(false, true) {
+      for (x, y) in crosses_at_4 { tab.point_at(lake_canvas(), x, y) }
+      tab.point_at(lake_canvas(), 262.4, 362.5)
+    }
+
+    tab.pointer_up()
+  })
+
+  expect fired == [false, false]
+  tab.click("Live")
+  wait(500ms)
+  expect is_listener_at(tab, 262.4, 362.5)
+}
+
+test "a press between two crosses fires only the nearer, and another fires the other" {
+  set_time_limit(2m)
+  tab = open_without_tips(14s)
+  tab.click("Pause")
+  expect bursts(tab, crosses_at_14, () => click_at(tab, 457.0, 529.0)) == [false, false, true]
+  expect bursts(tab, crosses_at_14, () => click_at(tab, 456.0, 514.0)) == [false, true, false]
+}
+
+test "one finger can fire a cross while another goes on dragging the listener" {
+  set_time_limit(2m)
+  tab = open_without_tips(4s)
+  tab.click("Pause")
+  tab.finger_down(lake_canvas(), 600.0, 400.0, finger: 1)
+  fired = bursts(tab, crosses_at_4, () => tab.finger_down(lake_canvas(), 242.0, 362.0, finger: 2))
+  tab.finger_move(lake_canvas(), 800.0, 364.0, finger: 1)
+  tab.finger_move(lake_canvas(), 200.0, 400.0, finger: 2)
+  tab.cancel_touch()
+  tab.click("Live")
+  wait(700ms)
+  expect fired == [true, false] and is_listener_at(tab, 800.0, 364.0)
+}
+
+test "a press where a cross was only closes a photo, and that ice cracks when it would have" {
+  set_time_limit(2m)
+  tab = open_without_tips(4s)
+  tab.click("See photo 1")
+  click_at(tab, 242.0, 362.0)
+  expect dateline(tab).starts_with("Pike Deep")
+
+  // No. 3 is lost by the boom that leaves there at 5.7 s.
+  wait(4500ms)
+  expect verdicts(tab) == ["Ping by 0.097 s", "Ping by 0.181 s", "Boom by 0.070 s"]
+  expect tab.texts(css(".report"))[1] == "Boom ran 188 m from Pike Deep in 2.442 s."
+}
+
+test "the tip's mark keeps a press on a cross that's behind it, and a shot calls the tip off" {
+  set_time_limit(2m)
+  tab = open_paper()
+  wait(11s)
+  tab.click("Pause")
+
+  // The mark is at (281, 360), and its rim covers the middle of a cross.
+  for _ in 0..2 {
+    click_at(tab, 319.0, 326.0)
+    expect tip_line(tab).starts_with("Tip taken")
+  }
+
+  click_at(tab, 328.0, 317.0)
+  expect tip_line(tab) == "Called off You fired the pistol."
+}

@@ -10,6 +10,9 @@ import ./tip_mark
 // However small the picture, a tip's mark takes a press this many pixels to each side.
 const finger_reach = 23.0
 
+// A cross takes a press this many pixels from its middle.
+const cross_reach = 16.0
+
 pub type Handle = sun | listener
 
 // The offset is from the pointer to what it holds, which therefore doesn't jump when it's grabbed.
@@ -41,4 +44,17 @@ pub fn is_on_mark(lake: Lake, spot: Point, x: F64, y: F64, pixel: F64) -> Bool {
   (across, down) = ((x - mark_x).abs(), (y - mark_y).abs())
   (length(across, down) <= tip_mark.radius or max(across, down) <= finger_reach * pixel)
     and not is_on_listener(lake, x, y)
+}
+
+// The nearest cross that's within reach of the press. The listener is in front of the crosses.
+pub fn cross_at(lake: Lake, x: F64, y: F64, pixel: F64) -> Point? {
+  if is_on_listener(lake, x, y) { return none }
+  lake.about_to_crack()
+    .filter(cross => gap_to(cross, x, y) <= cross_reach * pixel)
+    .min_by(cross => gap_to(cross, x, y))
+}
+
+fn gap_to(place: Point, x: F64, y: F64) -> F64 {
+  (place_x, place_y) = camera.project(place)
+  length(x - place_x, y - place_y)
 }

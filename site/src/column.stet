@@ -13,7 +13,8 @@ pub view Column() {
       <p>
         <b>"The finish line"</b>
         " is the point of our listener’s skate. A wave finishes once, the first time it touches. "
-        "Drag the listener, press any spot on the ice, or select the picture and use the arrow keys."
+        "Drag the listener, press an open spot on the ice, or select the picture and use the arrow "
+        "keys."
       </p>
       <p>
         <b>"A pale wave"</b>
@@ -28,10 +29,17 @@ pub view Column() {
         "and works. Slow motion helps."
       </p>
       <p>
+        <b>"To fire the starting pistol"</b>
+        " yourself, press a cross, or select the picture and press Enter for the one nearest the "
+        "listener. That ice cracks at once, even during a pause, though its waves wait for the race "
+        "to go on."
+      </p>
+      <p>
         <b>"Our tipster"</b>
         " rings a spot where a nearby Boom is about to upset a distant Ping, and is never wrong. "
         "Press the ring or “Take the tip”, and the result is your scoop. But send the listener "
-        "elsewhere, touch the sun or change the ice, and the tip is off. Purists may switch off Tips."
+        "elsewhere, touch the sun, change the ice or fire a cross, and the tip is off. Purists may "
+        "switch off Tips."
       </p>
       <p>
         <b>"The going."</b>

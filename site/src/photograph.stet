@@ -117,10 +117,18 @@ fn report_hold_on_sun() {
   meeting.hold_sun(:in_the_sky, @grips.any((_, grip) => grip.handle == :sun))
 }
 
-fn nudge(event: KeyEvent) {
+fn press_key(event: KeyEvent) {
   // These are the browser's own shortcuts, such as Back.
   if event.alt or event.ctrl or event.meta { return }
 
+  if event.key != "Enter" {
+    nudge(event)
+  } else if not event.repeat and meeting.scene.nearest_cross() is some(cross) {
+    meeting.fire(cross)
+  }
+}
+
+fn nudge(event: KeyEvent) {
   (across, down) = match event.key {
     "ArrowLeft" => (-1, 0)
     "ArrowRight" => (1, 0)
@@ -142,13 +150,13 @@ pub view Photograph() {
       class.held={not @grips.is_empty()}
       tabindex="0"
       role="application"
-      aria-label="The frozen lake. The arrow keys move the listener."
+      aria-label="The frozen lake. The arrow keys move the listener, and Enter fires the nearest cross."
       on.mount={await keep_printing(element)}
       on.pointerdown={grab(event)}
       on.pointermove={drag(event)}
       on.pointerup={let_go(event)}
       on.pointercancel={let_go(event)}
-      on.keydown={nudge(event)}
+      on.keydown={press_key(event)}
     ></canvas>
     <Caption/>
   </figure>

@@ -57,6 +57,10 @@ pub fn Lake.about_to_crack(self) -> List<Point> {
   @starter.on_their_marks(@sun, @thickness, @listener.at)
 }
 
+pub fn Lake.nearest_cross(self) -> Point? {
+  @about_to_crack().min_by(cross => distance(cross, @listener.at))
+}
+
 // Cracks the ice at once if there's a cross at this place, and returns whether there was.
 pub fn Lake.fire_by_hand(edit self, place: Point) -> Bool {
   if not @starter.fire_by_hand(place, @sun, @thickness, @listener.at) { return false }

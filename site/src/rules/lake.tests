@@ -113,3 +113,17 @@ test "just the places that have a cross can be fired, and each only once" (
     expect fresh == if crosses.has(place) { [(place, 0)] } else { [] }
   }
 }
+
+test "the nearest cross goes by the ice, and by where the listener has got to" {
+  var lake = Lake.at_sunrise()
+  _ = lake.run_for(8000)
+  expect lake.nearest_cross() is none
+
+  // From here the cross at (456 m, 451 m) is farther on the ice, though nearer in the picture.
+  _ = lake.run_for(5800)
+  lake.call_listener(Point.in_meters(465, 310))
+  _ = lake.run_for(200)
+  lake.call_listener(Point.in_meters(460, 540))
+  expect lake.about_to_crack().size == 3
+    and lake.nearest_cross() == Point { x: 343_317, y: 250_090 }
+}

@@ -3,6 +3,10 @@ import ./column { Column }
 import ./controls { Controls }
 import ./margin { Margin }
 import ./photograph { Photograph }
+import ./rules/lake { Lake }
+
+// Nothing but a press or a key on the photograph fires the pistol. A drag doesn't.
+claim never uses Lake.fire_by_hand except [photograph.grab, photograph.press_key]
 
 view Page() {
   <main class="paper light">

@@ -68,6 +68,9 @@ pub fn call_listener(goal: Point) {
 }
 
 pub fn fire(cross: Point) {
+  claim Coverage.fire_by_hand.calls.size == if old @inquiry is none { 1 } else { 0 }
+  claim before Coverage.fire_by_hand(_, place) { place == cross }
+
   if @inquiry is none { @paper.fire_by_hand(cross) }
 }
 

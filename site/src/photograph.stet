@@ -68,6 +68,10 @@ fn place_in_picture(event: PointerEvent) -> (F64, F64) {
 }
 
 fn grab(event: PointerEvent) {
+  claim meeting.fire.calls.size <= 1
+  claim after aim.cross_at returned some(pressed) { meeting.fire(cross: pressed) called }
+  claim meeting.fire never called or meeting.call_listener never called
+
   if event.button != 0 { return }
 
   // What's in an old photograph has moved since, so there's nothing there to take hold of.
@@ -118,6 +122,8 @@ fn report_hold_on_sun() {
 }
 
 fn press_key(event: KeyEvent) {
+  claim meeting.fire.calls.size <= if event.repeat { 0 } else { 1 }
+
   // These are the browser's own shortcuts, such as Back.
   if event.alt or event.ctrl or event.meta { return }
 

@@ -48,6 +48,9 @@ pub fn is_on_mark(lake: Lake, spot: Point, x: F64, y: F64, pixel: F64) -> Bool {
 
 // The nearest cross that's within reach of the press. The listener is in front of the crosses.
 pub fn cross_at(lake: Lake, x: F64, y: F64, pixel: F64) -> Point? {
+  // So a press that's taken as a shot never comes to nothing.
+  claim if result is some(cross) { lake.about_to_crack().has(cross) }
+
   if is_on_listener(lake, x, y) { return none }
   lake.about_to_crack()
     .filter(cross => gap_to(cross, x, y) <= cross_reach * pixel)

@@ -111,6 +111,15 @@ pub fn Coverage.call_listener(edit self, goal: Point) {
 
 // A shot may take away one of a tip's cracks, or move one that's yet to come.
 pub fn Coverage.fire_by_hand(edit self, place: Point) {
+  spec has_cross = (old @scene).about_to_crack().has(place)
+  claim if has_cross {
+    @scene.has_just_cracked(old @scene, place)
+  } else {
+    identical(self, old self)
+  }
+
+  claim @only_calls_off(old self, has_cross)
+
   if @scene.fire_by_hand(place) { @tips.call_off(:pistol_fired, @scene.time) }
 }
 

@@ -58,11 +58,33 @@ pub fn Lake.about_to_crack(self) -> List<Point> {
 }
 
 pub fn Lake.nearest_cross(self) -> Point? {
+  claim (result is none) == @about_to_crack().is_empty()
+  claim if result is some(nearest) {
+    @about_to_crack().has(nearest) and every cross in @about_to_crack() {
+      distance(nearest, @listener.at) <= distance(cross, @listener.at)
+    }
+  }
+
   @about_to_crack().min_by(cross => distance(cross, @listener.at))
+}
+
+// Whether this is `before` with one more crack, at this place and in this very millisecond.
+pub spec fn Lake.has_just_cracked(self, before: Lake, place: Point) -> Bool {
+  fresh = @cracks.last() else return false
+  fresh.origin == place
+    and @has_set_off(fresh)
+    and @cracks == before.cracks + [fresh]
+    and (@time, @sun, @is_sun_held, @thickness)
+      == (before.time, before.sun, before.is_sun_held, before.thickness)
+    and @listener == before.listener
+    and @heard == before.heard
 }
 
 // Cracks the ice at once if there's a cross at this place, and returns whether there was.
 pub fn Lake.fire_by_hand(edit self, place: Point) -> Bool {
+  claim result == (old self).about_to_crack().has(place)
+  claim if result { @has_just_cracked(old self, place) } else { identical(self, old self) }
+
   if not @starter.fire_by_hand(place, @sun, @thickness, @listener.at) { return false }
   @start_race(place)
   true

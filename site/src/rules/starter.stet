@@ -110,6 +110,21 @@ pub fn Starter.fire_by_hand(
   thickness: Thickness,
   listener: Point,
 ) -> Bool {
+  claim result == (old self).on_their_marks(sun, thickness, listener).has(place)
+  claim @reload_left == old @reload_left and @seams.size == old @seams.size
+  claim if not result { identical(self, old self) }
+
+  // That one seam starts afresh and has no cross, and the rest of the ice is untouched.
+  claim if result {
+    any fired in 0..@seams.size {
+      (old @seams)[fired].at == place
+        and (old @seams)[fired].has_cross(sun, thickness, listener)
+        and @seams[fired].strain == 0
+        and not @seams[fired].has_cross(sun, thickness, listener)
+        and every other in 0..@seams.size { other == fired or @seams[other] == (old @seams)[other] }
+    }
+  }
+
   index = @seams.find_where(seam => seam.at == place and seam.has_cross(sun, thickness, listener))
     else return false
   _ = @give_way(index)

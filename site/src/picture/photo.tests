@@ -423,3 +423,36 @@ test "on a crowded lake, a tip's mark is a black ring between white ones, and hi
 
   expect seen > 40
 }
+
+test "when the whole lake is fired in one pause, each wave is called and each photo has its winner" {
+  set_time_limit(3m)
+  var paper = Coverage(Lake.at_sunrise()), picture = Photo(), luck = random.new(1)
+  paper.set_thickness(10)
+
+  // Throwing the sun about strains the ice much faster than the starter can fire it.
+  for time in 0..30_000 {
+    if time % 50 == 0 { paper.push_sun(Sun.above(luck.below(960 * meter))) }
+    _ = paper.tick()
+  }
+
+  earlier = paper.scene.cracks.size
+  for x in 0..=960 by 20 {
+    paper.push_sun(Sun.above(x * meter))
+    for cross in paper.scene.about_to_crack() { paper.fire_by_hand(cross) }
+  }
+
+  volley = paper.scene.cracks[earlier..].map(crack => crack.number)
+  expect volley.size > 90
+  var heard = List<Arrival>()
+  for time in 0..12_000 {
+    heard.append(paper.tick())
+    if time % 500 != 0 { continue }
+    for story in paper.desk.stories {
+      expect_winner_at_the_skate(edit picture, paper.evidence(story) else panic("it has no photo"))
+    }
+  }
+
+  for number in volley {
+    expect heard.filter(run => run.crack == number).map(run => run.runner) == [:ping, :boom]
+  }
+}

@@ -36,15 +36,15 @@ The race runs in whole millimeters and milliseconds, whatever the frame rate. Th
 - Only tested: that the dots are drawn at that strength, and the fade itself. A wave keeps its full strength for at least 0.1 s of race time after it arrives, and is pale by 0.5 s, or at once if it's outrun. It never regains strength, and "See photo" has both rivals in full.
 
 **No headline says anything that its own figures deny.** It speaks of distance only if the longer run is at least one and a half times the shorter, in the printed meters. Then the longer may be called long from 300 m, and the shorter short up to 150 m.
-- Only tested, on drawn races and on each side of each limit: that rule, any talk of who left first or of a chase, and that no headline appears twice running. The tests go by a list of what each phrase claims, so add a new phrase to it.
+- Only tested, on drawn races and on each side of each limit: that rule, any talk of an upset, of who left first or of a chase, and that no headline appears twice running. The tests go by a list of what each phrase claims, so add a new phrase to it.
 
 **The whole scene is black dots changing size on a fixed screen.**
 - Checked by the compiler: only press.stet may use a canvas.
 - Proved: printing the dots changes only a pixel's opacity, and never its color.
 - Only tested: that what the press puts on the canvas is black dots, which stay where they are, and are round until they're large enough to touch. They keep their light paper in a browser's dark and high-contrast themes. Each centimeter of ice adds to its edge, which covers no dot on the course. The whole photograph shows without scrolling in 46 sizes of wide window, from 568 by 260 to 1100 by 620.
 
-**The sun fires the cracks.**
-- Proved: a crack fires only where the sun's warmth is above zero, and at least 32 m from the listener. There's no warmth without daylight.
+**The sun fires the cracks, or readies them for the reader.**
+- Proved: a crack, even one that's fired by hand, fires only where the sun's warmth is above zero, and at least 32 m from the listener. There's no warmth without daylight.
 - Proved: whenever the starter picks a place, it's the most strained of those that are ready to crack, and it picks none only if none is ready.
 - Only tested: that the sun sets and rises, and that its warmth lies in a beam, which is drawn bright. Cracks do fire all along it, even if it's pushed to and fro, and never ashore. They're drawn with a cross, a burst and a scar. While the sun, the ice and the listener stay put, each cross cracks within ten seconds.
 
@@ -73,8 +73,13 @@ Only tested, of all three: the line's words and countdown, the button, the switc
 A press within 16 screen pixels of a cross's middle fires it, or the nearest if there are several, and sends the listener nowhere. The listener and the tip's mark are in front of the crosses, and a drag fires nothing. Enter fires the cross that's nearest the listener on the ice, once however long it's held. Both work during a pause, and neither while "See photo" is open. It's an ordinary crack, except that it neither waits 0.4 s after another nor makes the next one wait.
 
 **Each press on a cross fires exactly one crack, there and then. Ice that has no cross is never cracked by hand.**
+- Proved: a shot at a place that has a cross adds one crack, at that place and in that millisecond, and leaves the other cracks, the sun and the listener as they were. That ice loses its strain and its cross, no other ice changes, and the starter's wait is neither longer nor shorter. A shot at any other place changes nothing.
+- Proved, assuming Stet's experimental model of a page: only a press or a key on the picture fires, and once at most. A press that has picked a cross fires that one, and doesn't call the listener. Nothing is fired by a key's repeat, or while a photo is open.
+- Proved: the cross that's chosen for Enter is the nearest to the listener on the ice, and there's none only if the lake has none.
+- Only tested: which cross a press picks, if any, that a wobble afterward moves nobody, that Enter fires its cross, and everything that's shown. The proofs go by the same list of crosses as the picture, and that the right ice gets a cross is only tested.
 
 **Left alone, the lake races just as it did before the reader had a pistol.**
+- Only tested: each of the 832 arrivals in the first ten minutes has the same crack, starting place and times, and the score is the same.
 
 ## Settled by the owner
 
@@ -97,6 +102,8 @@ A press within 16 screen pixels of a cross's middle fires it, or the nearest if 
 - In a finish photograph the names move aside for the listener, and a crack's mark is left out if it would cover the finish.
 - Tips are found as the race runs, so no new one comes during a pause, or until the listener has stood still for a moment. Any change to the race withdraws an offer, even one that would still have worked.
 - Firing a cross is a change to the race, so it withdraws an offer and calls off a taken tip, and the line says so. Otherwise a tip could fail, since the shot may take away one of its cracks or move a later one. Enter with no cross leaves a tip alone.
+- On a small screen, a cross by the far shore takes a press within its 16 pixels even in the sky. Enter reaches a cross that's behind the listener or the mark, and leaves an open photo open.
+- There's no limit on shots. A reader who strains the whole lake and fires all of it in one pause gets nearly black ice for some seconds, with the calls and the photos still right. Measured by hand, that slows the page to about 15 frames a second.
 - A tip's spot is at least 110 m east or west of the listener, so that a finger can tell them apart. A press on a taken tip's mark does nothing, and a press on the listener calls it off only if it moves them.
 - The line gives news of a scoop or a call-off until the next offer, which waits at least 4 s. Working the switch clears that news. The score shows scoops once there is one, and an earlier scoop keeps its label while it's among the latest six.
 - The line is at the head of the margin in a wide window, under the photograph in a narrow one, and beside it on a phone that's on its side.
@@ -106,4 +113,4 @@ A press within 16 screen pixels of a cross's middle fires it, or the nearest if 
 
 In site/src, rules/ has the race, and picture/ turns it into the tones of dots. Neither has any vars or views. rules/coverage.stet joins the lake to its results and its tips. rules/scout.stet guesses at a tip, rules/rehearsal.stet decides for how long it's true, and rules/tipster.stet spreads that work over many frames. rules/logbook.stet, rules/time_trial.stet and rules/form_book.stet are only for the proofs. meeting.stet has the state, press.stet prints the dots, and app.stet lays out the page.
 
-It uses Stet's look and icons, with the browser's own sliders and switch. It leaves extra/gestures, which merges all fingers into one pan or zoom, since here each finger holds its own thing. It leaves widgets/shortcuts too, since the only keys are the arrows on the focused picture.
+It uses Stet's look and icons, with the browser's own sliders and switch. It leaves extra/gestures, which merges all fingers into one pan or zoom, since here each finger holds its own thing. It leaves widgets/shortcuts too, since the only keys are the arrows and Enter on the focused picture, and that part is for a whole page's commands.

@@ -103,7 +103,7 @@ A press within 16 screen pixels of a cross's middle fires it, or the nearest if 
 - Tips are found as the race runs, so no new one comes during a pause, or until the listener has stood still for a moment. Any change to the race withdraws an offer, even one that would still have worked.
 - Firing a cross is a change to the race, so it withdraws an offer and calls off a taken tip, and the line says so. Otherwise a tip could fail, since the shot may take away one of its cracks or move a later one. Enter with no cross leaves a tip alone.
 - On a small screen, a cross by the far shore takes a press within its 16 pixels even in the sky. Enter reaches a cross that's behind the listener or the mark, and leaves an open photo open.
-- There's no limit on shots. A reader who strains the whole lake and fires all of it in one pause gets nearly black ice for some seconds, with the calls and the photos still right. Measured by hand, that slows the page to about 15 frames a second.
+- There's no limit on shots. A reader who strains the whole lake and fires all of it in one pause gets nearly black ice for some seconds, with the calls and the photos still right, and strips that replace each other before they've faded in. Measured by hand, that slows the page to about 15 frames a second.
 - A tip's spot is at least 110 m east or west of the listener, so that a finger can tell them apart. A press on a taken tip's mark does nothing, and a press on the listener calls it off only if it moves them.
 - The line gives news of a scoop or a call-off until the next offer, which waits at least 4 s. Working the switch clears that news. The score shows scoops once there is one, and an earlier scoop keeps its label while it's among the latest six.
 - The line is at the head of the margin in a wide window, under the photograph in a narrow one, and beside it on a phone that's on its side.

@@ -4,9 +4,11 @@ import ./controls { Controls }
 import ./margin { Margin }
 import ./photograph { Photograph }
 import ./rules/lake { Lake }
+import ./meeting
 
 // Nothing but a press or a key on the photograph fires the pistol. A drag doesn't.
 claim never uses Lake.fire_by_hand except [photograph.grab, photograph.press_key]
+claim never uses Lake.fire_by_hand except [meeting.fire]
 
 view Page() {
   <main class="paper light">

@@ -80,10 +80,17 @@ pub spec fn Lake.has_just_cracked(self, before: Lake, place: Point) -> Bool {
     and @heard == before.heard
 }
 
+spec fn Lake.starter_after_shot(self, place: Point) -> Starter {
+  var later = @starter
+  _ = later.fire_by_hand(place, @sun, @thickness, @listener.at)
+  later
+}
+
 // Cracks the ice at once if there's a cross at this place, and returns whether there was.
 pub fn Lake.fire_by_hand(edit self, place: Point) -> Bool {
   claim result == (old self).about_to_crack().has(place)
   claim if result { @has_just_cracked(old self, place) } else { identical(self, old self) }
+  claim identical(@starter, (old self).starter_after_shot(place))
 
   if not @starter.fire_by_hand(place, @sun, @thickness, @listener.at) { return false }
   @start_race(place)

@@ -19,7 +19,7 @@ It's written in Stet, whose pages are experimental, and has been tried only in C
 
 ## The rules that it keeps
 
-The race runs in whole millimeters and milliseconds, whatever the frame rate. The proofs cover calls that don't panic, and none of them says what the picture or the words look like.
+The race runs in whole millimeters and milliseconds, whatever the frame rate. The proofs cover the race itself, so long as nothing panics. None of them says what the picture or the words look like. That each control does the right thing to the race is only tested, except where a line below says more.
 
 **A ping always beats the boom from its own crack, by more the farther they travel.**
 - Proved, over a whole meeting: every boom that reaches the listener is timed in a later millisecond than its own ping, however the listener skates and however the ice changes. No result has a boom beating or tying with its own ping. The ping's lead in distance grows in every millisecond.
@@ -27,9 +27,9 @@ The race runs in whole millimeters and milliseconds, whatever the frame rate. Th
 
 **Every result matches what visibly reached the listener.**
 - Proved, of the arrivals: a wave is reported once, exactly when its front first reaches the listener. The report has its true crack, starting place, finishing place and times. No crack is cleared away before both of its waves have arrived.
-- Proved, of the results: the judge gets every arrival since the page opened, and no others. Each ping and boom that arrive within 0.2 s count once in the score, for the earlier one or as a tie, even in a bunch. The margin's list is the latest six of those pairs, newest first, apart from an older scoop.
-- Proved, of "See photo": for each result in that list, the lake is kept as it was when the winner arrived. In it the winner has reached the listener, and the other has only if it's a dead heat.
-- Only tested: that the page keeps the race going at the right pace, and everything that's shown. Each ring is drawn at its front, to within a dot. Each arrival's own crest shows at the skate, on the open ice, on three very crowded lakes and at 15 places around the shore, and so does the winner's in a finish photograph. The strips, headlines, figures, times of day and photos agree with their results.
+- Proved, of the results: every arrival since the page opened is judged, and nothing else is. Each ping and boom that arrive within 0.2 s count once in the score, for the earlier one or as a tie, even in a bunch. The margin's list is the latest six of those pairs, newest first, apart from an older scoop.
+- Proved, of "See photo": each result in that list has a photo from the millisecond that the winner arrived. In it the winner has reached the listener, and the other wave hasn't, unless it's a dead heat.
+- Only tested: that a photo has the ice as it was then, that the page keeps the race going at the right pace, and everything that's shown. Each ring is drawn at its front, to within a dot. Each arrival's own crest shows at the skate, on the open ice, on three very crowded lakes and at 15 places around the shore, and so does the winner's in a finish photograph. The strips, headlines, figures, times of day and photos agree with their results.
 
 **A wave that can still count is never pale, and a finished one that comes at the listener again always is.** Pale is at most half as strong as the faintest unfinished wave of its kind.
 - Proved: both of those, of the strength that's worked out for each wave, however the listener skates. A pale one that comes again keeps at least a fifth of a new wave's strength.
@@ -45,10 +45,12 @@ The race runs in whole millimeters and milliseconds, whatever the frame rate. Th
 
 **The sun fires the cracks, or readies them for the reader.**
 - Proved: a crack, even one that's fired by hand, fires only where the sun's warmth is above zero, and at least 32 m from the listener. There's no warmth without daylight.
-- Proved: whenever the starter picks a place, it's the most strained of those that are ready to crack, and it picks none only if none is ready.
-- Only tested: that the sun sets and rises, and that its warmth lies in a beam, which is drawn bright. Cracks do fire all along it, even if it's pushed to and fro, and never ashore. They're drawn with a cross, a burst and a scar. While the sun, the ice and the listener stay put, each cross cracks within ten seconds.
+- Proved: when the sun's next crack is chosen, it's the most strained place that's ready, and there's none only if no place is ready.
+- Only tested: that the sun sets and rises, and that its warmth lies in a beam, which is drawn bright. Cracks do fire all along it, even if it's pushed to and fro, and never ashore. They're drawn with a cross, a burst and a scar. While the sun, the ice and the listener stay put, each cross cracks within ten seconds. That's tested only where the sun hasn't been pushed to and fro. After that a cross can wait 13 s, which is a bug in REVIEWS.md.
 
-It's proved that the page calls the loudspeaker once for each arrival, assuming Stet's experimental model of a page. The sound itself is only tested: a script has Chromium render the page's output, and finds each of the first nine arrivals in it with Sound on, and no new note with Sound off. Nobody has listened to it.
+**With Sound on, each arrival is played once.**
+- Proved, assuming Stet's experimental model of a page: each arrival that's passed on to be played goes to the loudspeaker once.
+- Only tested: that every arrival is passed on, and the sound itself. A script has Chromium render the page's output, and finds each of the first nine arrivals in it with Sound on, and no new note with Sound off. Nobody has listened to it.
 
 ## Tips
 
@@ -64,7 +66,7 @@ An **upset** is a photo finish that the boom wins, where the ping's run is at le
 
 **The scoops counted are exactly the taken tips that came in.**
 - Proved: the count goes up by one in the millisecond that a running tip falls due, and at no other time. That tip's own result becomes the latest scoop, and no other is newly labeled as one, even in a bunch.
-- Proved: the margin's list has the latest six and the latest scoop, each once, and the lake is kept for the scoop's photo.
+- Proved: the margin's list has the latest six and the latest scoop, each once, and the scoop still has its photo.
 
 Only tested, of all three: the line's words and countdown, the button, the switch, the labels and the mark, and that the pace, Sound and "See photo" leave a tip running. The mark hides no arrival's crest, and takes a press over 44 by 44 pixels in a picture as small as 300 wide. Frame times were only measured by hand, and rose by about 0.5 ms.
 
@@ -73,10 +75,10 @@ Only tested, of all three: the line's words and countdown, the button, the switc
 A press within 16 screen pixels of a cross's middle fires it, or the nearest if there are several, and sends the listener nowhere. The listener and the tip's mark are in front of the crosses, and a drag fires nothing. Enter fires the cross that's nearest the listener on the ice, once however long it's held. Both work during a pause, and neither while "See photo" is open. It's an ordinary crack, except that it neither waits 0.4 s after another nor makes the next one wait.
 
 **Each press on a cross fires exactly one crack, there and then. Ice that has no cross is never cracked by hand.**
-- Proved: a shot at a place that has a cross adds one crack, at that place and in that millisecond, and leaves the other cracks, the sun and the listener as they were. That ice loses its strain and its cross, no other ice changes, and the starter's wait is neither longer nor shorter. A shot at any other place changes nothing.
-- Proved, assuming Stet's experimental model of a page: only a press or a key on the picture fires, and once at most. A press that has picked a cross fires that one, and doesn't call the listener. Nothing is fired by a key's repeat, or while a photo is open.
+- Proved: a shot at a place that has a cross adds one crack, at that place and in that millisecond, and leaves the other cracks, the sun and the listener as they were. That ice loses its strain and its cross, and no other ice changes. The 0.4 s wait between the sun's own cracks is neither longer nor shorter. A shot at any other place changes nothing.
+- Proved, assuming Stet's experimental model of a page: a press or a key fires once at most, and a key's repeat fires nothing. A press that has picked a cross fires that one, and doesn't send the listener there. A shot is refused while a photo is open.
 - Proved: the cross that's chosen for Enter is the nearest to the listener on the ice, and there's none only if the lake has none.
-- Only tested: which cross a press picks, if any, that a wobble afterward moves nobody, that Enter fires its cross, and everything that's shown. The proofs go by the same list of crosses as the picture, and that the right ice gets a cross is only tested.
+- Only tested: which cross a press picks, if any, that Enter fires its cross, and everything that's shown. It's also only tested that a drag fires nothing, that the press which closes a photo doesn't fire too, and that a wobble after a shot moves nobody. The proofs go by the same list of crosses as the picture, and that the right ice gets a cross is only tested.
 
 **Left alone, the lake races just as it did before the reader had a pistol.**
 - Only tested: each of the 832 arrivals in the first ten minutes has the same crack, starting place and times, and the score is the same.

@@ -1,4 +1,4 @@
-import test_tabs { BrowserTab, css, wait }
+import test_tabs { BrowserTab, becomes_true, css, wait }
 import ./reader { lake_canvas, open_paper }
 
 with test_tabs
@@ -26,4 +26,56 @@ test "on a laptop, the column stays where it's put as results come in, even at t
   tab.scroll_by(lake_canvas(), 0.0, turn)
   expect headline_top(tab) < 200.0
   expect farthest_stray(tab, 70) <= 1.0 and tab.is_visible("See photo 12")
+}
+
+// Thin ice at noon has results in quick succession, and their stories differ in height.
+fn open_busy_paper(width: Int, height: Int) -> BrowserTab {
+  tab = open_paper()
+  tab.resize(width, height)
+  wait(1s)
+  tab.click("Take the tip")
+  wait(9s)
+  tab.type("Ice", "10")
+  tab.type("Sun", "720")
+  tab
+}
+
+test "beside the margin, no result moves the column, wherever it's put, and every strip is in reach" {
+  set_time_limit(5m)
+  (width, height) = each((961, 400), (1280, 720), (1920, 950))
+  tab = open_busy_paper(width, height)
+  for above_foot in [0.0, 500.0, 0.0, 250.0, 0.0, 20.0] {
+    tab.scroll_by(css("html"), 0.0, 5000.0)
+    tab.scroll_by(css("html"), 0.0, -above_foot)
+    newest = tab.texts(css(".verdict"))[0]
+    expect farthest_stray(tab, 8) <= 1.0 and tab.texts(css(".verdict"))[0] != newest
+  }
+
+  tab.scroll_by(css("html"), 0.0, 5000.0)
+  oldest = tab.bounding_box(css("article:nth-child(7)"))
+  expect 0.0 <= oldest.y <= F64(height) - oldest.height
+}
+
+test "under the margin, no result moves the column while it shows, with strips above it or without" {
+  set_time_limit(5m)
+  (width, height) = each((390, 800), (844, 390))
+  tab = open_busy_paper(width, height)
+  for share in [0.5, 0.0, 0.85, 0.15, -0.5] {
+    tab.scroll_by(css("html"), 0.0, 5000.0)
+    tab.scroll_by(css("html"), 0.0, headline_top(tab) - share * F64(height))
+    newest = tab.texts(css(".verdict"))[0]
+    expect farthest_stray(tab, 8) <= 1.0 and tab.texts(css(".verdict"))[0] != newest
+  }
+}
+
+test "on a phone, a strip that's being read stays put while the column is out of sight" {
+  set_time_limit(3m)
+  tab = open_paper()
+  tab.resize(390, 500)
+  wait(15s)
+  strip = css("article", showing: "No. 5,")
+  tab.scroll_by(css("html"), 0.0, tab.bounding_box(strip).y + 10.0)
+  top = tab.bounding_box(strip).y
+  expect becomes_true(1m, () => tab.is_visible("See photo 6"))
+  expect (tab.bounding_box(strip).y - top).abs() <= 1.0
 }

@@ -180,10 +180,26 @@ button {
   color: var(--paper);
 }
 
-.margin {
+.margin,
+.paper::before {
   grid-area: 1 / 2 / span 4;
-  padding-left: 1rem;
+}
+
+/* The rule beside the margin runs the whole length of the page. */
+.paper::before {
+  content: "";
   box-shadow: -1px 0 var(--ink);
+}
+
+/* A browser scrolls to keep something that's in sight still, and results push the strips along. So
+   it mustn't choose a strip while the column shows. */
+.paper:has(.column.in-sight) .stories {
+  overflow-anchor: none;
+}
+
+.margin {
+  align-self: start;
+  padding-left: 1rem;
 }
 
 .margin h2 {
@@ -417,6 +433,10 @@ button {
   .photograph,
   .margin {
     display: contents;
+  }
+
+  .paper::before {
+    content: none;
   }
 
   .tip {

@@ -1,7 +1,21 @@
 // The correspondent's column, which is also the instructions.
+import browser
 
 pub view Column() {
-  <section class="column" aria-labelledby="column-title">
+  var is_in_sight = false
+
+  fn watch(column: HTMLElement) {
+    IntersectionObserver(changes => {
+      for change in changes { @is_in_sight = change.is_intersecting }
+    }).observe(column)
+  }
+
+  <section
+    class="column"
+    class.in-sight={@is_in_sight}
+    aria-labelledby="column-title"
+    on.mount={watch(element)}
+  >
     <h2 id="column-title">"High notes are favorites again as the lake opens its season"</h2>
     <div>
       <p>

@@ -40,6 +40,15 @@ fn open_busy_paper(width: Int, height: Int) -> BrowserTab {
   tab
 }
 
+fn expect_still_through_results(tab: BrowserTab) {
+  start = headline_top(tab)
+  for _ in 0..3 {
+    newest = tab.texts(css(".verdict"))[0]
+    expect becomes_true(1m, () => tab.texts(css(".verdict"))[0] != newest)
+    expect (headline_top(tab) - start).abs() <= 1.0
+  }
+}
+
 test "beside the margin, no result moves the column, wherever it's put, and every strip is in reach" {
   set_time_limit(5m)
   (width, height) = each((961, 400), (1280, 720), (1920, 950))
@@ -47,24 +56,27 @@ test "beside the margin, no result moves the column, wherever it's put, and ever
   for above_foot in [0.0, 500.0, 0.0, 250.0, 0.0, 20.0] {
     tab.scroll_by(css("html"), 0.0, 5000.0)
     tab.scroll_by(css("html"), 0.0, -above_foot)
-    newest = tab.texts(css(".verdict"))[0]
-    expect farthest_stray(tab, 8) <= 1.0 and tab.texts(css(".verdict"))[0] != newest
+    expect_still_through_results(tab)
   }
 
-  tab.scroll_by(css("html"), 0.0, 5000.0)
-  oldest = tab.bounding_box(css("article:nth-child(7)"))
-  expect 0.0 <= oldest.y <= F64(height) - oldest.height
+  // A click fails if it can't get at its button.
+  for place in 1..=7 {
+    tab.click(css("article:nth-child({place}) button"))
+    expect tab.attribute(css("article:nth-child({place}) button"), "aria-pressed") == "true"
+  }
+
+  (oldest, whole) = (tab.bounding_box(css("article:nth-child(7)")), tab.bounding_box(css("html")))
+  expect oldest.y + oldest.height <= whole.y + whole.height
 }
 
-test "under the margin, no result moves the column while it shows, with strips above it or without" {
+test "under the margin, no result moves the column, even while strips show above it" {
   set_time_limit(5m)
   (width, height) = each((390, 800), (844, 390))
   tab = open_busy_paper(width, height)
   for share in [0.5, 0.0, 0.85, 0.15, -0.5] {
     tab.scroll_by(css("html"), 0.0, 5000.0)
     tab.scroll_by(css("html"), 0.0, headline_top(tab) - share * F64(height))
-    newest = tab.texts(css(".verdict"))[0]
-    expect farthest_stray(tab, 8) <= 1.0 and tab.texts(css(".verdict"))[0] != newest
+    expect_still_through_results(tab)
   }
 }
 

@@ -10,7 +10,20 @@ import ./sportswriting
 import ./tip_line { TipLine }
 
 pub view Margin() {
-  <aside class="margin" aria-label="Results">
+  // The margin never gets shorter, since that would move the page under a reader at its foot.
+  var tallest = 0.0
+
+  fn keep_height(margin: HTMLElement) {
+    ResizeObserver(_ => @tallest = max(@tallest, margin.get_bounding_client_rect().height))
+      .observe(margin)
+  }
+
+  <aside
+    class="margin"
+    aria-label="Results"
+    style.min-height="{@tallest}px"
+    on.mount={keep_height(element)}
+  >
     <Scoreboard/>
     <TipLine/>
     <div class="stories" tabindex="-1">

@@ -70,11 +70,17 @@ class Tab:
     def click(self, selector):
         self.run("(selector) => document.querySelector(selector).click()", selector)
 
-    def wait_for(self, selector):
+    def box_of(self, selector):
+        return self.run("(it) => document.querySelector(it).getBoundingClientRect().toJSON()", selector)
+
+    def wait_until(self, condition, what):
         deadline = time.monotonic() + 60
-        while not self.run(HAS_SETTLED, selector):
-            assert time.monotonic() < deadline, f"{selector} never appeared"
+        while not condition():
+            assert time.monotonic() < deadline, f"gave up waiting until {what}"
             time.sleep(0.1)
+
+    def wait_for(self, selector):
+        self.wait_until(lambda: self.run(HAS_SETTLED, selector), f"{selector} appears")
 
     def shades_of(self, selector):
         return self.run(SHADES, self.send("Page.captureScreenshot")["data"], selector)

@@ -1,5 +1,5 @@
-import test_tabs { BrowserTab, css, open_blank_tab, wait }
-import ./reader { dateline, ink_at, lake_canvas, open_paper, press_at }
+import test_tabs { BrowserTab, becomes_true, css, open_blank_tab, wait }
+import ./reader { dateline, ink_at, lake_canvas, open_paper, press_at, tip_line }
 
 with test_tabs
 
@@ -231,4 +231,68 @@ test "sound is off until it's asked for, and the races go on while it plays" {
   expect tab.attribute("Sound", "aria-pressed") == "true" and tab.count(css(".margin article")) == 1
   tab.click("Sound")
   expect tab.attribute("Sound", "aria-pressed") == "false"
+}
+
+fn open_phone_with_tip_taken(at: Duration) -> BrowserTab {
+  tab = open_paper()
+  tab.resize(390, 800)
+  wait(at)
+  tab.click("Take the tip")
+  expect tip_line(tab).starts_with("Tip taken")
+  tab
+}
+
+// Puts a finger on a slider, this share of the way along it, and returns the place.
+fn touch(tab: BrowserTab, slider: Str, share: F64) -> (F64, F64) {
+  track = tab.bounding_box(slider)
+  (x, y) = (share * track.width, track.height / 2.0)
+  tab.finger_down(slider, x, y)
+  (x, y)
+}
+
+fn readings(tab: BrowserTab) -> List<Text> { tab.texts(css(".controls label span")) }
+
+test "a swipe up from either slider scrolls the page, and the tip still comes in" {
+  set_time_limit(4m)
+  (tab, slider) = (open_phone_with_tip_taken(14s), each("Sun", "Ice"))
+  (x, y) = touch(tab, slider, 0.8)
+  tab.finger_move(slider, x, y - 200.0)
+  tab.finger_up()
+  expect tab.bounding_box(css("html")).y < -100.0
+  wait(1s)
+  expect readings(tab) == ["Sun 9:58 a.m.", "Ice 20 cm ping 254, boom 77 m/s"]
+  expect tab.value("Sun") == "598" and tab.value("Ice") == "20"
+  expect becomes_true(
+    10s,
+    () => tip_line(tab).starts_with("Scoop! The tip came in Boom by 0.182 s"),
+  )
+}
+
+test "a tap on the ice's slider, or a drag along it, changes the ice and calls off the tip" {
+  set_time_limit(3m)
+  tab = open_phone_with_tip_taken(14s)
+  if each(true, false) {
+    _ = touch(tab, "Ice", 0.8)
+  } else {
+    (x, y) = touch(tab, "Ice", 0.4)
+    tab.finger_move("Ice", 2.0 * x, y)
+    expect readings(tab)[1].starts_with("Ice 35 cm")
+  }
+
+  tab.finger_up()
+  expect readings(tab)[1].starts_with("Ice 35 cm") and tab.value("Ice") == "35"
+  expect tip_line(tab) == "Called off The ice was changed."
+}
+
+test "a finger that rests on the sun's slider does nothing for 0.3 s, and then holds the sun there" {
+  set_time_limit(3m)
+  tab = open_phone_with_tip_taken(14s)
+  _ = touch(tab, "Sun", 0.8)
+  wait(290ms)
+  expect readings(tab)[0] == "Sun 9:55 a.m." and tip_line(tab).starts_with("Tip taken")
+  wait(20ms)
+  expect readings(tab)[0] == "Sun 2:31 p.m." and tab.value("Sun") == "871"
+  expect tip_line(tab) == "Called off The sun was held." and is_sun_waiting(tab)
+  tab.finger_up()
+  expect not is_sun_waiting(tab)
 }

@@ -296,3 +296,49 @@ test "a finger that rests on the sun's slider does nothing for 0.3 s, and then h
   tab.finger_up()
   expect not is_sun_waiting(tab)
 }
+
+// Where a finger goes from where it landed, with a tenth of a second between places.
+const scrolls: List<List<(F64, F64)>> = [
+  [(0.0, -60.0)],
+  [(0.0, 60.0)],
+  [(-25.0, -60.0)],
+  [(-60.0, -60.0), (-90.0, -70.0)],
+  [(9.0, 0.0), (-6.0, 2.0), (0.0, -60.0)],
+  [(0.0, -30.0), (-70.0, -30.0), (-70.0, -30.0), (40.0, -30.0), (40.0, -30.0)],
+  [(0.0, -3.0), (0.0, -6.0), (0.0, -9.0), (0.0, -12.0), (0.0, -14.0), (0.0, -60.0)],
+]
+
+fn whole_state(tab: BrowserTab) -> List<Text> {
+  readings(tab) + [tab.value("Sun"), tab.value("Ice"), tip_line(tab), dateline(tab)]
+}
+
+test "no scroll that starts on a slider touches the race, the tip, an open photo or a knob" {
+  set_time_limit(5m)
+  tab = open_phone_with_tip_taken(3500ms)
+  tab.click("See photo 1")
+  before = whole_state(tab)
+  for slider in ["Sun", "Ice"] {
+    for index, path in scrolls {
+      track = tab.bounding_box(slider)
+      (x, y) = touch(tab, slider, [0.05, 0.35, 0.8][index % 3])
+      for (across, down) in path {
+        scrolled = track.y - tab.bounding_box(slider).y
+        tab.finger_move(slider, x + across, y + down + scrolled)
+        wait(100ms)
+        expect whole_state(tab) == before
+      }
+
+      if index % 2 == 0 { tab.finger_up() } else { tab.cancel_touch() }
+      wait(500ms)
+      expect whole_state(tab) == before
+      tab.scroll_by(css("html"), 0.0, -5000.0)
+    }
+  }
+
+  // The keys and the mouse then act at once.
+  tab.press_in("Ice", "right")
+  expect readings(tab)[1].starts_with("Ice 21 cm") and dateline(tab).starts_with("the Mountain End")
+  tab.hover("Sun")
+  tab.pointer_down()
+  expect readings(tab)[0] == "Sun 12:00 p.m."
+}

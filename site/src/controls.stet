@@ -5,6 +5,7 @@ import ./loudspeaker
 import ./meeting { Pace }
 import ./rules/ice { speed }
 import ./rules/sun { Sun }
+import ./slider { Slider }
 
 pub view Controls() {
   <div class="controls">
@@ -30,44 +31,37 @@ pub view Controls() {
 view SunSlider() {
   live minute = meeting.scene.sun.minute()
 
-  <label>
-    <span><b>"Sun"</b> " {gazetteer.clock(@minute)}"</span>
-    <input
-      type="range"
-      aria-label="Sun"
-      aria-valuetext={gazetteer.clock(@minute)}
-      min={sun.earliest_push}
-      max={sun.latest_push}
-      value={@minute}
-      on.input={meeting.push_sun(Sun.at_minute(value))}
-      on.pointerdown={meeting.hold_sun(:on_the_slider(event.id), true)}
-      on.pointerup={meeting.hold_sun(:on_the_slider(event.id), false)}
-      on.pointercancel={meeting.hold_sun(:on_the_slider(event.id), false)}
-      on.pointerleave={meeting.hold_sun(:on_the_slider(event.id), false)}
-      on.keydown.space.prevent={meeting.hold_sun(:by_space_bar, true)}
-      on.keyup={if event.key == " " { meeting.hold_sun(:by_space_bar, false) }}
-      on.blur={meeting.hold_sun(:by_space_bar, false)}
-    />
-  </label>
+  <Slider
+    aria-label="Sun"
+    aria-valuetext={gazetteer.clock(@minute)}
+    min={sun.earliest_push}
+    max={sun.latest_push}
+    setting={@minute}
+    on.slide={meeting.push_sun(Sun.at_minute(value))}
+    on.grab={meeting.hold_sun(:on_the_slider(value), true)}
+    on.release={meeting.hold_sun(:on_the_slider(value), false)}
+    on.keydown.space.prevent={meeting.hold_sun(:by_space_bar, true)}
+    on.keyup={if event.key == " " { meeting.hold_sun(:by_space_bar, false) }}
+    on.blur={meeting.hold_sun(:by_space_bar, false)}
+  >
+    <b>"Sun"</b>
+    " {gazetteer.clock(@minute)}"
+  </Slider>
 }
 
 view IceSlider() {
   live thickness = meeting.scene.thickness
 
-  <label>
-    <span>
-      <b>"Ice"</b>
-      " {@thickness} cm "
-      <small>"ping {speed(:ping, @thickness)}, boom {speed(:boom, @thickness)} m/s"</small>
-    </span>
-    <input
-      type="range"
-      aria-label="Ice"
-      aria-valuetext="{@thickness} centimeters"
-      min={ice.thinnest}
-      max={ice.thickest}
-      value={@thickness}
-      on.input={meeting.set_thickness(value)}
-    />
-  </label>
+  <Slider
+    aria-label="Ice"
+    aria-valuetext="{@thickness} centimeters"
+    min={ice.thinnest}
+    max={ice.thickest}
+    setting={@thickness}
+    on.slide={meeting.set_thickness(value)}
+  >
+    <b>"Ice"</b>
+    " {@thickness} cm "
+    <small>"ping {speed(:ping, @thickness)}, boom {speed(:boom, @thickness)} m/s"</small>
+  </Slider>
 }

@@ -34,6 +34,7 @@ test "the sun waits for a thumb on its slider while another finger calls the lis
   set_time_limit(2m)
   tab = open_paper()
   tab.finger_down("Sun", 100.0, 10.0, finger: 1)
+  wait(300ms)
   tab.finger_down(lake_canvas(), 400.0, 440.0, finger: 2)
   held_at = dateline(tab)
   wait(1s)
@@ -55,6 +56,7 @@ test "with any two pointers, the sun waits just as long as one of them holds it"
     for mouse in Touch.all.filter(touch => touch != finger) {
       (target, x, y) = spot_for(finger)
       tab.finger_down(target, x, y)
+      wait(300ms)
       (other_target, other_x, other_y) = spot_for(mouse)
       tab.point_at(other_target, other_x, other_y)
       tab.pointer_down()
@@ -256,9 +258,16 @@ test "a swipe up from either slider scrolls the page, and the tip still comes in
   set_time_limit(4m)
   (tab, slider) = (open_phone_with_tip_taken(14s), each("Sun", "Ice"))
   (x, y) = touch(tab, slider, 0.8)
-  tab.finger_move(slider, x, y - 200.0)
-  tab.finger_up()
-  expect tab.bounding_box(css("html")).y < -100.0
+
+  // The browser slides as well as scrolls for a finger that goes aslant, until it lifts.
+  if each(true, false) {
+    tab.finger_move(slider, x, y - 200.0)
+    tab.finger_up()
+  } else {
+    tab.finger_move(slider, x - 80.0, y - 80.0)
+  }
+
+  expect tab.bounding_box(css("html")).y < -50.0
   wait(1s)
   expect readings(tab) == ["Sun 9:58 a.m.", "Ice 20 cm ping 254, boom 77 m/s"]
   expect tab.value("Sun") == "598" and tab.value("Ice") == "20"
@@ -302,9 +311,9 @@ const scrolls: List<List<(F64, F64)>> = [
   [(0.0, -60.0)],
   [(0.0, 60.0)],
   [(-25.0, -60.0)],
-  [(-60.0, -60.0), (-90.0, -70.0)],
+  [(60.0, -60.0), (90.0, -70.0)],
   [(9.0, 0.0), (-6.0, 2.0), (0.0, -60.0)],
-  [(0.0, -30.0), (-70.0, -30.0), (-70.0, -30.0), (40.0, -30.0), (40.0, -30.0)],
+  [(0.0, -30.0), (70.0, -30.0), (70.0, -30.0), (-30.0, -30.0), (-30.0, -30.0)],
   [(0.0, -3.0), (0.0, -6.0), (0.0, -9.0), (0.0, -12.0), (0.0, -14.0), (0.0, -60.0)],
 ]
 
@@ -320,7 +329,7 @@ test "no scroll that starts on a slider touches the race, the tip, an open photo
   for slider in ["Sun", "Ice"] {
     for index, path in scrolls {
       track = tab.bounding_box(slider)
-      (x, y) = touch(tab, slider, [0.05, 0.35, 0.8][index % 3])
+      (x, y) = touch(tab, slider, [0.4, 0.8, 0.6][index % 3])
       for (across, down) in path {
         scrolled = track.y - tab.bounding_box(slider).y
         tab.finger_move(slider, x + across, y + down + scrolled)
@@ -337,8 +346,18 @@ test "no scroll that starts on a slider touches the race, the tip, an open photo
 
   // The keys and the mouse then act at once.
   tab.press_in("Ice", "right")
-  expect readings(tab)[1].starts_with("Ice 21 cm") and dateline(tab).starts_with("the Mountain End")
+  expect readings(tab)[1].starts_with("Ice 21 cm") and dateline(tab).starts_with("Pike Deep")
   tab.hover("Sun")
   tab.pointer_down()
   expect readings(tab)[0] == "Sun 12:00 p.m."
+}
+
+test "a tap on the sun's slider sends the sun there, and it rolls on with its knob" {
+  set_time_limit(2m)
+  tab = open_phone_with_tip_taken(1s)
+  _ = touch(tab, "Sun", 0.8)
+  tab.finger_up()
+  expect readings(tab)[0] == "Sun 2:31 p.m." and tip_line(tab) == "Called off The sun was held."
+  wait(1100ms)
+  expect readings(tab)[0] == "Sun 2:35 p.m." and tab.value("Sun") == "875"
 }

@@ -365,3 +365,44 @@ test "Enter fires nothing while a photo is open, with Ctrl, or away from the pic
   expect bursts(tab, crosses_at_4, () => tab.press_in(lake_canvas(), "enter")) == [false, true]
   expect tab.has_text(css(".column"), "To fire the starting pistol yourself, press a cross")
 }
+
+test "a cross beside the listener's hat fires, and the hat still drags the listener" {
+  set_time_limit(2m)
+  tab = open_without_tips(3s)
+  click_at(tab, 211.0, 470.0)
+  wait(2s)
+  tab.click("Pause")
+  is_on_hat = each(false, true)
+  fired = bursts(tab, crosses_at_4[..1], () => {
+    if is_on_hat { press_at(tab, 211.0, 385.0) } else { press_at(tab, 242.0, 363.0) }
+    tab.point_at(lake_canvas(), 611.0, 385.0)
+    tab.pointer_up()
+  })
+
+  tab.click("Live")
+  wait(700ms)
+  expect fired == [not is_on_hat]
+    and is_listener_at(tab, if is_on_hat { 611.0 } else { 211.0 }, 470.0)
+}
+
+test "on a phone, a cross just outside the tip's ring fires, and the word TIP still takes the tip" {
+  set_time_limit(10m)
+  tab = open_paper()
+  tab.resize(390, 800)
+  wait(218s)
+  tab.click("Pause")
+  expect tip_line(tab).starts_with("Hot tip")
+  scale = tab.bounding_box(lake_canvas()).width / 960.0
+  is_on_word = each(false, true)
+  (x, y) = if is_on_word { (122.0, 474.0) } else { (157.0, 415.6) }
+  fired = bursts(tab, [(157.0, 415.6)], () => {
+    tab.finger_down(lake_canvas(), x * scale, y * scale)
+    tab.finger_up()
+  })
+
+  expect fired == [not is_on_word]
+  expect tip_line(tab).starts_with(if is_on_word { "Tip taken" } else { "No tip" })
+  tab.click("Live")
+  wait(700ms)
+  expect dateline(tab).starts_with("Pike Deep") != is_on_word
+}

@@ -37,18 +37,19 @@ pub view Slider(
   }
 
   fn slide(to: Int) {
-    if not @is_holding_back {
-      on.slide(to)
-    } else if not @undecided.is_empty() {
-      @held_back = to
-    }
+    if not @is_holding_back { on.slide(to) } else if not @undecided.is_empty() { @held_back = to }
   }
 
   fn land(event: PointerEvent) {
     // A pen scrolls as a finger does.
     @is_holding_back = event.touch or event.pen
     if @is_holding_back {
-      @undecided[event.id] = Finger { x: event.client_x, y: event.client_y, resting_y: event.client_y }
+      @undecided[event.id] = Finger {
+        x: event.client_x,
+        y: event.client_y,
+        resting_y: event.client_y,
+      }
+
       await_rest(event.id)
     } else {
       on.grab(event.id)
@@ -90,7 +91,8 @@ pub view Slider(
     on.release(id)
   }
 
-  // An element that hears both a press and a move captures the pointer, so the label hears the move.
+  // An element that hears both a press and a move captures the pointer, so the label hears the
+  // move.
   <label
     on.pointermove={follow(event)}
     on.touchend={@is_holding_back = not @undecided.is_empty()}

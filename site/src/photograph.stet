@@ -69,7 +69,7 @@ fn place_in_picture(event: PointerEvent) -> (F64, F64) {
 
 fn grab(event: PointerEvent) {
   claim meeting.fire.calls.size <= 1
-  claim after aim.cross_at returned some(pressed) { meeting.fire(cross: pressed) called }
+  claim after aim.target_at returned :cross(pressed) { meeting.fire(cross: pressed) called }
   claim meeting.fire never called or meeting.call_listener never called
 
   if event.button != 0 { return }
@@ -82,24 +82,21 @@ fn grab(event: PointerEvent) {
 
   (x, y) = place_in_picture(event)
   pixel = camera.width / event.width
-  if meeting.tips.marked() is some(tip) and aim.is_on_mark(meeting.scene, tip.spot, x, y, pixel) {
-    // No pointer is left holding the listener, since its wobble would call the tip off.
-    @grips.retain((_, other) => other.handle != :listener)
-    meeting.take_tip()
-    return
+  match aim.target_at(meeting.scene, meeting.tips.marked()?.spot, x, y, pixel) {
+    :mark => {
+      // No pointer is left holding the listener, since its wobble would call the tip off.
+      @grips.retain((_, other) => other.handle != :listener)
+      meeting.take_tip()
+    }
+    // This pointer takes hold of nothing, so its wobble can't send the listener.
+    :cross(cross) => meeting.fire(cross)
+    :grip(grip) => {
+      @grips.retain((_, other) => other.handle != grip.handle)
+      @grips[event.id] = grip
+      report_hold_on_sun()
+      drag(event)
+    }
   }
-
-  // This pointer takes hold of nothing, so its wobble can't send the listener.
-  if aim.cross_at(meeting.scene, x, y, pixel) is some(cross) {
-    meeting.fire(cross)
-    return
-  }
-
-  grip = aim.grip_at(meeting.scene, x, y)
-  @grips.retain((_, other) => other.handle != grip.handle)
-  @grips[event.id] = grip
-  report_hold_on_sun()
-  drag(event)
 }
 
 fn drag(event: PointerEvent) {

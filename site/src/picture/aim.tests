@@ -1,5 +1,8 @@
 import ../rules/coverage { Coverage }
 import ../rules/rehearsal { lake_at }
+import ../rules/results { Results }
+import ./plate { Plate }
+import ./scars
 
 test "in a picture 300 pixels wide, each tip's mark has 44 by 44 of them to itself" {
   set_time_limit(2m)
@@ -58,3 +61,101 @@ test "the listener keeps a press on a cross that's behind them" {
   expect scene.about_to_crack().has(cross) and cross_at(scene, x, y, 1.0) is none
   expect grip_at(scene, x, y).handle == :listener
 }
+
+// Something that's drawn, found by painting it on gray.
+type Drawing { plate: Plate }
+
+const gray = 0.37
+
+fn Drawing.new(paint: fn(edit Plate)) -> Drawing {
+  var picture = camera.blank_plate()
+  picture.shade(picture.band(0.0, camera.height), (_, _, _) => gray)
+  paint(edit picture)
+  Drawing { plate: picture }
+}
+
+// Whether it covers this place, or none if its edge is within about a dot.
+fn Drawing.covers(self, x: F64, y: F64) -> Bool? {
+  around = [(0.0, 0.0), (-6.0, 0.0), (6.0, 0.0), (0.0, -6.0), (0.0, 6.0)]
+  painted =
+    around.count(((across, down)) => (@plate.tone_at(x + across, y + down) - gray).abs() > 0.001)
+  if painted == 0 { false } else if painted == around.size { true } else { none }
+}
+
+// What the rules say that a press lands on, going by the dots. It's none if that's too near to
+// call.
+fn expected_target(
+  scene: Lake,
+  spot: Point,
+  drawn: (Drawing, Drawing),
+  x: F64,
+  y: F64,
+  pixel: F64,
+) -> Target? {
+  (figure, mark) = drawn
+  (skate_x, skate_y) = camera.project(scene.listener.at)
+  on_listener =
+    Target.grip(Grip { handle: :listener, offset_x: skate_x - x, offset_y: skate_y - y })
+  if try figure.covers(x, y) { return on_listener }
+  if try mark.covers(x, y) { return :mark }
+
+  nearest_first = scene.about_to_crack().sorted_by(cross => gap_to(cross, x, y))
+  for cross in nearest_first.filter(cross => gap_to(cross, x, y) <= 8.0 * pixel) {
+    (cross_x, cross_y) = camera.project(cross)
+    is_hidden = (try figure.covers(cross_x, cross_y)) or (try mark.covers(cross_x, cross_y))
+    if not is_hidden { return :cross(cross) }
+  }
+
+  if (x - skate_x).abs() <= 34.0 and skate_y - 118.0 <= y <= skate_y { return on_listener }
+  (mark_x, mark_y) = camera.project(spot)
+  is_near_mark = max((x - mark_x).abs(), (y - mark_y).abs()) <= 23.0 * pixel
+  if is_near_mark or gap_to(spot, x, y) <= 56.0 { return :mark }
+  if nearest_first.first() is some(cross) and gap_to(cross, x, y) <= 16.0 * pixel {
+    return :cross(cross)
+  }
+
+  :grip(Grip { handle: :listener })
+}
+
+type Offset = Int where -70 <= it <= 70
+
+// The listener and the mark are put at these many meters from a pair of crosses.
+test "a press goes to what's drawn there, or else to a cross in plain sight, or else to what's near" (
+  listener: (Offset, Offset),
+  mark: (Offset, Offset),
+  is_mark_at_skate: Bool,
+  is_leaning: Bool,
+) {
+  set_time_limit(2m)
+  var scene = lake_with_close_crosses
+  stand = Point.in_meters(456 + listener.0, 470 + listener.1)
+  scene.call_listener(stand)
+  while scene.listener.at != scene.listener.goal { _ = scene.tick() }
+  if is_leaning {
+    scene.call_listener(Point.in_meters(if mark.0 < 0 { 100 } else { 800 }, 300))
+  }
+
+  spot = if is_mark_at_skate { stand } else { Point.in_meters(456 + mark.0, 450 + 2 * mark.1) }
+  drawn = (
+    Drawing((edit dots) => skater.paint(edit dots, scene.listener, Results(), scene.time)),
+    Drawing((edit dots) => {
+      scars.paint_clear_of(
+        scene.listener.at,
+        edit dots,
+        (edit top) => tip_mark.paint(edit top, spot),
+      )
+    }),
+  )
+
+  for pixel in [1.0, 3.2] {
+    for across in 340..580 by 5 {
+      for down in 370..600 by 5 {
+        (x, y) = (F64(across), F64(down))
+        expected = expected_target(scene, spot, drawn, x, y, pixel) else continue
+        expect (x, y, target_at(scene, spot, x, y, pixel)) == (x, y, expected)
+      }
+    }
+  }
+}
+
+const lake_with_close_crosses = lake_at(14_000)

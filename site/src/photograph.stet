@@ -82,7 +82,7 @@ fn grab(event: PointerEvent) {
 
   (x, y) = place_in_picture(event)
   pixel = camera.width / event.width
-  match aim.target_at(meeting.scene, meeting.tips.marked()?.spot, x, y, pixel) {
+  match aim.target_at(meeting.scene, meeting.desk, meeting.tips.marked()?.spot, x, y, pixel) {
     :mark => {
       // No pointer is left holding the listener, since its wobble would call the tip off.
       @grips.retain((_, other) => other.handle != :listener)

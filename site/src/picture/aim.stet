@@ -1,9 +1,11 @@
 // What a press on the photograph takes hold of.
 import ../rules/course { Point }
 import ../rules/lake { Lake }
+import ../rules/results { Results }
 import ./camera
 import ./light
 import ./plate { length }
+import ./scars
 import ./skater
 import ./tip_mark
 
@@ -12,6 +14,9 @@ const finger_reach = 23.0
 
 // A cross takes a press this many pixels from its middle.
 const cross_reach = 16.0
+
+// This near to a cross in plain sight, only what's drawn in front can take the press instead.
+const sure_reach = 8.0
 
 pub type Handle = sun | listener
 
@@ -22,22 +27,53 @@ pub type Target = mark | cross(Point) | grip(Grip)
 
 // `tipped` is where the tip's mark is, and `pixel` is the size of one of the screen's, in the
 // picture.
-pub fn target_at(lake: Lake, tipped: Point?, x: F64, y: F64, pixel: F64) -> Target {
+pub fn target_at(
+  lake: Lake,
+  results: Results,
+  tipped: Point?,
+  x: F64,
+  y: F64,
+  pixel: F64,
+) -> Target {
   // So a press that's taken as a shot never comes to nothing.
   claim if result is :cross(cross) { lake.about_to_crack().has(cross) }
 
-  if tipped is some(spot) and is_on_mark(lake, spot, x, y, pixel) { return :mark }
-  if cross_at(lake, x, y, pixel) is some(cross) { return :cross(cross) }
-  :grip(grip_at(lake, x, y))
+  // What the reader can see comes first.
+  if in_front_at(lake, results, tipped, x, y) is some(target) { return target }
+  in_plain_sight = crosses_within(lake, x, y, sure_reach * pixel).filter(cross => {
+    (cross_x, cross_y) = camera.project(cross)
+    in_front_at(lake, results, tipped, cross_x, cross_y) is none
+  })
+
+  if in_plain_sight.min_by(cross => gap_to(cross, x, y)) is some(cross) { return :cross(cross) }
+
+  // Then each thing takes a near miss.
+  if is_by_listener(lake, x, y) { return :grip(grip_on_listener(lake, x, y)) }
+  if tipped is some(spot) and is_by_mark(spot, x, y, pixel) { return :mark }
+  in_reach = crosses_within(lake, x, y, cross_reach * pixel)
+  if in_reach.min_by(cross => gap_to(cross, x, y)) is some(cross) { return :cross(cross) }
+  :grip(grip_in_the_open(lake, x, y))
+}
+
+// The listener or the mark, if either is drawn here. Both are in front of the crosses.
+fn in_front_at(lake: Lake, results: Results, tipped: Point?, x: F64, y: F64) -> Target? {
+  claim result is not some(:cross(_))
+
+  if skater.covers(lake.listener, results, lake.time, (x, y)) {
+    return :grip(grip_on_listener(lake, x, y))
+  }
+
+  is_on_mark = gap_to(try tipped, x, y) <= tip_mark.radius
+  if is_on_mark and not scars.is_in_clearing(lake.listener.at, (x, y)) { :mark } else { none }
+}
+
+fn grip_on_listener(lake: Lake, x: F64, y: F64) -> Grip {
+  (skate_x, skate_y) = camera.project(lake.listener.at)
+  Grip { handle: :listener, offset_x: skate_x - x, offset_y: skate_y - y }
 }
 
 // A press on the open sky fetches the sun, and one on the open ice calls the listener.
-fn grip_at(lake: Lake, x: F64, y: F64) -> Grip {
-  if is_on_listener(lake, x, y) {
-    (skate_x, skate_y) = camera.project(lake.listener.at)
-    return Grip { handle: :listener, offset_x: skate_x - x, offset_y: skate_y - y }
-  }
-
+fn grip_in_the_open(lake: Lake, x: F64, y: F64) -> Grip {
   (sun_x, sun_y) = light.sun_center(lake.sun)
   if length(x - sun_x, y - sun_y) <= light.sun_radius {
     return Grip { handle: :sun, offset_x: sun_x - x }
@@ -46,25 +82,19 @@ fn grip_at(lake: Lake, x: F64, y: F64) -> Grip {
   Grip { handle: if y < camera.horizon { :sun } else { :listener } }
 }
 
-fn is_on_listener(lake: Lake, x: F64, y: F64) -> Bool {
+fn is_by_listener(lake: Lake, x: F64, y: F64) -> Bool {
   (skate_x, skate_y) = camera.project(lake.listener.at)
   (x - skate_x).abs() <= 34.0 and 0.0 <= skate_y - y <= skater.height
 }
 
-// The listener is in front of the mark.
-fn is_on_mark(lake: Lake, spot: Point, x: F64, y: F64, pixel: F64) -> Bool {
+fn is_by_mark(spot: Point, x: F64, y: F64, pixel: F64) -> Bool {
   (mark_x, mark_y) = camera.project(spot)
   (across, down) = ((x - mark_x).abs(), (y - mark_y).abs())
-  (length(across, down) <= tip_mark.radius or max(across, down) <= finger_reach * pixel)
-    and not is_on_listener(lake, x, y)
+  length(across, down) <= tip_mark.radius or max(across, down) <= finger_reach * pixel
 }
 
-// The nearest cross that's within reach of the press. The listener is in front of the crosses.
-fn cross_at(lake: Lake, x: F64, y: F64, pixel: F64) -> Point? {
-  if is_on_listener(lake, x, y) { return none }
-  lake.about_to_crack()
-    .filter(cross => gap_to(cross, x, y) <= cross_reach * pixel)
-    .min_by(cross => gap_to(cross, x, y))
+fn crosses_within(lake: Lake, x: F64, y: F64, reach: F64) -> List<Point> {
+  lake.about_to_crack().filter(cross => gap_to(cross, x, y) <= reach)
 }
 
 fn gap_to(place: Point, x: F64, y: F64) -> F64 {

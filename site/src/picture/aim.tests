@@ -1,10 +1,16 @@
 import ../rules/coverage { Coverage }
 import ../rules/rehearsal { lake_at }
-import ../rules/results { Results }
 import ./plate { Plate }
-import ./scars
 
-test "in a picture 300 pixels wide, each tip's mark has 44 by 44 of them to itself" {
+fn is_on_mark(scene: Lake, spot: Point, x: F64, y: F64, pixel: F64) -> Bool {
+  target_at(scene, Results(), spot, x, y, pixel) == :mark
+}
+
+fn cross_at(scene: Lake, x: F64, y: F64, pixel: F64) -> Point? {
+  if target_at(scene, Results(), none, x, y, pixel) is :cross(cross) { cross } else { none }
+}
+
+test "in a picture 300 pixels wide, a tip's mark has 44 by 44 of them, but for a cross outside it" {
   set_time_limit(2m)
   pixel = camera.width / 300.0
   var paper = Coverage(Lake.at_sunrise()), taken = 0
@@ -16,7 +22,13 @@ test "in a picture 300 pixels wide, each tip's mark has 44 by 44 of them to itse
       for down in -22..=22 {
         (x, y) = (mark_x + pixel * F64(across), mark_y + pixel * F64(down))
         expect 0.0 <= x <= camera.width and y <= camera.height
-        expect is_on_mark(paper.scene, tip.spot, x, y, pixel)
+        match target_at(paper.scene, paper.desk, tip.spot, x, y, pixel) {
+          :cross(cross) => {
+            expect gap_to(cross, x, y) <= 8.0 * pixel
+            expect gap_to(tip.spot, x, y) > 56.0
+          }
+          other => expect other == :mark
+        }
       }
     }
 
@@ -59,27 +71,29 @@ test "the listener keeps a press on a cross that's behind them" {
   for _ in 0..200 { _ = scene.tick() }
   (x, y) = camera.project(cross)
   expect scene.about_to_crack().has(cross) and cross_at(scene, x, y, 1.0) is none
-  expect grip_at(scene, x, y).handle == :listener
+  expect target_at(scene, Results(), none, x, y, 1.0) == :grip(grip_on_listener(scene, x, y))
 }
 
-// Something that's drawn, found by painting it on gray.
-type Drawing { plate: Plate }
-
-const gray = 0.37
+// Something that's drawn, painted once on white and once on black.
+type Drawing { on_white: Plate, on_black: Plate }
 
 fn Drawing.new(paint: fn(edit Plate)) -> Drawing {
-  var picture = camera.blank_plate()
-  picture.shade(picture.band(0.0, camera.height), (_, _, _) => gray)
-  paint(edit picture)
-  Drawing { plate: picture }
+  var on_white = camera.blank_plate(), on_black = camera.blank_plate()
+  on_black.shade(on_black.band(0.0, camera.height), (_, _, _) => 1.0)
+  paint(edit on_white)
+  paint(edit on_black)
+  Drawing { on_white, on_black }
 }
 
 // Whether it covers this place, or none if its edge is within about a dot.
 fn Drawing.covers(self, x: F64, y: F64) -> Bool? {
-  around = [(0.0, 0.0), (-6.0, 0.0), (6.0, 0.0), (0.0, -6.0), (0.0, 6.0)]
-  painted =
-    around.count(((across, down)) => (@plate.tone_at(x + across, y + down) - gray).abs() > 0.001)
-  if painted == 0 { false } else if painted == around.size { true } else { none }
+  around = List.filled_by(9, step => (F64(step % 3 * 5 - 5), F64(step / 3 * 5 - 5)))
+  showing_through = around.map(((across, down)) => {
+    @on_black.tone_at(x + across, y + down) - @on_white.tone_at(x + across, y + down)
+  })
+
+  if showing_through.all(share => share < 0.01) { return true }
+  if showing_through.all(share => share > 0.99) { false } else { none }
 }
 
 // What the rules say that a press lands on, going by the dots. It's none if that's too near to
@@ -152,7 +166,7 @@ test "a press goes to what's drawn there, or else to a cross in plain sight, or 
       for down in 370..600 by 5 {
         (x, y) = (F64(across), F64(down))
         expected = expected_target(scene, spot, drawn, x, y, pixel) else continue
-        expect (x, y, target_at(scene, spot, x, y, pixel)) == (x, y, expected)
+        expect (x, y, target_at(scene, Results(), spot, x, y, pixel)) == (x, y, expected)
       }
     }
   }

@@ -12,6 +12,7 @@ const burst_time = 700
 const scar_time = 6000
 
 const clearing_radius = 36.0
+const clearing_edge = 10.0
 
 pub fn paint_warning(edit plate: Plate, place: Point, time: Int) {
   (x, y) = camera.project(place)
@@ -53,8 +54,18 @@ pub fn paint_clear_of(finish_line: Point, edit plate: Plate, paint: fn(edit Plat
   paint(edit plate)
   plate.shade(clearing, (x, y, tone) => {
     ice = beneath.pop_front() else panic("an area has the same dots each time")
-    mix(ice, tone, ramp(length(x - skate_x, y - skate_y), clearing_radius - 10.0, clearing_radius))
+    mix(
+      ice,
+      tone,
+      ramp(length(x - skate_x, y - skate_y), clearing_radius - clearing_edge, clearing_radius),
+    )
   })
+}
+
+// Whether `paint_clear_of` leaves more of the ice at this spot than of what's painted.
+pub fn is_in_clearing(finish_line: Point, spot: Spot) -> Bool {
+  (skate_x, skate_y) = camera.project(finish_line)
+  length(spot.0 - skate_x, spot.1 - skate_y) < clearing_radius - clearing_edge / 2.0
 }
 
 // Sparks fly up from the crack, under a puff of the pistol's smoke.

@@ -65,6 +65,14 @@ pub fn figure(edit plate: Plate, origin: Spot, strokes: [Stroke], outline: F64, 
   }
 }
 
+// Whether a figure or its outline covers this spot, which is measured from its origin.
+pub fn figure_covers(strokes: [Stroke], outline: F64, spot: Spot) -> Bool {
+  strokes.any(stroke => (stroke.spots.size - 1).any_below(index => {
+    gap = from_segment(spot.0, spot.1, stroke.spots[index], stroke.spots[index + 1])
+    gap <= stroke.width / 2.0 + outline
+  }))
+}
+
 fn area_between(a: Spot, b: Spot, margin: F64) -> Area {
   (reach_x, reach_y) = ((a.0 - b.0).abs() / 2.0 + margin, (a.1 - b.1).abs() / 2.0 + margin)
   Area.around((a.0 + b.0) / 2.0, (a.1 + b.1) / 2.0, reach_x, reach_y)

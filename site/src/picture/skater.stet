@@ -8,6 +8,7 @@ import ./plate { Plate }
 import ./shapes { Spot, Stroke }
 
 pub const height = 118.0
+const white_rim = 4.5
 
 // How many milliseconds the listener takes to get over a wave.
 const reaction_time = 450
@@ -19,21 +20,34 @@ pub fn paint(edit plate: Plate, listener: Listener, results: Results, time: Int)
     shapes.hoop(edit plate, goal, 12.0, camera.foreshortening, 5.0, 1.0)
   }
 
-  (ping, boom) = (startle(results, :ping, time), startle(results, :boom, time))
-  lean = ((goal.0 - boots.0) / 5.0).clamp(-12.0, 12.0) + 6.0 * boom * (12.0 * boom).sin()
-  strokes = body(lean, F64(time)) + head(lean, 9.0 * ping)
-  shapes.figure(edit plate, boots, strokes, 4.5)
+  shapes.figure(edit plate, boots, pose(listener, results, time), white_rim)
 
   // The calls slide along to stay in the picture, and then rise to clear the hat.
   middle = boots.0.clamp(104.0, camera.width - 136.0)
   top = boots.1 - height - 4.0 - min(2.0 * (middle - boots.0).abs(), 34.0)
-  if ping > 0.0 {
+  if startle(results, :ping, time) > 0.0 {
     lettering.paint_name(edit plate, :ping, (middle - 94.0, top))
   }
 
-  if boom > 0.0 {
+  if startle(results, :boom, time) > 0.0 {
     lettering.paint_name(edit plate, :boom, (middle + 28.0, top))
   }
+}
+
+// Whether the listener is drawn at this spot. Their calls and their goal's hoop don't count.
+pub fn covers(listener: Listener, results: Results, time: Int, spot: Spot) -> Bool {
+  boots = camera.project(listener.at)
+
+  // A gap between limbs doesn't show unless it's wider than a dot.
+  rim = white_rim + camera.pitch / 3.0
+  shapes.figure_covers(pose(listener, results, time), rim, (spot.0 - boots.0, spot.1 - boots.1))
+}
+
+fn pose(listener: Listener, results: Results, time: Int) -> List<Stroke> {
+  (boots, goal) = (camera.project(listener.at), camera.project(listener.goal))
+  (ping, boom) = (startle(results, :ping, time), startle(results, :boom, time))
+  lean = ((goal.0 - boots.0) / 5.0).clamp(-12.0, 12.0) + 6.0 * boom * (12.0 * boom).sin()
+  body(lean, F64(time)) + head(lean, 9.0 * ping)
 }
 
 // Jumps to 1 as a wave arrives, and dies away to 0.

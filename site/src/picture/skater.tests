@@ -23,3 +23,15 @@ test "the listener calls the wave that has just arrived, and no other" {
   expect calls(:boom, 400) == (false, true)
   expect calls(:boom, 500) == (false, false)
 }
+
+test "the listener covers their bobble wherever it has jumped to, and not their call" {
+  place = Point.in_meters(480, 260)
+  var desk = Results()
+  _ = desk.record(
+    Arrival { runner: :ping, crack: 1, origin: place, finish_line: place, fired_at: 0, time: 0 },
+    0,
+  )
+
+  expect [0, 500].map(time => covers(Listener(place), desk, time, (480.0, 272.0))) == [true, false]
+  expect not covers(Listener(place), desk, 0, (420.0, 290.0))
+}

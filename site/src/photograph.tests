@@ -406,3 +406,35 @@ test "on a phone, a cross just outside the tip's ring fires, and the word TIP st
   wait(700ms)
   expect dateline(tab).starts_with("Pike Deep") != is_on_word
 }
+
+test "a double click on a cross leaves the listener where they are, but a later click calls them" {
+  set_time_limit(2m)
+  tab = open_without_tips(4100ms)
+  click_at(tab, 242.0, 363.0)
+  gap = each(150ms, 600ms)
+  wait(gap)
+  click_at(tab, 242.0, 363.0)
+  wait(2900ms - gap)
+  if gap == 150ms {
+    expect verdicts(tab) == ["Boom by 0.076 s", "Ping by 0.181 s", "Boom by 0.070 s"]
+    expect is_listener_at(tab, 400.0, 424.0)
+  } else {
+    expect is_listener_at(tab, 242.0, 363.0)
+  }
+}
+
+test "a double click between two crosses fires both, and a third click moves nobody" {
+  set_time_limit(2m)
+  tab = open_without_tips(14s)
+  tab.click("Pause")
+  tab.point_at(lake_canvas(), 457.0, 529.0)
+  fired = bursts(tab, crosses_at_14, () => {
+    tab.double_click(lake_canvas())
+
+    click_at(tab, 457.0, 529.0)
+  })
+
+  tab.click("Live")
+  wait(500ms)
+  expect fired == [false, true, true] and is_listener_at(tab, 400.0, 424.0)
+}

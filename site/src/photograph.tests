@@ -438,3 +438,54 @@ test "a double click between two crosses fires both, and a third click moves nob
   wait(500ms)
   expect fired == [false, true, true] and is_listener_at(tab, 400.0, 424.0)
 }
+
+// Presses, wobbles and lets go, at these many screen pixels into the picture.
+fn wobbly_press(tab: BrowserTab, is_finger: Bool, x: F64, y: F64) {
+  if is_finger {
+    tab.finger_down(lake_canvas(), x, y)
+    tab.finger_move(lake_canvas(), x + 20.0, y - 3.0)
+    tab.finger_up()
+  } else {
+    press_at(tab, x, y)
+    tab.point_at(lake_canvas(), x + 20.0, y - 3.0)
+    tab.pointer_up()
+  }
+}
+
+test "for half a second, no press within 16 pixels of either of two shots moves anything" {
+  set_time_limit(4m)
+  is_finger = each(true, false)
+  tab = open_paper()
+  tab.resize(390, 800)
+  tab.click("Tips")
+  wait(23500ms)
+  tab.click("Pause")
+  before = dateline(tab)
+
+  // One cross is by the far shore, under the sky, and the other is near the listener's skate.
+  scale = tab.bounding_box(lake_canvas()).width / 960.0
+  shots = [(334.3 * scale, 257.7 * scale - 12.0), (342.4 * scale + 8.0, 475.8 * scale - 12.0)]
+  for (x, y) in shots { wobbly_press(tab, is_finger, x, y) }
+  for (delay, offsets) in [
+    (0ms, [(0.0, 0.0), (0.0, 15.0)]),
+    (250ms, [(15.0, 0.0), (-10.0, 11.0)]),
+    (240ms, [(0.0, -15.0), (11.0, -10.0)]),
+  ] {
+    wait(delay)
+    for (x, y) in shots {
+      for (across, down) in offsets { wobbly_press(tab, is_finger, x + across, y + down) }
+    }
+  }
+
+  expect dateline(tab) == before
+
+  // A press in the sky that's just too far or just too late does fetch the sun.
+  (x, y) = shots[0]
+  if not is_finger { wait(20ms) }
+  wobbly_press(tab, is_finger, x, y - if is_finger { 17.0 } else { 15.0 })
+  expect dateline(tab) != before
+  tab.resize(1440, 880)
+  tab.click("Live")
+  wait(700ms)
+  expect is_listener_at(tab, 400.0, 424.0)
+}

@@ -6,6 +6,7 @@ import ./meeting
 import ./picture/aim { Grip }
 import ./picture/camera
 import ./picture/photo { Photo }
+import ./picture/plate { length }
 import ./press { Press }
 import ./rules/course { Point, meter }
 import ./rules/ice { Thickness }
@@ -19,6 +20,15 @@ const fine_key_step = meter
 // What each pointer that's down is holding, so that one finger can have the sun and another the
 // listener.
 var grips = Map<Int, Grip>()
+
+// A press that's this soon after a shot and this near to it, in real milliseconds and screen
+// pixels, is the rest of a double click.
+const double_click_time = 500.0
+const double_click_reach = 16.0
+
+// The presses that have lately fired a cross.
+type Shot { x: F64, y: F64, time: F64 }
+var recent_shots = List<Shot>()
 
 // The picture stays the same until one of these changes.
 type Subject {
@@ -72,6 +82,12 @@ fn grab(event: PointerEvent) {
   claim after aim.target_at returned :cross(pressed) { meeting.fire(cross: pressed) called }
   claim meeting.fire never called or meeting.call_listener never called
 
+  // The rest of a double click on a cross neither moves anything nor takes hold of it.
+  claim before meeting.call_listener(_) { follows_shot returned false }
+  claim before meeting.take_tip() { follows_shot returned false }
+  claim before meeting.push_sun(_) { follows_shot returned false }
+  claim before meeting.hold_sun(_, _) { follows_shot returned false }
+
   if event.button != 0 { return }
 
   // What's in an old photograph has moved since, so there's nothing there to take hold of.
@@ -83,13 +99,18 @@ fn grab(event: PointerEvent) {
   (x, y) = place_in_picture(event)
   pixel = camera.width / event.width
   match aim.target_at(meeting.scene, meeting.desk, meeting.tips.marked()?.spot, x, y, pixel) {
+    // This pointer takes hold of nothing, so its wobble can't send the listener.
+    :cross(cross) => {
+      @recent_shots.retain(shot => shot.is_recent(event))
+      @recent_shots.push(Shot { x: event.client_x, y: event.client_y, time: event.time_stamp })
+      meeting.fire(cross)
+    }
+    _ if follows_shot(event) => {}
     :mark => {
       // No pointer is left holding the listener, since its wobble would call the tip off.
       @grips.retain((_, other) => other.handle != :listener)
       meeting.take_tip()
     }
-    // This pointer takes hold of nothing, so its wobble can't send the listener.
-    :cross(cross) => meeting.fire(cross)
     :grip(grip) => {
       @grips.retain((_, other) => other.handle != grip.handle)
       @grips[event.id] = grip
@@ -97,6 +118,17 @@ fn grab(event: PointerEvent) {
       drag(event)
     }
   }
+}
+
+fn Shot.is_recent(self, event: PointerEvent) -> Bool {
+  event.time_stamp - @time <= double_click_time
+}
+
+fn follows_shot(event: PointerEvent) -> Bool {
+  @recent_shots.any(shot => {
+    shot.is_recent(event)
+      and length(event.client_x - shot.x, event.client_y - shot.y) <= double_click_reach
+  })
 }
 
 fn drag(event: PointerEvent) {

@@ -87,8 +87,8 @@ class Tab:
 
 
 @contextlib.contextmanager
-def open_site(width, height, preload=""):
-    """`preload` is JavaScript to run before the page's own."""
+def open_site(width, height, preload="", flags=()):
+    """`preload` is JavaScript to run before the page's own, and `flags` are for Chromium."""
     program = os.environ.get("CHROME_PATH") or shutil.which("chromium")
     if not program:
         pathlib.Path(os.environ["SKIP_FILE"]).write_text("Chromium wasn't found. Set CHROME_PATH.")
@@ -100,7 +100,7 @@ def open_site(width, height, preload=""):
         # Chromium takes its commands on descriptor 3, and replies on 4.
         command = ["sh", "-c", 'exec "$@" 3<&0 4>&1 >/dev/null 2>&1', "sh", program, "--headless"]
         command += ["--remote-debugging-pipe", "--disable-background-networking"]
-        command += [f"--window-size={width},{height}", f"--user-data-dir={profile}"]
+        command += [f"--window-size={width},{height}", f"--user-data-dir={profile}", *flags]
 
         # Its sandbox doesn't work in most containers, and it opens only our own page.
         command += ["--no-sandbox"]

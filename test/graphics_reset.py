@@ -14,22 +14,46 @@ GPU = [
 PAUSE = "[aria-label=Pace] button:last-child"
 
 
-def expect_pictures_back(tab, now):
-    """The page is at `now`, and is given less than a second of frames after the browser recovers."""
+def reset_graphics(tab):
+    """Returns every picture as it was before. The page gets no frames meanwhile, as if hidden."""
     before = tab.run("resets.pictures")
-    assert None not in before, "a picture is blank to begin with"
+    assert len(before) == 6 and None not in before, f"the lake and five strips are {before}"
     tab.run("resets.watch")
     tab.send("Browser.crashGpuProcess")
     tab.wait_until(lambda: tab.run("resets.haveAllRecovered"), "every canvas is wiped and restored")
-    tab.run("studio.runUntil", now + 500)
-    after = tab.run("resets.pictures")
-    assert after == before, f"the pictures were {before}, and are now {after}"
+    return before
 
 
+def expect_pictures(tab, time, expected, when):
+    tab.run("studio.runUntil", time)
+    found = tab.run("resets.pictures")
+    assert found == expected, f"{when}, the pictures should be {expected}, and are {found}"
+
+
+# Chromium gives up on a GPU that keeps crashing, so each browser has only two resets.
 with open_site(1440, 880, preload=PRELOAD, flags=GPU) as tab:
     tab.wait_for(PAUSE)
     tab.run("studio.runUntil", 15_000)
     tab.click(PAUSE)
     tab.run("studio.runUntil", 15_100)
-    assert len(tab.run("resets.pictures")) == 6
-    expect_pictures_back(tab, 15_100)
+    at_15_seconds = reset_graphics(tab)
+    expect_pictures(tab, 15_600, at_15_seconds, "during a pause")
+
+    tab.click("[aria-label='See photo 2']")
+    tab.run("studio.runUntil", 15_700)
+    expect_pictures(tab, 16_200, reset_graphics(tab), "with a photo open")
+
+with open_site(1440, 880, preload=PRELOAD, flags=GPU) as tab:
+    tab.wait_for(PAUSE)
+    tab.run("studio.runUntil", 14_500)
+    reset_graphics(tab)
+    expect_pictures(tab, 15_000, at_15_seconds, "as the race runs")
+
+    tab.click(PAUSE)
+    tab.send(
+        "Emulation.setDeviceMetricsOverride", width=390, height=800, deviceScaleFactor=2, mobile=False
+    )
+    is_wide = "() => document.querySelector('article canvas').width > 700"
+    tab.wait_until(lambda: tab.run(is_wide), "the strips are printed at the new size")
+    tab.run("studio.runUntil", 15_100)
+    expect_pictures(tab, 15_600, reset_graphics(tab), "after a change of size")

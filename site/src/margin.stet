@@ -103,6 +103,6 @@ fn keep_printed(canvas: HTMLCanvasElement, finish: PhotoFinish) {
   var printer = Press(canvas)
   loop {
     printer.print(film)
-    await Window.wait_for(["resize"])
+    await printer.stand_by(() => await Window.wait_for(["resize"]))
   }
 }

@@ -69,7 +69,7 @@ fn keep_printing(canvas: HTMLCanvasElement) {
     }
 
     printer.print(picture.plate)
-    _ = await Window.next_frame()
+    await printer.stand_by(() => _ = await Window.next_frame())
   }
 }
 

@@ -1,5 +1,6 @@
 // Prints plates on a canvas. Nothing else on the page draws, so every picture is made of dots.
 import browser
+import runs
 import ./picture/ink { Impression }
 import ./picture/plate { Plate }
 
@@ -20,6 +21,18 @@ pub fn Press.print(edit self, plate: Plate) {
   @image.data.update((edit pixels) => impression.print(plate, previous, edit pixels))
   @pen.put_image_data(@image, 0, 0)
   @printed = impression
+}
+
+// Waits for the next job. A browser wipes a canvas when it resets its graphics, and if that happens
+// meanwhile, this puts the picture back.
+pub fn Press.stand_by(self, next_job: concurrent fn()) {
+  (pen, image) = (@pen, @image)
+  await runs.race(next_job, () => {
+    loop {
+      _ = await pen.canvas.next_contextrestored()
+      pen.put_image_data(image, 0, 0)
+    }
+  })
 }
 
 fn Press.load_paper(edit self, width: Int, height: Int) {

@@ -43,10 +43,19 @@ The race runs in whole millimeters and milliseconds, whatever the frame rate. Th
 - Proved: printing the dots changes only a pixel's opacity, and never its color.
 - Only tested: that what the press puts on the canvas is black dots, which stay where they are, and are round until they're large enough to touch. They keep their light paper in a browser's dark and high-contrast themes. Each centimeter of ice adds to its edge, which covers no dot on the course. The whole photograph shows without scrolling in 46 sizes of wide window, from 568 by 260 to 1100 by 620.
 
+**Every picture comes back as it was when the browser has reset its graphics.**
+- Only tested: a script crashes Chromium's emulated GPU as the race runs, during a pause, with a photo open and after a change of size. Half a second after the browser recovers, each canvas has the pixels that it should.
+
+**Results never scroll the column away, and every strip can be reached.**
+- Only tested: the column holds still to within a pixel, in five wide windows and two narrow ones, from several places that include the page's foot.
+
+**Scrolling never changes the race.** A finger on a slider does nothing until it drags sideways, lifts as a tap, or has rested for 0.3 s. The mouse and the keys act at once.
+- Only tested: that rule, and that seven kinds of swipe from either slider leave the sun, the ice, the tip, an open photo and the knobs as they were.
+
 **The sun fires the cracks, or readies them for the reader.**
 - Proved: a crack, even one that's fired by hand, fires only where the sun's warmth is above zero, and at least 32 m from the listener. There's no warmth without daylight.
 - Proved: when the sun's next crack is chosen, it's the most strained place that's ready, and there's none only if no place is ready.
-- Only tested: that the sun sets and rises, and that its warmth lies in a beam, which is drawn bright. Cracks do fire all along it, even if it's pushed to and fro, and never ashore. They're drawn with a cross, a burst and a scar. While the sun, the ice and the listener stay put, each cross cracks within ten seconds. That's tested only where the sun hasn't been pushed to and fro. After that a cross can wait 13 s, which is a bug in REVIEWS.md.
+- Only tested: that the sun sets and rises, and that its warmth lies in a beam, which is drawn bright. Cracks do fire all along it, even if it's pushed to and fro, and never ashore. They're drawn with a cross, a burst and a scar. While the sun, the ice and the listener stay put, each cross cracks within ten seconds. That's tested only where the sun hasn't been pushed to and fro. After that a cross may wait longer, behind a volley.
 
 **With Sound on, each arrival is played once.**
 - Proved, assuming Stet's experimental model of a page: each arrival that's passed on to be played goes to the loudspeaker once.
@@ -68,17 +77,28 @@ An **upset** is a photo finish that the boom wins, where the ping's run is at le
 - Proved: the count goes up by one in the millisecond that a running tip falls due, and at no other time. That tip's own result becomes the latest scoop, and no other is newly labeled as one, even in a bunch.
 - Proved: the margin's list has the latest six and the latest scoop, each once, and the scoop still has its photo.
 
-Only tested, of all three: the line's words and countdown, the button, the switch, the labels and the mark, and that the pace, Sound and "See photo" leave a tip running. The mark hides no arrival's crest, and takes a press over 44 by 44 pixels in a picture as small as 300 wide. Frame times were only measured by hand, and rose by about 0.5 ms.
+Only tested, of all three: the line's words and countdown, the button, the switch, the labels and the mark, and that the pace, Sound and "See photo" leave a tip running. The mark hides no arrival's crest, and takes a press over 44 by 44 pixels in a picture as small as 300 wide, apart from one that's within 8 pixels of a cross in plain sight. Frame times were only measured by hand, and rose by about 0.5 ms.
 
 ## The reader's pistol
 
-A press within 16 screen pixels of a cross's middle fires it, or the nearest if there are several, and sends the listener nowhere. The listener and the tip's mark are in front of the crosses, and a drag fires nothing. Enter fires the cross that's nearest the listener on the ice, once however long it's held. Both work during a pause, and neither while "See photo" is open. It's an ordinary crack, except that it neither waits 0.4 s after another nor makes the next one wait.
+A press goes to the first of these that fits:
+1. The listener, or else the tip's mark, where it's drawn. That takes in the white rim, give or take a dot.
+2. The nearest cross within 8 screen pixels whose middle neither of those covers.
+3. The listener, or else the mark, for a near miss.
+4. The nearest cross within 16 screen pixels.
+5. The sun in the sky, or the listener on the ice.
+
+A press on a cross fires it and sends the listener nowhere, and a drag fires nothing. Enter fires the cross that's nearest the listener on the ice, once however long it's held. Both work during a pause, and neither while "See photo" is open. It's an ordinary crack, except that it neither waits 0.4 s after another nor makes the next one wait.
 
 **Each press on a cross fires exactly one crack, there and then. Ice that has no cross is never cracked by hand.**
 - Proved: a shot at a place that has a cross adds one crack, at that place and in that millisecond, and leaves the other cracks, the sun and the listener as they were. That ice loses its strain and its cross, and no other ice changes. The 0.4 s wait between the sun's own cracks is neither longer nor shorter. A shot at any other place changes nothing.
 - Proved, assuming Stet's experimental model of a page: a press or a key fires once at most, and a key's repeat fires nothing. A press that has picked a cross fires that one, and doesn't send the listener there. A shot is refused while a photo is open.
 - Proved: the cross that's chosen for Enter is the nearest to the listener on the ice, and there's none only if the lake has none.
 - Only tested: which cross a press picks, if any, that Enter fires its cross, and everything that's shown. It's also only tested that a drag fires nothing, that the press which closes a photo doesn't fire too, and that a wobble after a shot moves nobody. The proofs go by the same list of crosses as the picture, and that the right ice gets a cross is only tested.
+
+**For 0.5 s of real time after a press fires a cross, another within 16 screen pixels of that press moves neither the listener nor the sun.** It can still fire another cross.
+- Proved, assuming Stet's experimental model of a page: a press sends the listener, takes a tip, or pushes or holds the sun only after it has been found not to be such a press.
+- Only tested: which presses those are, that their wobble moves nothing, and that they still fire.
 
 **Left alone, the lake races just as it did before the reader had a pistol.**
 - Only tested: each of the 832 arrivals in the first ten minutes has the same crack, starting place and times, and the score is the same.
@@ -91,7 +111,17 @@ A press within 16 screen pixels of a cross's middle fires it, or the nearest if 
 - A loser whose crack fired after the winner arrived still counts.
 - No crack fires within 32 m of the listener.
 - The headline "Upset! Boom waddles home ahead of ping" begins "Shock!" when its result is no upset by the printed meters.
-- A wait of over 20 s for a tip on thick ice is fine.
+- A wait for a tip may pass 20 s on any ice.
+- A cross may wait over ten seconds behind a volley, and may go out as the beam drifts on.
+- Shots have no limit.
+- An old scoop may repeat the headline above it.
+
+These stay as known limits:
+- The masthead overlaps at 400% zoom in a small window.
+- If the mouse's release is lost, the sun is held until the picture is clicked.
+- A slow phone draws fewer frames.
+
+That settles every point in REVIEWS.md that hasn't been fixed.
 
 ## Choices that the brief left open
 
@@ -105,14 +135,17 @@ A press within 16 screen pixels of a cross's middle fires it, or the nearest if 
 - Tips are found as the race runs, so no new one comes during a pause, or until the listener has stood still for a moment. Any change to the race withdraws an offer, even one that would still have worked.
 - Firing a cross is a change to the race, so it withdraws an offer and calls off a taken tip, and the line says so. Otherwise a tip could fail, since the shot may take away one of its cracks or move a later one. Enter with no cross leaves a tip alone.
 - On a small screen, a cross by the far shore takes a press within its 16 pixels even in the sky. Enter reaches a cross that's behind the listener or the mark, and leaves an open photo open.
-- There's no limit on shots. A reader who strains the whole lake and fires all of it in one pause gets nearly black ice for some seconds, with the calls and the photos still right, and strips that replace each other before they've faded in. Measured by hand, that slows the page to about 15 frames a second.
+- A reader who strains the whole lake and fires all of it in one pause gets nearly black ice for some seconds, with the calls and the photos still right, and strips that replace each other before they've faded in. Measured by hand, that slows the page to about 15 frames a second.
 - A tip's spot is at least 110 m east or west of the listener, so that a finger can tell them apart. A press on a taken tip's mark does nothing, and a press on the listener calls it off only if it moves them.
+- The mark isn't drawn in a small clearing around the skate, so a cross there is in plain sight. The listener's calls and their goal's hoop take no presses.
+- A drag on a slider is sideways once it has gone over 15 pixels across, and farther across than up or down. A finger that creeps up or down isn't resting, and a pen counts as a finger.
+- Beside the photograph, the margin never gets shorter, so there may be a little bare paper under its last strip. Under the photograph, the page holds a strip still only while none of the column shows. If the margin's heading shows as well, a new strip pushes the column down without any scrolling.
 - The line gives news of a scoop or a call-off until the next offer, which waits at least 4 s. Working the switch clears that news. The score shows scoops once there is one, and an earlier scoop keeps its label while it's among the latest six.
 - The line is at the head of the margin in a wide window, under the photograph in a narrow one, and beside it on a phone that's on its side.
 - Every visit opens two seconds into the same morning, and nothing is saved. No race is run in a hidden tab, and the page opens paused for someone who has asked for less motion.
 
 ## The code
 
-In site/src, rules/ has the race, and picture/ turns it into the tones of dots. Neither has any vars or views. rules/coverage.stet joins the lake to its results and its tips. rules/scout.stet guesses at a tip, rules/rehearsal.stet decides for how long it's true, and rules/tipster.stet spreads that work over many frames. rules/logbook.stet, rules/time_trial.stet and rules/form_book.stet are only for the proofs. meeting.stet has the state, press.stet prints the dots, and app.stet lays out the page.
+In site/src, rules/ has the race, and picture/ turns it into the tones of dots. Neither has any vars or views. rules/coverage.stet joins the lake to its results and its tips. rules/scout.stet guesses at a tip, rules/rehearsal.stet decides for how long it's true, and rules/tipster.stet spreads that work over many frames. rules/logbook.stet, rules/time_trial.stet and rules/form_book.stet are only for the proofs. meeting.stet has the state, press.stet prints the dots, slider.stet tells a finger's slide from its scroll, and app.stet lays out the page.
 
-It uses Stet's look and icons, with the browser's own sliders and switch. It leaves extra/gestures, which merges all fingers into one pan or zoom, since here each finger holds its own thing. It leaves widgets/shortcuts too, since the only keys are the arrows and Enter on the focused picture, and that part is for a whole page's commands.
+It uses Stet's look and icons, with the browser's own sliders and switch. It leaves widgets/range_slider, which has two thumbs, and extra/gestures, which merges all fingers into one pan or zoom, since here each finger holds its own thing. It leaves widgets/shortcuts too, since the only keys are the arrows and Enter on the focused picture, and that part is for a whole page's commands.

@@ -91,3 +91,12 @@ test "on a phone, a strip that's being read stays put while the column is out of
   expect becomes_true(1m, () => tab.is_visible("See photo 6"))
   expect (tab.bounding_box(strip).y - top).abs() <= 1.0
 }
+
+test "when a wide window is made narrow, the column starts right under the last strip" {
+  set_time_limit(4m)
+  tab = open_paper()
+  wait(64s)
+  tab.resize(390, 800)
+  (last, column) = (tab.bounding_box(css("article:last-child")), tab.bounding_box(css(".column")))
+  expect tab.count(css("article")) == 6 and (column.y - last.y - last.height).abs() <= 1.0
+}

@@ -361,3 +361,51 @@ test "a tap on the sun's slider sends the sun there, and it rolls on with its kn
   wait(1100ms)
   expect readings(tab)[0] == "Sun 2:35 p.m." and tab.value("Sun") == "875"
 }
+
+test "Page Up and Page Down shove the sun, and End and Home send it to its slider's ends" {
+  set_time_limit(2m)
+  tab = open_paper()
+  wait(1s)
+  tab.click("Pause")
+  tab.focus("Sun")
+  expect dateline(tab) == "Pike Deep, 9:02 a.m." and tip_line(tab).starts_with("Hot tip")
+  for (key, time) in [
+    ("pageup", "9:46 a.m."), ("pagedown", "9:02 a.m."), ("end", "3:40 p.m."), ("home", "8:20 a.m."),
+  ] {
+    tab.press(key)
+    expect dateline(tab) == "Pike Deep, {time}" and readings(tab)[0] == "Sun {time}"
+    expect tip_line(tab) == "No tip Our tipster is studying the ice."
+  }
+}
+
+test "at dusk and at dawn, the sun's knob waits at an end while its label keeps the time" {
+  set_time_limit(2m)
+  tab = open_paper()
+  wait(1s)
+  tab.click("Pause")
+  tab.press_in("Sun", "end")
+  tab.click("Live")
+  for (delay, time, end) in [(1s, "3:49 p.m.", "max"), (2s, "8:09 a.m.", "min")] {
+    wait(delay)
+    expect dateline(tab) == "Pike Deep, {time}" and readings(tab)[0] == "Sun {time}"
+    expect tab.value("Sun") == tab.attribute("Sun", end)
+  }
+}
+
+test "holding the sun leaves a photo open, but an arrow key closes it and sends the listener" {
+  set_time_limit(2m)
+  tab = open_paper()
+  wait(3500ms)
+  tab.click("See photo 1")
+  tab.focus("Sun")
+  tab.key_down("space")
+  expect dateline(tab) == "Photo finish No. 1: Boom by 0.070 s"
+  expect tip_line(tab) == "No tip The sun is being held."
+  tab.key_up("space")
+  tab.press_in(lake_canvas(), "down")
+  expect dateline(tab).starts_with("Pike Deep")
+
+  // Had the listener stayed put, No. 2 would be "Ping by 0.181 s".
+  expect becomes_true(10s, () => tab.is_visible("See photo 2"))
+  expect tab.texts(css(".verdict b")) == ["Ping by 0.008 s", "Boom by 0.070 s"]
+}

@@ -489,3 +489,12 @@ test "for half a second, no press within 16 pixels of either of two shots moves 
   wait(700ms)
   expect is_listener_at(tab, 400.0, 424.0)
 }
+
+test "a press that's far from a shot calls the listener, however soon it comes" {
+  set_time_limit(2m)
+  tab = open_without_tips(4100ms)
+  click_at(tab, 242.0, 363.0)
+  click_at(tab, 800.0, 400.0)
+  wait(1s)
+  expect dateline(tab).starts_with("Teatime Bend")
+}

@@ -148,3 +148,27 @@ test "the line is beside or just under the photograph, and holds still as its ne
     tab.click(control)
   }
 }
+
+test "working the switch clears the news of a scoop, but not its point or its label" {
+  set_time_limit(2m)
+  tab = open_with_tip_taken()
+  wait(9s)
+  expect tip_line(tab) == "Scoop! The tip came in {first_tip}"
+  tab.click("Tips")
+  expect tip_line(tab) == "No tip Tips are off."
+  tab.click("Tips")
+  expect tip_line(tab) == "No tip Our tipster is studying the ice."
+  expect score(tab) == "Pings 1 Booms 1 Scoops 1"
+  expect tab.texts(css(".scoop-label ~ .byline .verdict b")) == ["Boom by 0.168 s"]
+}
+
+test "Enter leaves a taken tip alone when the lake has no cross" {
+  set_time_limit(2m)
+  tab = open_with_tip_taken()
+  wait(7s)
+  tab.press_in(lake_canvas(), "enter")
+  expect tip_line(tab) == "Tip taken {first_tip}"
+  wait(2s)
+  expect tip_line(tab) == "Scoop! The tip came in {first_tip}"
+  expect tab.texts(css(".scoop-label ~ .byline .verdict"))[0].starts_with("Boom by 0.168 s No. 1,")
+}

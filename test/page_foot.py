@@ -1,11 +1,8 @@
 #!/usr/bin/env python3
 """A page test's wheel stops short of the foot of a long margin, so this turns a real one. Times are
 in milliseconds from the page's opening."""
-import pathlib
-
 from support.chromium import open_site
 
-STUDIO = (pathlib.Path(__file__).parent / "support/studio.js").read_text()
 WIDTH, HEIGHT = 1440, 880
 
 
@@ -17,13 +14,10 @@ def scroll_to_foot(tab):
     tab.wait_until(turn_wheel, "the wheel reaches the foot")
 
 
-with open_site(WIDTH, HEIGHT, preload=STUDIO) as tab:
-    tab.send(
-        "Emulation.setDeviceMetricsOverride",
-        width=WIDTH, height=HEIGHT, deviceScaleFactor=1, mobile=False,
-    )
+with open_site(WIDTH, HEIGHT, preload=["clock.js"]) as tab:
+    tab.resize(WIDTH, HEIGHT)
     tab.wait_for("#column-title")
-    tab.run("studio.runUntil", 20_000)
+    tab.run_until(20_000)
 
     # The reader goes to the foot again midway, in case the page has grown.
     for start, end in [(20_000, 60_000), (60_000, 90_000)]:
@@ -31,6 +25,6 @@ with open_site(WIDTH, HEIGHT, preload=STUDIO) as tab:
         assert tab.box_of("article:last-child")["bottom"] <= HEIGHT, "a strip is out of reach"
         top = tab.box_of("#column-title")["top"]
         for time in range(start, end, 1000):
-            tab.run("studio.runUntil", time + 1000)
+            tab.run_until(time + 1000)
             stray = tab.box_of("#column-title")["top"] - top
             assert abs(stray) <= 1, f"the column is {stray} pixels off at {time + 1000} ms"

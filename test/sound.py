@@ -1,11 +1,8 @@
 #!/usr/bin/env python3
 """A page test can't hear, so this records the browser's output. Times are in milliseconds from the
 page's opening."""
-import pathlib
-
 from support.chromium import open_site
 
-STUDIO = (pathlib.Path(__file__).parent / "support/studio.js").read_text()
 SOUND = ".controls > button"
 ARRIVALS = [
     (577, "ping"), (887, "boom"), (1671, "boom"), (2908, "boom"), (2978, "ping"),
@@ -16,13 +13,13 @@ END = 6600
 
 def record(presses_of_sound):
     """Returns a list of samples for each millisecond."""
-    with open_site(600, 800, preload=STUDIO) as tab:
+    with open_site(600, 800, preload=["clock.js", "recorder.js"]) as tab:
         tab.wait_for(SOUND)
         for time in presses_of_sound:
-            tab.run("studio.runUntil", time)
+            tab.run_until(time)
             tab.click(SOUND)
-        tab.run("studio.runUntil", END)
-        samples = tab.run("studio.playBack", END)
+        tab.run_until(END)
+        samples = tab.run("recorder.playBack", END)
     step = len(samples) // END
     return [samples[at : at + step] for at in range(0, len(samples), step)]
 

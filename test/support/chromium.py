@@ -11,6 +11,8 @@ import tempfile
 import threading
 import time
 
+SUPPORT = pathlib.Path(__file__).parent
+
 # For each match, the shares of its pixels in the screenshot that are light and that are dark.
 SHADES = """async (png, selector) => {
   const bytes = Uint8Array.from(atob(png), (letter) => letter.charCodeAt(0));
@@ -67,6 +69,16 @@ class Tab:
         assert "exceptionDetails" not in reply, reply
         return reply["result"].get("value")
 
+    def run_until(self, milliseconds):
+        """Runs the page up to this time from its opening. It needs clock.js."""
+        self.run("clock.runUntil", milliseconds)
+
+    def resize(self, width, height, pixel_ratio=1):
+        self.send(
+            "Emulation.setDeviceMetricsOverride",
+            width=width, height=height, deviceScaleFactor=pixel_ratio, mobile=False,
+        )
+
     def click(self, selector):
         self.run("(selector) => document.querySelector(selector).click()", selector)
 
@@ -87,8 +99,9 @@ class Tab:
 
 
 @contextlib.contextmanager
-def open_site(width, height, preload="", flags=()):
-    """`preload` is JavaScript to run before the page's own, and `flags` are for Chromium."""
+def open_site(width, height, preload=(), flags=()):
+    """`preload` names scripts in this folder to run before the page's own, and `flags` are for
+    Chromium."""
     program = os.environ.get("CHROME_PATH") or shutil.which("chromium")
     if not program:
         pathlib.Path(os.environ["SKIP_FILE"]).write_text("Chromium wasn't found. Set CHROME_PATH.")
@@ -108,7 +121,8 @@ def open_site(width, height, preload="", flags=()):
             try:
                 tab = Tab(browser)
                 tab.send("Page.enable")
-                tab.send("Page.addScriptToEvaluateOnNewDocument", source=preload)
+                source = "".join((SUPPORT / name).read_text() for name in preload)
+                tab.send("Page.addScriptToEvaluateOnNewDocument", source=source)
                 tab.send("Page.navigate", url=f"http://127.0.0.1:{server.server_port}/")
                 yield tab
             finally:

@@ -82,6 +82,9 @@ class Tab:
     def click(self, selector):
         self.run("(selector) => document.querySelector(selector).click()", selector)
 
+    def text_of(self, selector):
+        return self.run("(it) => document.querySelector(it).textContent", selector)
+
     def box_of(self, selector):
         return self.run("(it) => document.querySelector(it).getBoundingClientRect().toJSON()", selector)
 

@@ -3,9 +3,9 @@ import ./reader { dateline, ink_at, lake_canvas, open_paper, press_at }
 
 with test_tabs
 
-// The page opens 2 s into the morning, with the listener at (400, 300) in meters. The first photo
-// finish is between the boom of a crack that fired at (141.3, 105.1) after 0.7 s, and the ping of
-// one that fires at (267.6, 446.5) after 4.2 s.
+// The page opens with the listener at (400, 300) in meters. The first photo finish is between the
+// boom of a crack that fired at (141.3, 105.1) 1.3 s before then, and the ping of one that fires at
+// (267.6, 446.5) at 2.2 s.
 
 fn score(tab: BrowserTab) -> Text { tab.texts(role(:status))[0] }
 
@@ -91,7 +91,7 @@ test "a ping and a boom in the same millisecond are both heard, and make a dead 
   wait(3500ms)
   expect score(tab) == "Pings 0 Booms 0 Ties 1"
 
-  // The listener is now at (395, 310), and 0.7 + 4.236 is 4.2 + 0.736.
+  // The listener is now at (395, 310), and 4.236 - 1.3 is 2.2 + 0.736.
   expect tab.texts(css(".report")) == [
     "Boom ran 326 m from Three Pines in 4.236 s.",
     "Ping ran 187 m from the Home Straight in 0.736 s.",

@@ -1,5 +1,5 @@
 import ../rules/coverage { Coverage }
-import ../rules/rehearsal { lake_at }
+import ../rules/fixtures { lake_at, run_until }
 import ./plate { Plate }
 
 fn is_on_mark(scene: Lake, spot: Point, x: F64, y: F64, pixel: F64) -> Bool {
@@ -68,7 +68,7 @@ test "the listener keeps a press on a cross that's behind them" {
   var scene = lake_at(4000)
   cross = scene.about_to_crack()[0]
   scene.call_listener(Point.in_meters(242, 260))
-  for _ in 0..200 { _ = scene.tick() }
+  run_until(edit scene, 4200)
   (x, y) = camera.project(cross)
   expect scene.about_to_crack().has(cross) and cross_at(scene, x, y, 1.0) is none
   expect target_at(scene, Results(), none, x, y, 1.0) == :grip(grip_on_listener(scene, x, y))

@@ -1,13 +1,10 @@
 import random
 import ../rules/course { Point, meter }
 import ../rules/coverage { Coverage }
+import ../rules/fixtures { now, run_until, since_opening }
 import ../rules/ice { Runner, Thickness }
 import ../rules/judge { Arrival }
 import ./plate { length }
-
-fn Coverage.run_until(edit self, time: Int) {
-  while @scene.time < time { _ = @tick() }
-}
 
 // The darkest tone along the leading crest of a ring that's centered on the crack and passes
 // through the listener's skate. It's read to either side of the listener, clear of their body.
@@ -116,7 +113,7 @@ test "all around the shore, each wave shows at the skate, clear of the land and 
 test "a boom's crest isn't wiped out at the skate by other waves, or by a burst" {
   var paper = Coverage(Lake.at_sunrise()), picture = Photo()
   paper.set_thickness(10)
-  paper.run_until(each(112_788, 151_641))
+  run_until(edit paper, each(110_788, 149_641))
   arrivals = paper.tick()
   expect_own_crest(edit picture, paper.scene, paper.desk, arrivals[0])
 }
@@ -149,7 +146,7 @@ test "a finish photograph shows the two rivals by name, and no other wave" {
   var scene = Lake.at_sunrise(), desk = Results(), picture = Photo(), at_the_line = scene
   while desk.stories.is_empty() {
     for arrival in scene.tick() { _ = desk.record(arrival, 0) }
-    if scene.time == 4908 { at_the_line = scene }
+    if now(scene) == 2908 { at_the_line = scene }
   }
 
   picture.expose_finish(Evidence { story: desk.stories[0], lake: at_the_line })
@@ -199,11 +196,11 @@ test "each finish photograph has the winner's crest at the skate, even beside a 
 test "a crack's mark doesn't hide the small ring that met a charging listener" {
   var paper = Coverage(Lake.at_sunrise()), picture = Photo()
 
-  // A crack fires at (267.6, 446.5) after 4.2 s.
+  // A crack fires at (267.6, 446.5) at 2.2 s.
   paper.call_listener(Point.in_meters(330, 440))
-  paper.run_until(4200)
+  run_until(edit paper, 2200)
   paper.call_listener(Point.in_meters(268, 446))
-  paper.run_until(4300)
+  run_until(edit paper, 2300)
 
   story =
     paper.desk.stories.first_where(story => story.finish.first.crack == 4) else panic("no win")
@@ -212,7 +209,7 @@ test "a crack's mark doesn't hide the small ring that met a charging listener" {
 }
 
 fn Coverage.photo_at(edit self, time: Int) -> Plate {
-  @run_until(time)
+  run_until(edit self, time)
   var picture = Photo()
   picture.expose(@scene, @desk)
   picture.plate
@@ -232,9 +229,9 @@ fn dots_near(dots: Plate, x: F64, y: F64, tone: F64) -> Int {
 }
 
 test "a crack is marked by a cross, fires with a puff of smoke, and leaves a scar" {
-  // The morning's first crack fires after 0.7 s, at (141.3, 307) in the picture.
+  // The morning's first crack fires 1.3 s before the page opens, at (141.3, 307) in the picture.
   var paper = Coverage(Lake(1, Sun.at_minute(8 * 60 + 50), 20, Point.in_meters(400, 300)))
-  (before, firing, after) = (paper.photo_at(690), paper.photo_at(950), paper.photo_at(3200))
+  (before, firing, after) = (paper.photo_at(-1310), paper.photo_at(-1050), paper.photo_at(1200))
   expect before.tone_at(141.0, 309.0) > 0.8 and before.tone_at(150.0, 318.0) < 0.25
 
   expect dots_near(firing, 141.0, 279.0, 0.0) >= 10
@@ -244,9 +241,9 @@ test "a crack is marked by a cross, fires with a puff of smoke, and leaves a sca
 
 test "the bright ice is under the sun, wherever that's pushed" {
   var paper = Coverage(Lake.at_sunrise())
-  expect paper.photo_at(2000).tone_at(760.0, 406.0) > 0.2
+  expect paper.photo_at(0).tone_at(760.0, 406.0) > 0.2
   paper.push_sun(Sun.at_minute(15 * 60))
-  expect paper.photo_at(2000).tone_at(760.0, 406.0) < 0.1
+  expect paper.photo_at(0).tone_at(760.0, 406.0) < 0.1
 }
 
 // Looks for a black coat and a white face.
@@ -259,19 +256,19 @@ test "a listener who's on the way somewhere is drawn where the waves are timed" 
   paper.call_listener(Point.in_meters(400, 0))
 
   // They skate 90 m from (400, 300) in that time.
-  dots = paper.photo_at(2100)
+  dots = paper.photo_at(100)
   expect has_listener_at(dots, 400.0, 370.0) and not has_listener_at(dots, 400.0, 244.0)
 }
 
 test "the listener calls a boom in the very photograph in which it arrives" {
   var paper = Coverage(Lake.at_sunrise())
-  expect dots_near(paper.photo_at(4907), 480.0, 314.0, 1.0) == 0
-  expect dots_near(paper.photo_at(4908), 480.0, 314.0, 1.0) >= 5
+  expect dots_near(paper.photo_at(2907), 480.0, 314.0, 1.0) == 0
+  expect dots_near(paper.photo_at(2908), 480.0, 314.0, 1.0) >= 5
 }
 
 test "a finish photograph has the shore, the listener, and a dotted lane from each crack" {
   var paper = Coverage(Lake.at_sunrise()), picture = Photo()
-  live_photo = paper.photo_at(5000)
+  live_photo = paper.photo_at(3000)
   picture.expose_finish(paper.evidence(paper.desk.stories[0]) else panic("it has no photo"))
   for dots in [live_photo, picture.plate] {
     expect has_listener_at(dots, 400.0, 424.0)
@@ -306,9 +303,8 @@ fn strength_in(scene: Lake, number: Int, runner: Runner, photograph: fn(Lake) ->
   readings.sorted().get(readings.size / 2) else panic("the wave doesn't show at all")
 }
 
-// The time is from the page's opening, which is 2 s into the morning.
 fn Coverage.strength_at(edit self, time: Int, number: Int, runner: Runner) -> Int {
-  @run_until(2000 + time)
+  run_until(edit self, time)
   var picture = Photo()
   strength_in(@scene, number, runner, scene => {
     picture.expose(scene, @desk)
@@ -316,10 +312,14 @@ fn Coverage.strength_at(edit self, time: Int, number: Int, runner: Runner) -> In
   })
 }
 
+fn Coverage.last_heard(self, runner: Runner) -> Int {
+  since_opening(@desk.latest(runner)?.time else panic("none has arrived"))
+}
+
 test "two finished waves that the listener outran are pale as they come again, and don't count" {
   set_time_limit(2m)
   var paper = Coverage(Lake.at_sunrise())
-  paper.run_until(2000 + 3000)
+  run_until(edit paper, 3000)
   paper.call_listener(Point.in_meters(550, 300))
   for time in [3100, 3300, 3453, 3577] {
     expect paper.strength_at(time, 4, :ping) <= 42
@@ -327,8 +327,8 @@ test "two finished waves that the listener outran are pale as they come again, a
   }
 
   expect paper.strength_at(5140, 5, :ping) >= 85
-  expect Runner.all.map(runner => paper.desk.latest(runner)?.time else 0) == [2000 + 5140, 4908]
-  paper.run_until(2000 + 9000)
+  expect Runner.all.map(runner => paper.last_heard(runner)) == [5140, 2908]
+  run_until(edit paper, 9000)
   expect paper.desk.score == results.Score { booms: 1 }
 }
 
@@ -336,15 +336,15 @@ test "a ping fades after it has arrived, and its boom races on at full strength"
   set_time_limit(2m)
   var paper = Coverage(Lake.at_sunrise())
   expect [4584, 4680].map(time => paper.strength_at(time, 5, :ping)) == [98, 98]
-  expect paper.desk.latest(:ping)?.time == 2000 + 4584
+  expect paper.last_heard(:ping) == 4584
   expect paper.strength_at(5200, 5, :ping) <= 42
   expect [5200, 5580].map(time => paper.strength_at(time, 5, :boom)) == [97, 94]
-  expect paper.desk.latest(:boom)?.time == 2000 + 5580
+  expect paper.last_heard(:boom) == 5580
 }
 
 test "a finish photograph has its rivals at full strength, long after they've finished" {
   var paper = Coverage(Lake.at_sunrise()), picture = Photo()
-  paper.run_until(2000 + 10_000)
+  run_until(edit paper, 10_000)
   evidence = paper.evidence(paper.desk.stories.reversed()[0]) else panic("it has no photo")
   finish = evidence.story.finish
   strengths = [finish.first, finish.second].map(run => {
@@ -361,7 +361,7 @@ test "a finish photograph has its rivals at full strength, long after they've fi
 test "each centimeter of ice adds ink to a photograph, and takes nothing from the waves" {
   set_time_limit(2m)
   var paper = Coverage(Lake.at_sunrise()), picture = Photo()
-  paper.run_until(5000)
+  run_until(edit paper, 3000)
   var evidence = paper.evidence(paper.desk.stories[0]) else panic("it has no photo")
   is_live = each(true, false)
   var prints = List<Plate>()

@@ -1,25 +1,22 @@
 import ./course { whole_meters }
-import ./rehearsal { lake_at, opening, tip_heard }
+import ./fixtures { lake_at, now, run_until, since_opening }
+import ./rehearsal { tip_heard }
 import ./results { Score }
 import ./tipster { Status }
-
-fn Coverage.run_until(edit self, time: Int) {
-  while @scene.time < time { _ = @tick() }
-}
 
 test "a result has its photo even if the loser's crack fired after the winner had arrived" {
   var paper = Coverage(Lake.at_sunrise())
 
-  // The third crack's boom gets here at 4.16 s, and the fourth crack fires 48.5 m off at 4.2 s.
+  // The third crack's boom gets here at 2.16 s, and the fourth crack fires 48.5 m off at 2.2 s.
   paper.call_listener(Point.in_meters(268, 495))
-  paper.run_until(4201)
+  run_until(edit paper, 2201)
   paper.set_thickness(40)
-  paper.run_until(4400)
+  run_until(edit paper, 2400)
 
   story = paper.desk.stories[0]
-  expect (story.finish.first.time, story.finish.second.time) == (4160, 4336)
+  expect [story.finish.first.time, story.finish.second.time].map(since_opening) == [2160, 2336]
   photo = paper.evidence(story) else panic("the story has no photo")
-  expect photo.lake.time == 4160 and photo.lake.cracks.map(crack => crack.number) == [1, 2, 3]
+  expect now(photo.lake) == 2160 and photo.lake.cracks.map(crack => crack.number) == [1, 2, 3]
 }
 
 // The paper at 1 s, just as the reader takes "Boom by 0.060 s" at (460 m, 170 m).
@@ -35,24 +32,24 @@ fn numbers(stories: [Story]) -> List<Int> { stories.map(story => story.number) }
 
 test "a taken tip is the only scoop, and stays in the margin with its photo" {
   var paper = paper_with_tip_taken()
-  paper.run_until(opening + 8608)
+  run_until(edit paper, 8608)
   expect paper.desk.score.scoops == 0 and paper.tips.taken() is not none
   expect paper.desk.stories.last()?.finish.margin() == 174
-  paper.run_until(opening + 8609)
+  run_until(edit paper, 8609)
   expect paper.desk.score.scoops == 1 and numbers(paper.desk.in_margin()) == [3, 2, 1]
 
-  paper.run_until(opening + 22_000)
+  run_until(edit paper, 22_000)
   expect paper.desk.score == Score { pings: 3, booms: 6, scoops: 1 }
   expect numbers(paper.desk.in_margin()) == [9, 8, 7, 6, 5, 4, 3]
   expect numbers(paper.desk.in_margin().filter(story => story.is_scoop)) == [3]
 
-  paper.run_until(opening + 120_000)
-  expect paper.evidence(paper.desk.in_margin()[6])?.lake.time == opening + 8549
+  run_until(edit paper, 120_000)
+  expect paper.evidence(paper.desk.in_margin()[6]) is some(photo) and now(photo.lake) == 8549
 }
 
 test "the next scoop takes the last one's place in the margin" {
   var paper = paper_with_tip_taken()
-  paper.run_until(opening + 22_000)
+  run_until(edit paper, 22_000)
   while paper.desk.score.scoops < 2 {
     expect numbers(paper.desk.in_margin()).last() == 3
     paper.take_tip()
@@ -67,7 +64,7 @@ test "a tip that's called off stays off, though the same upset comes" {
 
   // The second is between the boom and the ping.
   time = each(3000, 8608)
-  paper.run_until(opening + time)
+  run_until(edit paper, time)
   reason = each(tipster.Reason.all)
   match reason {
     :ice_changed => for thickness in [21, 20] { paper.set_thickness(thickness) }
@@ -78,10 +75,10 @@ test "a tip that's called off stays off, though the same upset comes" {
     :switched_off => paper.switch_tips(false)
   }
 
-  paper.run_until(paper.scene.time + 3999)
+  run_until(edit paper, now(paper) + 3999)
   expect paper.tips.status == Status.called_off(reason)
   paper.switch_tips(true)
-  paper.run_until(opening + 13_000)
+  run_until(edit paper, 13_000)
 
   // The early shot does away with a result that would have come first.
   number = if reason == :pistol_fired and time == 3000 { 2 } else { 3 }
@@ -91,14 +88,14 @@ test "a tip that's called off stays off, though the same upset comes" {
 
 test "a touch that changes nothing doesn't call a tip off" {
   var paper = paper_with_tip_taken()
-  paper.run_until(opening + 3000)
+  run_until(edit paper, 3000)
   paper.set_thickness(20)
   paper.hold_sun(false)
   paper.call_listener(Point.in_meters(460, 170))
   paper.fire_by_hand(Point.in_meters(700, 300))
   paper.switch_tips(true)
   paper.take_tip()
-  paper.run_until(opening + 8609)
+  run_until(edit paper, 8609)
   expect paper.desk.score.scoops == 1
 }
 
@@ -106,7 +103,7 @@ test "a touch that changes nothing doesn't call a tip off" {
 fn Coverage.dither(edit self) {
   var ahead = copy self
   while ahead.tips.offer() is not none { _ = ahead.tick() }
-  @run_until(ahead.scene.time - 1)
+  run_until(edit self, now(ahead) - 1)
 }
 
 fn plain(stories: [Story]) -> List<Story> {
@@ -117,11 +114,11 @@ test "for ten minutes, each tip comes in, whether it's taken first thing or last
   set_time_limit(3m)
   var paper = Coverage(Lake.at_sunrise()), by_hand = Coverage(Lake.at_sunrise()), fallen_due = 0
   by_hand.switch_tips(false)
-  while paper.scene.time < opening + 600_000 {
+  while now(paper) < 600_000 {
     expect paper.tick() == by_hand.tick() and paper.desk.score.scoops == fallen_due
     tip = paper.tips.offer() else continue
     if fallen_due % 2 == 1 { paper.dither() }
-    by_hand.run_until(paper.scene.time)
+    run_until(edit by_hand, now(paper))
     paper.take_tip()
     by_hand.call_listener(tip.spot)
     while paper.scene.time < tip.ping.time {
@@ -140,12 +137,6 @@ test "for ten minutes, each tip comes in, whether it's taken first thing or last
   expect fallen_due > 30 and by_hand.desk.score == Score { ..paper.desk.score, scoops: 0 }
 }
 
-fn Coverage.heard_until(edit self, time: Int) -> List<Arrival> {
-  var arrivals = List<Arrival>()
-  while @scene.time < opening + time { arrivals.append(@tick()) }
-  arrivals
-}
-
 fn is_at(place: Point, x: Int, y: Int) -> Bool {
   (whole_meters(place.x), whole_meters(place.y)) == (x, y)
 }
@@ -158,28 +149,29 @@ fn Coverage.fire_cross_at(edit self, x: Int, y: Int) {
 fn times_from(arrivals: [Arrival], x: Int, y: Int) -> List<(Int, Int)> {
   arrivals
     .filter(arrival => is_at(arrival.origin, x, y))
-    .map(arrival => (arrival.fired_at - opening, arrival.time - opening))
+    .map(arrival => (since_opening(arrival.fired_at), since_opening(arrival.time)))
 }
 
 test "a cross that's fired at 4.1 s races from then, and doesn't hold up the next crack" {
   var paper = Coverage(Lake.at_sunrise()), left_alone = Coverage(Lake.at_sunrise())
-  expect times_from(left_alone.heard_until(7000), 242, 198) == [(5700, 6441)]
+  expect times_from(run_until(edit left_alone, 7000), 242, 198) == [(5700, 6441)]
 
-  paper.run_until(opening + 4100)
+  run_until(edit paper, 4100)
   paper.fire_cross_at(242, 198)
-  heard = paper.heard_until(5800)
-  expect paper.scene.cracks.all(crack => paper.scene.time - crack.age != opening + 5700)
-  expect times_from(heard + paper.heard_until(7000), 242, 198) == [(4100, 4841), (4100, 6542)]
+  heard = run_until(edit paper, 5800)
+  expect paper.scene.cracks.all(crack => now(paper) - crack.age != 5700)
+  expect times_from(heard + run_until(edit paper, 7000), 242, 198) == [(4100, 4841), (4100, 6542)]
   expect times_from(heard, 305, 245)[0].0 == 4150
   third = paper.desk.stories.first_where(story => story.number == 3)?.finish else panic("no No. 3")
-  expect (third.winner(), third.margin(), third.second.time) == (some(:boom), 76, opening + 4841)
+  expect (third.winner(), third.margin(), since_opening(third.second.time))
+    == (some(:boom), 76, 4841)
 }
 
 test "several crosses can be fired in the same millisecond" {
   var paper = Coverage(Lake.at_sunrise())
-  paper.run_until(opening + 14_000)
+  run_until(edit paper, 14_000)
   for (x, y) in [(457, 491), (456, 451), (343, 250)] { paper.fire_cross_at(x, y) }
-  heard = paper.heard_until(14_800)
+  heard = run_until(edit paper, 14_800)
   expect times_from(heard, 457, 491) == [(14_000, 14_787)]
   expect times_from(heard, 456, 451) == [(14_000, 14_634)]
   expect times_from(heard, 343, 250) == [(14_000, 14_298)]
@@ -187,10 +179,10 @@ test "several crosses can be fired in the same millisecond" {
 
 test "firing a tip's own crack too soon spoils its upset, so the tip is off" {
   var paper = paper_with_tip_taken()
-  paper.run_until(opening + 4000)
+  run_until(edit paper, 4000)
   expect paper.tips.taken() is some(tip) and is_at(tip.boom.start.origin, 242, 198)
   paper.fire_cross_at(242, 198)
   expect paper.tips.status == Status.called_off(:pistol_fired)
-  expect paper.heard_until(9000).all(arrival => arrival.time != opening + 8549)
+  expect run_until(edit paper, 9000).all(arrival => since_opening(arrival.time) != 8549)
   expect paper.desk.score.scoops == 0
 }

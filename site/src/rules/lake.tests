@@ -1,14 +1,10 @@
+import ./fixtures { lake_at, now, run_until }
+
 type Pause = Int where 0 <= it <= 1500
 type Move = push_sun(course.Coordinate) | set_ice(Thickness) | drag(Point) | fire_every_cross
 
 fn noon_lake(seed: Int) -> Lake {
   Lake(seed, Sun.at_minute(12 * 60), 20, Point.in_meters(300, 300))
-}
-
-fn Lake.run_for(edit self, milliseconds: Int) -> List<Arrival> {
-  var arrivals = List<Arrival>()
-  for _ in 0..milliseconds { arrivals.append(@tick()) }
-  arrivals
 }
 
 fn Lake.make(edit self, move: Move) {
@@ -22,7 +18,7 @@ fn Lake.make(edit self, move: Move) {
 
 test "each running time is the distance over the runner's speed" {
   var lake = noon_lake(1)
-  arrivals = lake.run_for(30_000)
+  arrivals = run_until(edit lake, now(lake) + 30_000)
   expect arrivals.size > 20
   for arrival in arrivals {
     speed = if arrival.runner == :ping { 254 } else { 77 }
@@ -37,7 +33,7 @@ test "whatever the player does, a crack is heard as a ping and later as a boom" 
   var lake = noon_lake(seed), arrivals = List<Arrival>()
   for (move, pause) in moves[..min(moves.size, 8)] {
     lake.make(move)
-    arrivals.append(lake.run_for(pause))
+    arrivals.append(run_until(edit lake, now(lake) + pause))
   }
 
   for number in 1..=lake.cracks_fired {
@@ -50,7 +46,7 @@ test "whatever the player does, a crack is heard as a ping and later as a boom" 
 test "left alone, the lake keeps racing into the next day, and old cracks don't pile up" {
   var lake = noon_lake(2)
   for _ in 0..9 {
-    expect not lake.run_for(15_000).is_empty()
+    expect not run_until(edit lake, now(lake) + 15_000).is_empty()
     expect lake.cracks.size < 20
   }
 }
@@ -67,7 +63,7 @@ test "while nothing is changed, each cross cracks within ten seconds, and each c
   var crossed_since = Map<Point, Int>()
   for second in 0..30 {
     for cross in lake.about_to_crack() { _ = crossed_since.get_or_insert(cross, second) }
-    _ = lake.run_for(1000)
+    run_until(edit lake, now(lake) + 1000)
     for fresh in lake.cracks.filter(crack => crack.age <= 1000) {
       expect crossed_since.swap_remove(fresh.origin) is not none
     }
@@ -79,14 +75,14 @@ test "while nothing is changed, each cross cracks within ten seconds, and each c
 test "left alone for ten minutes, the lake has the very arrivals that it always had" {
   set_time_limit(2m)
   var lake = Lake.at_sunrise(), digest = 0
-  arrivals = lake.run_for(598_000)
+  arrivals = run_until(edit lake, 598_000)
   for run in arrivals {
     for fact in [Int(run.runner), run.crack, run.origin.x, run.origin.y, run.fired_at, run.time] {
       digest = (digest * 31 + fact) % 1_000_000_007
     }
   }
 
-  // These were taken before the reader had a pistol.
+  // Every visit opens on this morning, and many other tests go by its times and places.
   expect (arrivals.size, digest) == (832, 336_058_820)
 }
 
@@ -98,7 +94,7 @@ test "just the places that have a cross can be fired, and each only once" (
   var lake = noon_lake(seed), seen = lake.about_to_crack()
   for (move, pause) in moves[..min(moves.size, 8)] {
     lake.make(move)
-    _ = lake.run_for(pause)
+    run_until(edit lake, now(lake) + pause)
     seen.append(lake.about_to_crack())
   }
 
@@ -115,14 +111,13 @@ test "just the places that have a cross can be fired, and each only once" (
 }
 
 test "the nearest cross goes by the ice, and by where the listener has got to" {
-  var lake = Lake.at_sunrise()
-  _ = lake.run_for(8000)
+  var lake = lake_at(8000)
   expect lake.nearest_cross() is none
 
   // From here the cross at (456 m, 451 m) is farther on the ice, though nearer in the picture.
-  _ = lake.run_for(5800)
+  run_until(edit lake, 13_800)
   lake.call_listener(Point.in_meters(465, 310))
-  _ = lake.run_for(200)
+  run_until(edit lake, 14_000)
   lake.call_listener(Point.in_meters(460, 540))
   expect lake.about_to_crack().size == 3
     and lake.nearest_cross() == Point { x: 343_317, y: 250_090 }

@@ -1,21 +1,11 @@
 import ./course { whole_meters }
+import ./fixtures { lake_at, now, run_until, since_opening }
 import ./judge { Arrival }
-
-// The page opens this far into the morning, and the cases' times are from then.
-pub const opening = 2000
-
-pub fn lake_at(time: Int) -> Lake {
-  var scene = Lake.at_sunrise()
-  while scene.time < opening + time { _ = scene.tick() }
-  scene
-}
 
 // The slow way to tell the future: run the lake itself.
 fn heard_by_hand(take scene: Lake, spot: Point, end: Int) -> List<Arrival> {
-  var arrivals = List<Arrival>()
   scene.call_listener(spot)
-  while scene.time < end { arrivals.append(scene.tick()) }
-  arrivals
+  run_until(edit scene, end)
 }
 
 fn run_of(arrival: Arrival) -> Run {
@@ -24,7 +14,7 @@ fn run_of(arrival: Arrival) -> Run {
 
 // Whether sending the listener to the tip's spot now gets just the two arrivals that it names.
 pub fn works_by_hand(scene: Lake, tip: Tip) -> Bool {
-  heard = heard_by_hand(scene, tip.spot, tip.ping.time)
+  heard = heard_by_hand(scene, tip.spot, since_opening(tip.ping.time))
   [Runner.boom, Runner.ping].all(runner => {
     heard.any(arrival => {
       arrival.runner == runner
@@ -36,9 +26,9 @@ pub fn works_by_hand(scene: Lake, tip: Tip) -> Bool {
 
 // The tip for two waves that a listener who's sent to the spot gets at these times.
 pub fn tip_heard(scene: Lake, spot: Point, boom_at: Int, ping_at: Int) -> Tip {
-  heard = heard_by_hand(scene, spot, opening + ping_at)
-  boom = heard.first_where(run => run.runner == :boom and run.time == opening + boom_at)
-  ping = heard.first_where(run => run.runner == :ping and run.time == opening + ping_at)
+  heard = heard_by_hand(scene, spot, ping_at)
+  boom = heard.first_where(run => run.runner == :boom and since_opening(run.time) == boom_at)
+  ping = heard.first_where(run => run.runner == :ping and since_opening(run.time) == ping_at)
   Tip {
     spot,
     boom: run_of(boom else panic("no such boom")),
@@ -73,7 +63,8 @@ fn printed_runs(tip: Tip) -> List<Int> {
 }
 
 fn is_true_at(time: Int, tip: Tip) -> Bool {
-  sure_until(lake_at(time), tip, opening + time) is not none
+  scene = lake_at(time)
+  sure_until(scene, tip, scene.time) is not none
 }
 
 test "a tip is true at 1 s and at 7 s, but not once its ping has finished" {
@@ -90,7 +81,8 @@ test "a tip's waves arrive within ten seconds" {
 
 test "it's no tip if the listener's leaving frees the ice beside them, and that spoils it" {
   spot = Point.in_meters(240, 500)
-  tips = tips_if_left_alone(lake_at(14_000), spot).filter(tip => tip.boom.time == opening + 21_618)
+  tips =
+    tips_if_left_alone(lake_at(14_000), spot).filter(tip => since_opening(tip.boom.time) == 21_618)
   expect tips.map(tip => (tip.margin(), tip.is_upset())) == [(185, true)]
   expect not is_true_at(14_000, tips[0]) and not works_by_hand(lake_at(14_000), tips[0])
 }
@@ -111,7 +103,7 @@ test "in every millisecond, a rehearsal agrees with the lake on whether a tip st
 
   var scene = lake_at(from), vouched_until = 0, outcomes = Set<Bool>()
   tip = tip_heard(scene, spot, boom_at, ping_at)
-  while scene.time < opening + to {
+  while now(scene) < to {
     if scene.time > vouched_until { vouched_until = sure_until(scene, tip, scene.time) else 0 }
     does_work = works_by_hand(scene, tip)
     expect does_work == (scene.time <= vouched_until)

@@ -1,5 +1,6 @@
 import ./course { Point, distance }
 import ./coverage { Coverage }
+import ./fixtures { now, run_until }
 import ./ice { Thickness }
 import ./rehearsal { works_by_hand }
 import ./results { Score }
@@ -17,10 +18,6 @@ fn Coverage.make(edit self, move: Move) {
   }
 }
 
-fn Coverage.run_for(edit self, milliseconds: Int) {
-  for _ in 0..milliseconds { _ = @tick() }
-}
-
 fn Coverage.next_offer(edit self, within: Int = 20_000) -> Tip {
   for _ in 0..within {
     if @tips.offer() is some(tip) { return tip }
@@ -30,7 +27,7 @@ fn Coverage.next_offer(edit self, within: Int = 20_000) -> Tip {
   panic("no tip came")
 }
 
-// The ticket's terms for a tip, worked out afresh.
+// A tip is an upset that the listener will get within ten seconds. This works that out afresh.
 fn expect_true_tip(scene: Lake, tip: Tip) {
   [boom_run, ping_run] = [tip.boom, tip.ping].map(run => {
     (F64(distance(run.start.origin, tip.spot)) / 1000.0).round()
@@ -86,7 +83,7 @@ test "whatever the reader has moved, a tip comes, and it works for just as long 
   set_time_limit(5m)
   var paper = Coverage(Lake(seed, Sun.at_minute(600), 20, Point.in_meters(300, 300)))
   for (move, pause) in moves[..min(moves.size, 8)] {
-    paper.run_for(pause)
+    run_until(edit paper, now(paper) + pause)
     paper.make(move)
   }
 

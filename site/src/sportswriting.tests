@@ -1,64 +1,61 @@
 import ./rules/course { Point }
 import ./rules/coverage { Coverage }
+import ./rules/fixtures { finish_between, made_up_arrival }
 import ./rules/ice { Thickness, speed }
-import ./rules/judge { Arrival }
 import ./rules/lake { Lake }
 import ./rules/results { Score }
 
 type Margin = Int where 0 <= it <= 200
-type Run { crack: Bool, meters: u8 }
+type Millimeters = Int where 0 <= it <= 880_000
+type Leg { length: Millimeters, thickness: Thickness = 20 }
+type Race { winner: Runner, margin: Margin = 100, ping: Leg, boom: Leg, is_one_crack: Bool = false }
 
-fn arrival(runner: Runner, run: Run, time: Int) -> Arrival {
-  Arrival {
-    runner,
-    crack: if run.crack { 1 } else { 2 },
-    origin: Point.in_meters(300 + Int(run.meters), 200),
-    finish_line: Point.in_meters(300, 200),
-    fired_at: if runner == :ping { 4200 } else { 3000 },
-    time,
-  }
+// A boom can't beat the ping from its own crack, so `is_one_crack` counts only if the ping wins.
+fn Race.story(self, number: Int) -> Story {
+  runs = [(Runner.ping, @ping), (Runner.boom, @boom)].map(((runner, leg)) => {
+    time = if runner == @winner { 20_000 } else { 20_000 + @margin }
+    made_up_arrival(
+      runner,
+      time,
+      crack: if @is_one_crack and @winner == :ping { 0 } else { Int(runner) },
+      origin: Point { x: 60_000 + leg.length, y: 200_000 },
+      finish_line: Point { x: 60_000, y: 200_000 },
+      fired_at: time - leg.length / speed(runner, leg.thickness),
+    )
+  })
+
+  (first, second) = if @winner == :ping { (runs[0], runs[1]) } else { (runs[1], runs[0]) }
+  Story { number, minute: 540, finish: finish_between(first, second) }
 }
 
-fn story(number: Int, winner: Runner, first: Run, second: Run, margin: Margin) -> Story {
-  loser: Runner = if winner == :ping { :boom } else { :ping }
-  finish = PhotoFinish.between(arrival(winner, first, 5000), arrival(loser, second, 5000 + margin))
-  Story { number, minute: 540, finish: finish else panic("the margin is close") }
-}
-
-const near = Run { crack: true, meters: 154 }
-const far = Run { crack: false, meters: 221 }
+const near = Leg { length: 154_000 }
+const far = Leg { length: 221_000 }
 
 test "a boom that wins from a little nearer is written up with no talk of distance" {
-  upset = story(1, :boom, near, far, 70)
-  expect headline(upset) == "Plucky boom stuns red-hot ping!"
-  expect verdict(upset.finish) == "Boom by 0.070 s"
-  expect report(upset.finish) == [
-    "Boom ran 154 m from Pike Deep in 2.000 s.",
-    "Ping ran 221 m from the Long Acre in 0.870 s.",
-  ]
+  news = Race { winner: :boom, margin: 70, ping: far, boom: near }.story(1)
+  expect headline(news) == "Plucky boom stuns red-hot ping!"
+  expect verdict(news.finish) == "Boom by 0.070 s"
+  expect report(news.finish)
+    == ["Boom ran 154 m from Sunrise Bend in 2.000 s.", "Ping ran 221 m from Pike Deep in 0.870 s."]
 }
+
+fn Race.finish(self) -> PhotoFinish { @story(1).finish }
 
 test "the angle fits the facts" {
-  expect angle(story(1, :ping, far, near, 26).finish) == :from_farther(:ping)
-  expect angle(story(1, :boom, far, near, 25).finish) == :by_a_whisker(:boom)
-  expect angle(story(1, :ping, near, near, 25).finish) == :same_crack
-  expect verdict(story(1, :ping, near, far, 0).finish) == "Dead heat"
+  race = Race { winner: :ping, margin: 25, ping: near, boom: far }
+  expect angle(Race { ..race, margin: 26, ping: far, boom: near }.finish()) == :from_farther(:ping)
+  expect angle(Race { ..race, winner: :boom }.finish()) == :by_a_whisker(:boom)
+  expect angle(Race { ..race, boom: near, is_one_crack: true }.finish()) == :same_crack
+  expect verdict(Race { ..race, margin: 0 }.finish()) == "Dead heat"
 }
 
-test "a headline names the winner first, and differs from the next" (
-  winner: Runner,
-  first: Run,
-  second: Run,
-  margin: Margin,
-) {
-  // A boom can't beat the ping from its own crack.
-  if winner == :boom and first.crack == second.crack { return }
+test "a headline names the winner first, and differs from the next" (race: Race) {
   for number in 0..8 {
-    words = headline(story(number, winner, first, second, margin))
+    words = headline(race.story(number))
     named = [Runner.ping, :boom].filter(runner => words.lower_ascii().contains(runner.name))
     first_named = named.min_by(runner => words.lower_ascii().find_bytes(runner.name) else 0)
-    expect first_named == if margin == 0 { none } else { some(winner) }
-    expect words != headline(story(number + 1, winner, first, second, margin))
+    expect first_named == if race.margin == 0 { none } else { some(race.winner) }
+    expect words != headline(race.story(number + 1))
   }
 }
 
@@ -122,27 +119,6 @@ test "left alone for ten minutes, the lake gets no talk of distance that it hasn
     expect (figures(news, :boom).0, figures(news, :ping).0) == (boom, ping)
     expect headline(news) == "{cry}! Boom waddles home ahead of ping"
   }
-}
-
-type Millimeters = Int where 0 <= it <= 880_000
-type Leg { length: Millimeters, thickness: Thickness = 20 }
-type Race { winner: Runner, margin: Margin = 100, ping: Leg, boom: Leg, is_one_crack: Bool = false }
-
-fn Race.story(self, number: Int) -> Story {
-  runs = [(Runner.ping, @ping), (Runner.boom, @boom)].map(((runner, leg)) => {
-    time = if runner == @winner { 20_000 } else { 20_000 + @margin }
-    Arrival {
-      runner,
-      crack: if @is_one_crack and @winner == :ping { 0 } else { Int(runner) },
-      origin: Point { x: leg.length, y: 0 },
-      finish_line: Point { x: 0, y: 0 },
-      fired_at: time - leg.length / speed(runner, leg.thickness),
-      time,
-    }
-  })
-
-  finish = PhotoFinish.between(runs[0], runs[1]) else PhotoFinish.between(runs[1], runs[0])
-  Story { number, minute: 540, finish: finish else panic("the margin is close") }
 }
 
 // The meters and milliseconds that are printed for this runner under the strip.

@@ -1,18 +1,18 @@
 import ../rules/course { Point, meter }
-import ../rules/judge { Arrival }
+import ../rules/fixtures { finish_between, made_up_arrival }
 
 // Each crack is given as meters across and down from the listener.
 fn names_for(line: Point, ping_from: (i8, i8), boom_from: (i8, i8)) -> Plate {
   runs = [(Runner.ping, ping_from), (Runner.boom, boom_from)].map(((runner, (across, down))) => {
     place = Point.clamped(line.x + Int(across) * meter, line.y + Int(down) * meter)
     origin = course.nearest_on_course(place)
-    Arrival { runner, crack: Int(runner), origin, finish_line: line, fired_at: 0, time: 0 }
+    made_up_arrival(runner, 0, crack: Int(runner), origin: origin, finish_line: line)
   })
 
   // On gray ice, a name's white outline shows too.
   var picture = camera.blank_plate()
   picture.shade(picture.band(0.0, camera.height), (_, _, _) => 0.5)
-  paint_names(edit picture, PhotoFinish.between(runs[0], runs[1]) else panic("it's a dead heat"))
+  paint_names(edit picture, finish_between(runs[0], runs[1]))
   picture
 }
 

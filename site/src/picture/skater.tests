@@ -1,16 +1,19 @@
 import ../rules/course { Point }
-import ../rules/judge { Arrival }
+import ../rules/fixtures { made_up_arrival }
 import ./plate { Area }
+
+const bystander = Listener(Point.in_meters(480, 260))
+
+fn having_heard(runner: Runner) -> Results {
+  var desk = Results()
+  _ = desk.record(made_up_arrival(runner, 0), 0)
+  desk
+}
 
 // Whether there's lettering to the left of the listener's hat, and to the right of it.
 fn calls(runner: Runner, milliseconds_later: Int) -> (Bool, Bool) {
-  place = Point.in_meters(480, 260)
-  var desk = Results(), picture = camera.blank_plate()
-  _ = desk.record(
-    Arrival { runner, crack: 1, origin: place, finish_line: place, fired_at: 0, time: 0 },
-    0,
-  )
-  paint(edit picture, Listener(place), desk, milliseconds_later)
+  var picture = camera.blank_plate()
+  paint(edit picture, bystander, having_heard(runner), milliseconds_later)
   (has_ink_near(picture, 420.0), has_ink_near(picture, 550.0))
 }
 
@@ -25,13 +28,7 @@ test "the listener calls the wave that has just arrived, and no other" {
 }
 
 test "the listener covers their bobble wherever it has jumped to, and not their call" {
-  place = Point.in_meters(480, 260)
-  var desk = Results()
-  _ = desk.record(
-    Arrival { runner: :ping, crack: 1, origin: place, finish_line: place, fired_at: 0, time: 0 },
-    0,
-  )
-
-  expect [0, 500].map(time => covers(Listener(place), desk, time, (480.0, 272.0))) == [true, false]
-  expect not covers(Listener(place), desk, 0, (420.0, 290.0))
+  desk = having_heard(:ping)
+  expect [0, 500].map(time => covers(bystander, desk, time, (480.0, 272.0))) == [true, false]
+  expect not covers(bystander, desk, 0, (420.0, 290.0))
 }

@@ -1,21 +1,8 @@
-import ../rules/course { Point }
-import ../rules/judge { Arrival }
+import ../rules/fixtures { finish_between, made_up_arrival }
 
 fn film_of(ping_time: Int, boom_time: Int) -> Plate {
-  place = Point.in_meters(0, 0)
-  ping = Arrival {
-    runner: :ping,
-    crack: 1,
-    origin: place,
-    finish_line: place,
-    fired_at: 0,
-    time: ping_time,
-  }
-
-  boom = Arrival { ..ping, runner: :boom, crack: 2, time: boom_time }
-  developed(
-    PhotoFinish.between(ping, boom) else PhotoFinish.between(boom, ping) else panic("not close")
-  )
+  (ping, boom) = (made_up_arrival(:ping, ping_time), made_up_arrival(:boom, boom_time, crack: 2))
+  developed(finish_between(ping, boom))
 }
 
 // Where the sprinter's head and the heavyweight's belly end, short of the finish line at 288.

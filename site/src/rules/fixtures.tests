@@ -1,6 +1,8 @@
 // What the tests of the rules and the picture share.
+import ./course { Coordinate, Point }
 import ./coverage { Coverage }
-import ./judge { Arrival }
+import ./ice { Runner, Thickness }
+import ./judge { Arrival, PhotoFinish }
 import ./lake { Lake }
 
 // The tests give times in milliseconds from the page's opening, as a reader would see them. A
@@ -41,4 +43,27 @@ pub fn lake_at(time: Int) -> Lake {
   var scene = Lake.at_sunrise()
   run_until(edit scene, time)
   scene
+}
+
+// What a reader can do to the race, and how many milliseconds they may wait between two such moves.
+pub type Move = push_sun(Coordinate) | set_ice(Thickness) | drag(Point) | fire_every_cross
+pub type Pause = Int where 0 <= it <= 1500
+
+pub const corner = Point { x: 0, y: 0 }
+
+// An arrival that no lake has made. A test gives just the facts that matter to it.
+pub fn made_up_arrival(
+  runner: Runner,
+  time: Int,
+  crack: Int = 1,
+  origin: Point = corner,
+  finish_line: Point = corner,
+  fired_at: Int = 0,
+) -> Arrival {
+  Arrival { runner, crack, origin, finish_line, fired_at, time }
+}
+
+// The two may be given in either order. In a dead heat, `one` is written down first.
+pub fn finish_between(one: Arrival, other: Arrival) -> PhotoFinish {
+  PhotoFinish.between(one, other) else PhotoFinish.between(other, one) else panic("it isn't close")
 }

@@ -1,10 +1,10 @@
+import ./fixtures { made_up_arrival }
+
 // The winner and the margin of each photo finish among these arrivals.
 fn results(arrivals: [(Runner, Int)]) -> List<(Runner?, Int)> {
   var judge = Judge(), finishes = List<PhotoFinish>()
-  place = Point.in_meters(0, 0)
   for crack, (runner, time) in arrivals {
-    arrival = Arrival { runner, crack, origin: place, finish_line: place, fired_at: 0, time }
-    finishes.append(judge.record(arrival))
+    finishes.append(judge.record(made_up_arrival(runner, time, crack: crack)))
   }
 
   finishes.map(finish => (finish.winner(), finish.margin()))

@@ -1,7 +1,4 @@
-import ./fixtures { lake_at, now, run_until }
-
-type Pause = Int where 0 <= it <= 1500
-type Move = push_sun(course.Coordinate) | set_ice(Thickness) | drag(Point) | fire_every_cross
+import ./fixtures { Move, Pause, lake_at, now, run_until }
 
 fn noon_lake(seed: Int) -> Lake {
   Lake(seed, Sun.at_minute(12 * 60), 20, Point.in_meters(300, 300))

@@ -1,12 +1,8 @@
-import ./course { Point }
+import ./fixtures { corner, made_up_arrival }
 import ./tip { Run, Start }
 
 fn Results.hear(edit self, runner: Runner, time: Int) {
-  place = Point.in_meters(0, 0)
-  _ = @record(
-    Arrival { runner, crack: time, origin: place, finish_line: place, fired_at: 0, time },
-    540,
-  )
+  _ = @record(made_up_arrival(runner, time, crack: time), 540)
 }
 
 test "the score counts every photo finish, though the margin keeps only the newest" {
@@ -47,22 +43,12 @@ test "a bunch that overflows the margin is still counted in full" {
 }
 
 test "only the tipped pair of a bunch is a scoop, and it's kept if the bunch overflows the margin" {
-  place = Point.in_meters(0, 0)
-  start = Start { origin: place, fired_at: 0 }
+  start = Start { origin: corner, fired_at: 0 }
   tipped = each(1000, 1005)
-  tip = Tip { spot: place, boom: Run { start, time: tipped }, ping: Run { start, time: 1010 } }
+  tip = Tip { spot: corner, boom: Run { start, time: tipped }, ping: Run { start, time: 1010 } }
   var results = Results()
   for time in 1000..1008 { results.hear(:boom, time) }
-  ping = Arrival {
-    runner: :ping,
-    crack: 0,
-    origin: place,
-    finish_line: place,
-    fired_at: 0,
-    time: 1010,
-  }
-
-  expect results.record(ping, 540, taken: tip)
+  expect results.record(made_up_arrival(:ping, 1010), 540, taken: tip)
   expect results.score == Score { booms: 8, scoops: 1 }
   expect results.in_margin().map(story => story.number)
     == if tipped == 1000 { [8, 7, 6, 5, 4, 3, 1][..] } else { [8, 7, 6, 5, 4, 3][..] }

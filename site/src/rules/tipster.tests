@@ -1,13 +1,9 @@
 import ./course { Point, distance }
 import ./coverage { Coverage }
-import ./fixtures { now, run_until }
-import ./ice { Thickness }
+import ./fixtures { Move, Pause, now, run_until }
 import ./rehearsal { works_by_hand }
 import ./results { Score }
 import ./sun { Sun }
-
-type Pause = Int where 0 <= it <= 1500
-type Move = push_sun(course.Coordinate) | set_ice(Thickness) | drag(Point) | fire_every_cross
 
 fn Coverage.make(edit self, move: Move) {
   match move {

@@ -25,13 +25,40 @@ fn crest_beside_listener(picture: Plate, arrival: Arrival) -> F64 {
   darkest
 }
 
-// How the dots around the listener's skate differ from those of a photograph that lacks only one
-// arrival's crack. So no other wave, pine or spectator can pass for that arrival's crest.
+// A photograph, and one that lacks only one of its cracks. So no other wave, pine or spectator can
+// pass for that crack's crest.
+type Comparison { dots: Plate, background: Plate }
+
+fn Photo.compare(edit self, scene: Lake, crack: Int, expose: fn(edit Photo, Lake)) -> Comparison {
+  expose(edit self, lake.without_crack(scene, crack))
+  background = @plate
+  expose(edit self, scene)
+  Comparison { dots: @plate, background }
+}
+
+fn Photo.compare_live(
+  edit self,
+  scene: Lake,
+  desk: Results,
+  crack: Int,
+  tipped: Point? = none,
+) -> Comparison {
+  @compare(scene, crack, (edit picture, shown) => picture.expose(shown, desk, tipped: tipped))
+}
+
+fn Photo.compare_finish(edit self, evidence: Evidence, crack: Int) -> Comparison {
+  @compare(evidence.lake, crack, (edit picture, shown) => {
+    picture.expose_finish(Evidence { ..evidence, lake: shown })
+  })
+}
+
+// How an arrival's crack changes the dots around the listener's skate.
 // Where crests cross there's little paper left, so `inked_on_crest` counts the dots where this one
 // covers a sixth of what's left.
 type Trace { darkened_on_crest: Int = 0, inked_on_crest: Int = 0, changed_ahead: Int = 0 }
 
-fn trace_of(arrival: Arrival, dots: Plate, background: Plate) -> Trace {
+fn Comparison.trace_of(self, arrival: Arrival) -> Trace {
+  (dots, background) = (@dots, @background)
   (skate_x, skate_y) = camera.project(arrival.finish_line)
   var found = Trace {}
   for row in 0..dots.rows {
@@ -55,10 +82,7 @@ fn trace_of(arrival: Arrival, dots: Plate, background: Plate) -> Trace {
 }
 
 fn expect_own_crest(edit picture: Photo, scene: Lake, desk: Results, arrival: Arrival) {
-  picture.expose(lake.without_crack(scene, arrival.crack), desk)
-  background = picture.plate
-  picture.expose(scene, desk)
-  found = trace_of(arrival, picture.plate, background)
+  found = picture.compare_live(scene, desk, arrival.crack).trace_of(arrival)
   expect found.darkened_on_crest >= 3
 
   // Any nearer, the crack's own scar and burst can reach past the listener.
@@ -131,10 +155,8 @@ test "on the most crowded lake, every arrival still has its own ink at the skate
     }
 
     for arrival in paper.tick() {
-      picture.expose(lake.without_crack(paper.scene, arrival.crack), paper.desk)
-      background = picture.plate
-      picture.expose(paper.scene, paper.desk)
-      expect trace_of(arrival, picture.plate, background).inked_on_crest >= 3
+      compared = picture.compare_live(paper.scene, paper.desk, arrival.crack)
+      expect compared.trace_of(arrival).inked_on_crest >= 3
       seen += 1
     }
   }
@@ -162,14 +184,7 @@ test "a finish photograph shows the two rivals by name, and no other wave" {
 
 fn expect_winner_at_the_skate(edit picture: Photo, evidence: Evidence) {
   winner = evidence.story.finish.first
-  picture.expose_finish(Evidence {
-    ..evidence,
-    lake: lake.without_crack(evidence.lake, winner.crack),
-  })
-
-  background = picture.plate
-  picture.expose_finish(evidence)
-  expect trace_of(winner, picture.plate, background).darkened_on_crest >= 3
+  expect picture.compare_finish(evidence, winner.crack).trace_of(winner).darkened_on_crest >= 3
 }
 
 test "each finish photograph has the winner's crest at the skate, even beside a crack" {
@@ -284,9 +299,9 @@ test "a finish photograph has the shore, the listener, and a dotted lane from ea
 // How strongly one wave's leading edge is drawn, in percent, going by the dots that differ from a
 // photograph without its crack. A wave that can still count starts at 100, and tires to 85 if it's
 // a ping, or to 50 if it's a boom. So a pale one is at most 42 or 25.
-fn strength_in(scene: Lake, number: Int, runner: Runner, photograph: fn(Lake) -> Plate) -> Int {
+fn Comparison.strength_of(self, scene: Lake, number: Int, runner: Runner) -> Int {
   source = scene.cracks.first_where(crack => crack.number == number) else panic("it's gone")
-  (dots, background) = (photograph(scene), photograph(lake.without_crack(scene, number)))
+  (dots, background) = (@dots, @background)
   (origin_x, origin_y) = camera.project(source.origin)
   var readings = List<Int>()
   for row in 0..dots.rows {
@@ -306,10 +321,7 @@ fn strength_in(scene: Lake, number: Int, runner: Runner, photograph: fn(Lake) ->
 fn Coverage.strength_at(edit self, time: Int, number: Int, runner: Runner) -> Int {
   run_until(edit self, time)
   var picture = Photo()
-  strength_in(@scene, number, runner, scene => {
-    picture.expose(scene, @desk)
-    picture.plate
-  })
+  picture.compare_live(@scene, @desk, number).strength_of(@scene, number, runner)
 }
 
 fn Coverage.last_heard(self, runner: Runner) -> Int {
@@ -348,10 +360,7 @@ test "a finish photograph has its rivals at full strength, long after they've fi
   evidence = paper.evidence(paper.desk.stories.reversed()[0]) else panic("it has no photo")
   finish = evidence.story.finish
   strengths = [finish.first, finish.second].map(run => {
-    strength_in(evidence.lake, run.crack, run.runner, scene => {
-      picture.expose_finish(Evidence { ..evidence, lake: scene })
-      picture.plate
-    })
+    picture.compare_finish(evidence, run.crack).strength_of(evidence.lake, run.crack, run.runner)
   })
 
   // The boom has tired over 324 m, and the ping over 180 m.
@@ -401,10 +410,8 @@ test "on a crowded lake, a tip's mark is a black ring between white ones, and hi
     for arrival in paper.tick() {
       // The listener is on the mark, or crossing its ring.
       spot = Point.in_meters(400 + 20 * (seen % 4), 300)
-      picture.expose(lake.without_crack(paper.scene, arrival.crack), paper.desk, tipped: spot)
-      background = picture.plate
-      picture.expose(paper.scene, paper.desk, tipped: spot)
-      expect trace_of(arrival, picture.plate, background).inked_on_crest >= 3
+      compared = picture.compare_live(paper.scene, paper.desk, arrival.crack, tipped: spot)
+      expect compared.trace_of(arrival).inked_on_crest >= 3
 
       picture.expose(paper.scene, paper.desk, tipped: Point.in_meters(700, 300))
       for step in 0..24 {

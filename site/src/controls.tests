@@ -1,5 +1,6 @@
 import test_tabs { BrowserTab, becomes_true, css, open_blank_tab, wait }
-import ./reader { dateline, ink_at, lake_canvas, open_paper, press_at, tip_line }
+import ./reader { click_at, dateline, lake_canvas, open_paper, press_at, tip_line, verdicts }
+import ./sightings { ink_at }
 
 with test_tabs
 
@@ -206,8 +207,7 @@ test "a listener who's called during a pause sets off when it ends" {
   set_time_limit(2m)
   tab = open_paper()
   tab.click("Pause")
-  press_at(tab, 800.0, 400.0)
-  tab.pointer_up()
+  click_at(tab, 800.0, 400.0)
   wait(1s)
   expect dateline(tab).starts_with("Pike Deep") and tab.has_text(css("figcaption"), "Paused.")
   tab.click("Live")
@@ -407,5 +407,5 @@ test "holding the sun leaves a photo open, but an arrow key closes it and sends 
 
   // Had the listener stayed put, No. 2 would be "Ping by 0.181 s".
   expect becomes_true(10s, () => tab.is_visible("See photo 2"))
-  expect tab.texts(css(".verdict b")) == ["Ping by 0.008 s", "Boom by 0.070 s"]
+  expect verdicts(tab) == ["Ping by 0.008 s", "Boom by 0.070 s"]
 }

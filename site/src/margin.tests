@@ -1,13 +1,12 @@
-import test_tabs { BrowserTab, becomes_true, css, role, wait }
-import ./reader { dateline, ink_at, lake_canvas, open_paper, press_at }
+import test_tabs { BrowserTab, becomes_true, css, wait }
+import ./reader { click_at, dateline, lake_canvas, open_paper, press_at, score }
+import ./sightings { ink_at }
 
 with test_tabs
 
 // The page opens with the listener at (400, 300) in meters. The first photo finish is between the
 // boom of a crack that fired at (141.3, 105.1) 1.3 s before then, and the ping of one that fires at
 // (267.6, 446.5) at 2.2 s.
-
-fn score(tab: BrowserTab) -> Text { tab.texts(role(:status))[0] }
 
 test "left alone, the lake stamps each close result in the margin, newest first" {
   set_time_limit(2m)
@@ -86,8 +85,7 @@ test "stepping away from the boom's crack and toward the ping's turns the result
 test "a ping and a boom in the same millisecond are both heard, and make a dead heat" {
   set_time_limit(2m)
   tab = open_paper()
-  press_at(tab, 395.0, 430.0)
-  tab.pointer_up()
+  click_at(tab, 395.0, 430.0)
   wait(3500ms)
   expect score(tab) == "Pings 0 Booms 0 Ties 1"
 

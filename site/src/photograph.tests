@@ -1,27 +1,30 @@
-import test_tabs { BrowserTab, TestColor, css, role, wait }
-import ./reader { dateline, ink_at, lake_canvas, open_paper, press_at, tip_line }
+import test_tabs { BrowserTab, TestColor, css, wait }
+import ./reader {
+  click_at, dateline, lake_canvas, open_paper, open_without_tips, picture_scale, press_at, score,
+  tip_line, verdicts,
+}
+import ./sightings { bursts, crosses_at_14, crosses_at_4, has_mark, is_listener_at, is_sun_at }
 
 with test_tabs
 
-// The page opens with the sun at (116, 103), and the listener's skate at (400, 424).
-
-// Looks for a black coat, a white chin and a black hat.
-fn is_listener_at(tab: BrowserTab, x: F64, y: F64) -> Bool {
-  ink_at(tab, lake_canvas(), x, y - 38.0) > 80
-    and ink_at(tab, lake_canvas(), x, y - 61.0) < 35
-    and ink_at(tab, lake_canvas(), x, y - 92.0) > 70
-}
-
-fn is_sun_at(tab: BrowserTab, x: F64, y: F64) -> Bool {
-  ink_at(tab, lake_canvas(), x, y) < 8 and ink_at(tab, lake_canvas(), x, y - 36.0) > 55
+// Presses, wobbles and lets go, at these many screen pixels into the picture.
+fn wobbly_press(tab: BrowserTab, is_finger: Bool, x: F64, y: F64) {
+  if is_finger {
+    tab.finger_down(lake_canvas(), x, y)
+    tab.finger_move(lake_canvas(), x + 20.0, y - 3.0)
+    tab.finger_up()
+  } else {
+    press_at(tab, x, y)
+    tab.point_at(lake_canvas(), x + 20.0, y - 3.0)
+    tab.pointer_up()
+  }
 }
 
 test "the picture is black dots on bare paper, which stay put as they change size" {
   set_time_limit(2m)
   tab = open_paper()
   for sun_x in [116.0, 600.0] {
-    press_at(tab, sun_x, 20.0)
-    tab.pointer_up()
+    click_at(tab, sun_x, 20.0)
     wait(200ms)
     expect tab.color_at(lake_canvas(), 900.0, 12.0) == TestColor { a: 255 }
     expect tab.color_at(lake_canvas(), 903.0, 12.0) == TestColor { a: 0 }
@@ -107,15 +110,6 @@ test "an arrow with Alt is left to the browser" {
   expect dateline(tab).starts_with("Pike Deep")
 }
 
-// The first tip's spot is at (622, 249). This looks for its ring, clear of the listener and the
-// trees.
-fn has_mark(tab: BrowserTab) -> Bool {
-  wait(200ms)
-  [(579.0, 255.0), (622.0, 292.0), (665.0, 255.0)].all(((x, y)) => {
-    ink_at(tab, lake_canvas(), x, y) > 75
-  })
-}
-
 test "the mark shows while its tip is offered or taken, but not in a photo or with Tips off" {
   set_time_limit(2m)
   tab = open_paper()
@@ -126,13 +120,11 @@ test "the mark shows while its tip is offered or taken, but not in a photo or wi
   // A press where the mark was only puts the photo away.
   tab.click("See photo 1")
   expect not has_mark(tab)
-  press_at(tab, 622.0, 249.0)
-  tab.pointer_up()
+  click_at(tab, 622.0, 249.0)
   expect has_mark(tab) and tip_line(tab).starts_with("Hot tip")
 
   if each(true, false) {
-    press_at(tab, 622.0, 249.0)
-    tab.pointer_up()
+    click_at(tab, 622.0, 249.0)
     tab.click("Live")
     wait(1s)
     tab.click("Pause")
@@ -149,7 +141,7 @@ test "on a phone, a wobbly press beside the mark takes the tip, and only the rac
   tab.resize(390, 800)
   wait(3500ms)
   tab.click("Pause")
-  scale = tab.bounding_box(lake_canvas()).width / 960.0
+  scale = picture_scale(tab)
   (x, y) = (622.0 * scale + 15.0, 249.0 * scale)
   tab.finger_down(lake_canvas(), x, y)
   tab.finger_move(lake_canvas(), x + 3.0, y)
@@ -159,7 +151,7 @@ test "on a phone, a wobbly press beside the mark takes the tip, and only the rac
 
   for control in ["Slow", "Sound", "See photo 1", "See photo 1"] { tab.click(control) }
   wait(24500ms)
-  expect tip_line(tab).starts_with("Scoop!") and tab.texts(role(:status))[0].ends_with("Scoops 1")
+  expect tip_line(tab).starts_with("Scoop!") and score(tab).ends_with("Scoops 1")
   expect tab.texts(css(".scoop-label ~ .byline .verdict b")) == ["Boom by 0.168 s"]
 }
 
@@ -175,8 +167,7 @@ test "a taken tip survives a second press on its mark, but the listener can stil
   tab.cancel_touch()
   wait(1s)
   for y in [280.0, 220.0] {
-    press_at(tab, 622.0, y)
-    tab.pointer_up()
+    click_at(tab, 622.0, y)
     expect tip_line(tab).starts_with("Tip taken")
   }
 
@@ -185,41 +176,6 @@ test "a taken tip survives a second press on its mark, but the listener can stil
   wait(500ms)
   expect tip_line(tab) == "Called off The listener was sent elsewhere."
   expect dateline(tab).starts_with("the Long Acre") and not has_mark(tab)
-}
-
-// These are the crosses' places in the picture, at 4 s and at 14 s.
-const crosses_at_4 = [(242.4, 362.5), (304.7, 391.0)]
-const crosses_at_14 = [(343.3, 394.1), (456.3, 514.5), (457.3, 538.9)]
-
-fn open_without_tips(time: Duration) -> BrowserTab {
-  tab = open_paper()
-  tab.click("Tips")
-  wait(time)
-  tab
-}
-
-fn click_at(tab: BrowserTab, x: F64, y: F64) {
-  press_at(tab, x, y)
-  tab.pointer_up()
-}
-
-fn verdicts(tab: BrowserTab) -> List<Text> { tab.texts(css(".verdict b")) }
-
-// The ink just above each cross, where a burst's first sparks fly.
-fn ink_over(tab: BrowserTab, crosses: [(F64, F64)]) -> List<Int> {
-  wait(200ms)
-  scale = tab.bounding_box(lake_canvas()).width / 960.0
-  crosses.map(((x, y)) => {
-    [-11.0, 11.0].sum(side => ink_at(tab, lake_canvas(), (x + side) * scale, (y - 9.0) * scale))
-  })
-}
-
-// Which of the crosses a step makes burst, while the race is paused.
-fn bursts(tab: BrowserTab, crosses: [(F64, F64)], step: fn()) -> List<Bool> {
-  before = ink_over(tab, crosses)
-  step()
-  after = ink_over(tab, crosses)
-  List.filled_by(crosses.size, index => after[index] > before[index] + 30)
 }
 
 test "a press on a cross starts its race there and then, and the listener stays put" {
@@ -237,7 +193,7 @@ test "on a phone, a wobbly press beside a cross fires it during a pause, and its
   tab = open_without_tips(4s)
   tab.click("Pause")
   tab.resize(390, 800)
-  scale = tab.bounding_box(lake_canvas()).width / 960.0
+  scale = picture_scale(tab)
   (x, y) = (242.4 * scale - 12.0, 362.5 * scale)
   fired = bursts(tab, crosses_at_4, () => {
     tab.finger_down(lake_canvas(), x, y)
@@ -392,7 +348,7 @@ test "on a phone, a cross just outside the tip's ring fires, and the word TIP st
   wait(218s)
   tab.click("Pause")
   expect tip_line(tab).starts_with("Hot tip")
-  scale = tab.bounding_box(lake_canvas()).width / 960.0
+  scale = picture_scale(tab)
   is_on_word = each(false, true)
   (x, y) = if is_on_word { (122.0, 474.0) } else { (157.0, 415.6) }
   fired = bursts(tab, [(157.0, 415.6)], () => {
@@ -439,19 +395,6 @@ test "a double click between two crosses fires both, and a third click moves nob
   expect fired == [false, true, true] and is_listener_at(tab, 400.0, 424.0)
 }
 
-// Presses, wobbles and lets go, at these many screen pixels into the picture.
-fn wobbly_press(tab: BrowserTab, is_finger: Bool, x: F64, y: F64) {
-  if is_finger {
-    tab.finger_down(lake_canvas(), x, y)
-    tab.finger_move(lake_canvas(), x + 20.0, y - 3.0)
-    tab.finger_up()
-  } else {
-    press_at(tab, x, y)
-    tab.point_at(lake_canvas(), x + 20.0, y - 3.0)
-    tab.pointer_up()
-  }
-}
-
 test "for half a second, no press within 16 pixels of either of two shots moves anything" {
   set_time_limit(4m)
   is_finger = each(true, false)
@@ -463,7 +406,7 @@ test "for half a second, no press within 16 pixels of either of two shots moves 
   before = dateline(tab)
 
   // One cross is by the far shore, under the sky, and the other is near the listener's skate.
-  scale = tab.bounding_box(lake_canvas()).width / 960.0
+  scale = picture_scale(tab)
   shots = [(334.3 * scale, 257.7 * scale - 12.0), (342.4 * scale + 8.0, 475.8 * scale - 12.0)]
   for (x, y) in shots { wobbly_press(tab, is_finger, x, y) }
   for (delay, offsets) in [

@@ -1,5 +1,5 @@
-// What the page tests share: opening the paper, and pointing at places in its photograph.
-import test_tabs { BrowserTab, css, open_tab }
+// What the page tests share: opening the paper, pointing at its photograph and reading its words.
+import test_tabs { BrowserTab, css, open_tab, role, wait }
 
 pub fn lake_canvas() -> Text { css("#lake") }
 
@@ -12,23 +12,31 @@ pub fn open_paper() -> BrowserTab {
   tab
 }
 
+pub fn open_without_tips(time: Duration) -> BrowserTab {
+  tab = open_paper()
+  tab.click("Tips")
+  wait(time)
+  tab
+}
+
+// How many of the screen's pixels there are to a unit of the photograph.
+pub fn picture_scale(tab: BrowserTab) -> F64 { tab.bounding_box(lake_canvas()).width / 960.0 }
+
+// This leaves the mouse's button down.
 pub fn press_at(tab: BrowserTab, x: F64, y: F64) {
   tab.point_at(lake_canvas(), x, y)
   tab.pointer_down()
+}
+
+pub fn click_at(tab: BrowserTab, x: F64, y: F64) {
+  press_at(tab, x, y)
+  tab.pointer_up()
 }
 
 pub fn dateline(tab: BrowserTab) -> Text { tab.texts(css("figcaption strong"))[0] }
 
 pub fn tip_line(tab: BrowserTab) -> Text { tab.texts(css(".tip [aria-live]"))[0] }
 
-// How much of the paper is inked in one cell of a canvas's screen, from 0 to 100.
-pub fn ink_at(tab: BrowserTab, canvas: Str, x: F64, y: F64) -> Int {
-  var ink = 0
-  for across in -3..3 {
-    for down in -1..2 {
-      ink += tab.color_at(canvas, x + F64(across), y + F64(down)).a
-    }
-  }
+pub fn score(tab: BrowserTab) -> Text { tab.texts(role(:status))[0] }
 
-  ink * 100 / (18 * 255)
-}
+pub fn verdicts(tab: BrowserTab) -> List<Text> { tab.texts(css(".verdict b")) }

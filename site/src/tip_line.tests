@@ -1,14 +1,12 @@
-import test_tabs { BrowserTab, becomes_true, css, role, wait }
-import ./reader { dateline, lake_canvas, open_paper, press_at, tip_line }
+import test_tabs { BrowserTab, becomes_true, css, wait }
+import ./reader { dateline, lake_canvas, open_paper, press_at, score, tip_line, verdicts }
 
 with test_tabs
 
 // The first tip is for a boom at 9.3 s. Its ping then beats a second boom, by 0.058 s.
 const first_tip = "Boom by 0.168 s at the Mountain End"
 
-fn clock(tab: BrowserTab) -> Text { tab.texts(css(".tip [role=timer]"))[0] }
-
-fn score(tab: BrowserTab) -> Text { tab.texts(role(:status))[0] }
+fn countdown(tab: BrowserTab) -> Text { tab.texts(css(".tip [role=timer]"))[0] }
 
 fn can_take(tab: BrowserTab) -> Bool { tab.attribute("Take the tip", "aria-disabled") != "true" }
 
@@ -26,15 +24,17 @@ test "a tip that's taken by the keyboard comes in as its countdown ends, and kee
   expect tab.is_checked("Tips") and tab.has_text(css(".column"), "Our tipster rings a spot")
   tab.focus("Take the tip")
   wait(1s)
-  expect tip_line(tab) == "Hot tip {first_tip}" and clock(tab) == "Boom in 8.4 s" and can_take(tab)
+  expect tip_line(tab) == "Hot tip {first_tip}"
+    and countdown(tab) == "Boom in 8.4 s"
+    and can_take(tab)
   tab.press("enter")
   wait(8300ms)
-  expect tip_line(tab) == "Tip taken {first_tip}" and clock(tab) == "Boom in 0.1 s"
+  expect tip_line(tab) == "Tip taken {first_tip}" and countdown(tab) == "Boom in 0.1 s"
   expect dateline(tab).starts_with("the Mountain End") and not can_take(tab)
   expect score(tab) == "Pings 0 Booms 0"
 
   wait(300ms)
-  expect score(tab) == "Pings 1 Booms 1 Scoops 1" and clock(tab) == ""
+  expect score(tab) == "Pings 1 Booms 1 Scoops 1" and countdown(tab) == ""
   expect tab.texts(css(".scoop-label ~ .byline .verdict b")) == ["Boom by 0.168 s"]
   wait(3800ms)
   expect tip_line(tab) == "Scoop! The tip came in {first_tip}"
@@ -61,10 +61,10 @@ test "a change of ice calls a tip off for good, and the same upset is an ordinar
   tab = open_with_tip_taken()
   tab.click("Pause")
   for thickness in ["21", "20"] { tab.type("Ice", thickness) }
-  expect tip_line(tab) == "Called off The ice was changed." and clock(tab) == ""
+  expect tip_line(tab) == "Called off The ice was changed." and countdown(tab) == ""
   tab.click("Live")
   wait(8700ms)
-  expect tab.texts(css(".verdict b")) == ["Ping by 0.058 s", "Boom by 0.168 s"]
+  expect verdicts(tab) == ["Ping by 0.058 s", "Boom by 0.168 s"]
   expect score(tab) == "Pings 1 Booms 1" and tab.count(css(".scoop-label")) == 0
 }
 
@@ -112,7 +112,7 @@ test "with Tips off there's no offer, the scoops stay, and tips come again when 
   expect becomes_true(20s, () => can_take(tab))
   tab.click("Tips")
   for _ in 0..3 {
-    expect tip_line(tab) == "No tip Tips are off." and clock(tab) == "" and not can_take(tab)
+    expect tip_line(tab) == "No tip Tips are off." and countdown(tab) == "" and not can_take(tab)
     wait(1s)
   }
 

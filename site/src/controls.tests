@@ -134,7 +134,7 @@ test "a wave that has just finished doesn't fade during a pause, but does afterw
   expect crest > 65
   wait(1m)
 
-  // Marking a spot has the picture exposed afresh.
+  // A new goal has the picture exposed afresh.
   tab.press_in(lake_canvas(), "shift+left")
   wait(200ms)
   expect darkest_between(tab, 170, 200) == crest
@@ -154,7 +154,7 @@ test "a fast screen runs the race at the same pace, though a frame isn't whole m
   expect dateline(tab) == "Pike Deep, 10:02 a.m."
 }
 
-test "during a pause, the picture still shows a pushed sun and a marked spot" {
+test "during a pause, the picture still shows a pushed sun and the listener's goal" {
   set_time_limit(2m)
   tab = open_paper()
   tab.click("Pause")

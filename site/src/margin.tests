@@ -60,11 +60,11 @@ test "the margin keeps the latest six results, each with its own strip and its o
     expect ink_at(tab, film, 282.0 - 0.8 * F64(ping), 9.0) > 70
     expect ink_at(tab, film, 282.0 - 0.8 * F64(boom), 74.0) > 70
 
-    // Only photos 8 and 9 have a mark on the crack at (628, 408).
+    // Only photos 8 and 9 have a pin in the crack at (628, 408).
     wait(200ms)
-    has_mark = ink_at(tab, lake_canvas(), 628.0, 408.0) < 15
+    has_pin = ink_at(tab, lake_canvas(), 628.0, 408.0) < 15
       and ink_at(tab, lake_canvas(), 619.0, 408.0) > 60
-    expect has_mark == (place < 2)
+    expect has_pin == (place < 2)
   }
 }
 
@@ -169,7 +169,7 @@ test "no race is run while the tab is hidden" {
   expect score(tab) == "Pings 0 Booms 1"
 }
 
-test "a result's photo holds the race and marks both cracks, and the race then goes on" {
+test "a result's photo holds the race and pins both cracks, and the race then goes on" {
   set_time_limit(2m)
   tab = open_paper()
   wait(4s)

@@ -36,7 +36,7 @@ pub fn target_at(
   pixel: F64,
 ) -> Target {
   // So a press that's taken as a shot never comes to nothing.
-  claim if result is :cross(cross) { lake.about_to_crack().has(cross) }
+  claim if result is :cross(cross) { lake.crosses().has(cross) }
 
   // What the reader can see comes first.
   if in_front_at(lake, results, tipped, x, y) is some(target) { return target }
@@ -94,7 +94,7 @@ fn is_by_mark(spot: Point, x: F64, y: F64, pixel: F64) -> Bool {
 }
 
 fn crosses_within(lake: Lake, x: F64, y: F64, reach: F64) -> List<Point> {
-  lake.about_to_crack().filter(cross => gap_to(cross, x, y) <= reach)
+  lake.crosses().filter(cross => gap_to(cross, x, y) <= reach)
 }
 
 fn gap_to(place: Point, x: F64, y: F64) -> F64 {

@@ -46,7 +46,7 @@ test "in a large picture, the mark takes a press just where it shows, unless the
 
 test "a cross takes a press up to 16 screen pixels away in any direction, at any size" {
   (scene, pixel) = (lake_at(4000), camera.width / each(300.0, 960.0, 1248.0))
-  cross = scene.about_to_crack()[0]
+  cross = scene.crosses()[0]
   (cross_x, cross_y) = camera.project(cross)
   for step in 0..16 {
     (across, down) = (pixel * (0.4 * F64(step)).cos(), pixel * (0.4 * F64(step)).sin())
@@ -58,7 +58,7 @@ test "a cross takes a press up to 16 screen pixels away in any direction, at any
 
 test "of two crosses within reach, a press takes the nearer" {
   scene = lake_at(14_000)
-  [_, upper, lower] = scene.about_to_crack() else panic("there are three crosses")
+  [_, upper, lower] = scene.crosses() else panic("there are three crosses")
 
   // They're at 514.5 and 538.9 pixels down.
   expect cross_at(scene, 457.0, 526.0, 1.0) == upper and cross_at(scene, 457.0, 527.0, 1.0) == lower
@@ -66,11 +66,11 @@ test "of two crosses within reach, a press takes the nearer" {
 
 test "the listener keeps a press on a cross that's behind them" {
   var scene = lake_at(4000)
-  cross = scene.about_to_crack()[0]
+  cross = scene.crosses()[0]
   scene.call_listener(Point.in_meters(242, 260))
   run_until(edit scene, 4200)
   (x, y) = camera.project(cross)
-  expect scene.about_to_crack().has(cross) and cross_at(scene, x, y, 1.0) is none
+  expect scene.crosses().has(cross) and cross_at(scene, x, y, 1.0) is none
   expect target_at(scene, Results(), none, x, y, 1.0) == :grip(grip_on_listener(scene, x, y))
 }
 
@@ -113,7 +113,7 @@ fn expected_target(
   if try figure.covers(x, y) { return on_listener }
   if try mark.covers(x, y) { return :mark }
 
-  nearest_first = scene.about_to_crack().sorted_by(cross => gap_to(cross, x, y))
+  nearest_first = scene.crosses().sorted_by(cross => gap_to(cross, x, y))
   for cross in nearest_first.filter(cross => gap_to(cross, x, y) <= 8.0 * pixel) {
     (cross_x, cross_y) = camera.project(cross)
     is_hidden = (try figure.covers(cross_x, cross_y)) or (try mark.covers(cross_x, cross_y))

@@ -21,7 +21,7 @@ pub fn Photo.new() -> Photo { Photo { plate: camera.blank_plate(), land: Shore()
 pub fn Photo.expose(edit self, lake: Lake, results: Results, tipped: Point? = none) {
   @paint_light(lake.sun)
   waves.paint(edit @plate, lake.cracks, (_, _) => true)
-  for place in lake.about_to_crack() { scars.paint_warning(edit @plate, place, lake.time) }
+  for cross in lake.crosses() { scars.paint_cross(edit @plate, cross, lake.time) }
 
   for crack in lake.cracks { scars.paint_scar(edit @plate, crack) }
   @land.lay_over(edit @plate, lake.sun, lake.thickness)

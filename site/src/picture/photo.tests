@@ -148,7 +148,7 @@ test "on the most crowded lake, every arrival still has its own ink at the skate
   var paper = Coverage(Lake(seed, Sun.above(0), thickness, Point.in_meters(400, 300)))
   var picture = Photo(), luck = random.new(seed), seen = 0
   for time in 0..40_000 {
-    // Throwing the sun about keeps the pistol firing as fast as it can.
+    // Throwing the sun about keeps the starter firing as fast as it can.
     if time % 500 == 0 { paper.push_sun(Sun.above(luck.below(960 * meter))) }
     if time % 3000 == 0 {
       paper.call_listener(Point.in_meters(luck.below(960), luck.below(540)))
@@ -193,7 +193,7 @@ test "each finish photograph has the winner's crest at the skate, even beside a 
   paper.set_thickness(10)
   for time in 0..120_000 {
     // The listener takes the column's advice, and stands 60 m from a cross, on each side in turn.
-    if time % 2000 == 0 and paper.scene.about_to_crack() is [cross, ..] {
+    if time % 2000 == 0 and paper.scene.crosses() is [cross, ..] {
       (x, y) = camera.project(cross)
       paper.call_listener(camera.point_at(x + 60.0 * F64(time).cos(), y + 36.0 * F64(time).sin()))
     }
@@ -208,7 +208,7 @@ test "each finish photograph has the winner's crest at the skate, even beside a 
   expect seen > 40
 }
 
-test "a crack's mark doesn't hide the small ring that met a charging listener" {
+test "a crack's pin doesn't hide the small ring that met a charging listener" {
   var paper = Coverage(Lake.at_sunrise()), picture = Photo()
 
   // A crack fires at (267.6, 446.5) at 2.2 s.
@@ -243,7 +243,7 @@ fn dots_near(dots: Plate, x: F64, y: F64, tone: F64) -> Int {
   found
 }
 
-test "a crack is marked by a cross, fires with a puff of smoke, and leaves a scar" {
+test "a crack has a cross, fires with a puff of smoke, and leaves a scar" {
   // The morning's first crack fires 1.3 s before the page opens, at (141.3, 307) in the picture.
   var paper = Coverage(Lake(1, Sun.at_minute(8 * 60 + 50), 20, Point.in_meters(400, 300)))
   (before, firing, after) = (paper.photo_at(-1310), paper.photo_at(-1050), paper.photo_at(1200))
@@ -445,7 +445,7 @@ test "when the whole lake is fired in one pause, each wave is called and each ph
   earlier = paper.scene.cracks.size
   for x in 0..=960 by 20 {
     paper.push_sun(Sun.above(x * meter))
-    for cross in paper.scene.about_to_crack() { paper.fire_by_hand(cross) }
+    for cross in paper.scene.crosses() { paper.fire_by_hand(cross) }
   }
 
   volley = paper.scene.cracks[earlier..].map(crack => crack.number)

@@ -1,4 +1,4 @@
-// The cracks themselves: a glint before the start, a pistol's burst, and a scar that fades.
+// The cracks themselves: a cross before the start, a burst as one fires, and a scar that fades.
 import math { tau }
 import random
 import ../rules/course { Point }
@@ -14,7 +14,7 @@ const scar_time = 6000
 const clearing_radius = 36.0
 const clearing_edge = 10.0
 
-pub fn paint_warning(edit plate: Plate, place: Point, time: Int) {
+pub fn paint_cross(edit plate: Plate, place: Point, time: Int) {
   (x, y) = camera.project(place)
   size = 7.5 + 2.0 * (F64(time) / 130.0 + x).sin()
   shapes.line(edit plate, [(x - size, y), (x + size, y)], 3.5, 0.9)
@@ -68,7 +68,7 @@ pub fn is_in_clearing(finish_line: Point, spot: Spot) -> Bool {
   length(spot.0 - skate_x, spot.1 - skate_y) < clearing_radius - clearing_edge / 2.0
 }
 
-// Sparks fly up from the crack, under a puff of the pistol's smoke.
+// Sparks fly up from the crack, under a puff of smoke.
 pub fn paint_burst(edit plate: Plate, crack: Crack) {
   if crack.age >= burst_time { return }
   spread = (F64(crack.age) / F64(burst_time)).sqrt()
@@ -90,7 +90,7 @@ pub fn paint_burst(edit plate: Plate, crack: Crack) {
   shapes.figure(edit plate, camera.project(crack.origin), strokes, 2.0 * left)
 }
 
-test "a scar marks the crack's origin, and then heals" {
+test "a scar shows the crack's origin, and then heals" {
   origin = Point.in_meters(300, 100)
   var fired = Crack(1, origin, 500_000), fresh = camera.blank_plate(), healed = camera.blank_plate()
   for _ in 0..1000 { _ = fired.run(20, 500_000) }

@@ -12,8 +12,8 @@ const lane_height = 51.0
 const finish_line = 288.0
 const units_a_millisecond = 0.8
 
-// The marks along the bottom are this many milliseconds apart.
-const mark_interval = 50
+// The notches along the bottom are this many milliseconds apart.
+const notch_interval = 50
 
 pub fn developed(finish: PhotoFinish) -> Plate {
   var film = Plate(width, height, 4.0)
@@ -25,8 +25,8 @@ pub fn developed(finish: PhotoFinish) -> Plate {
   shapes.line(edit film, [(0.0, lane_height), (width, lane_height)], 2.0, 1.0)
   shapes.box(edit film, (finish_line + 2.0, height / 2.0), 5.0, height, 1.0)
   shapes.box(edit film, (width / 2.0, height - 4.0), width + 8.0, 11.0, 1.0)
-  for mark in 0..8 {
-    shapes.box(edit film, (x_at(mark * mark_interval), height - 4.0), 5.0, 11.0, 0.0)
+  for notch in 0..8 {
+    shapes.box(edit film, (x_at(notch * notch_interval), height - 4.0), 5.0, 11.0, 0.0)
   }
 
   film

@@ -111,7 +111,7 @@ pub fn Coverage.call_listener(edit self, goal: Point) {
 
 // A shot may take away one of a tip's cracks, or move one that's yet to come.
 pub fn Coverage.fire_by_hand(edit self, place: Point) {
-  spec has_cross = (old @scene).about_to_crack().has(place)
+  spec has_cross = (old @scene).crosses().has(place)
   claim if has_cross {
     @scene.has_just_cracked(old @scene, place)
   } else {

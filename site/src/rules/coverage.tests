@@ -71,7 +71,7 @@ test "a tip that's called off stays off, though the same upset comes" {
     :listener_sent => for y in [171, 170] { paper.call_listener(Point.in_meters(460, y)) }
     :sun_pushed => paper.push_sun(paper.scene.sun)
     :sun_held => for is_held in [true, false] { paper.hold_sun(is_held) }
-    :pistol_fired => paper.fire_by_hand(paper.scene.about_to_crack()[0])
+    :pistol_fired => paper.fire_by_hand(paper.scene.crosses()[0])
     :switched_off => paper.switch_tips(false)
   }
 
@@ -142,7 +142,7 @@ fn is_at(place: Point, x: Int, y: Int) -> Bool {
 }
 
 fn Coverage.fire_cross_at(edit self, x: Int, y: Int) {
-  @fire_by_hand(@scene.about_to_crack().first_where(cross => is_at(cross, x, y)) else panic("none"))
+  @fire_by_hand(@scene.crosses().first_where(cross => is_at(cross, x, y)) else panic("none"))
 }
 
 // When the crack at this place fired, and when each of its waves arrived.

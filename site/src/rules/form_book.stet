@@ -18,7 +18,7 @@ pub spec fn Skate.next(self) -> Skate {
 
 // Whether the starter is going to fire this very crack.
 pub spec fn fires(
-  pistol: Starter,
+  starter: Starter,
   sun: Sun,
   thickness: Thickness,
   time: Int,
@@ -29,10 +29,10 @@ pub spec fn fires(
 
   if time > start.fired_at { return false }
   if time % inspection_interval != 0 {
-    return fires(pistol, sun.drifted(), thickness, time + 1, skate.next(), start)
+    return fires(starter, sun.drifted(), thickness, time + 1, skate.next(), start)
   }
 
-  (later, origin) = inspected(pistol, sun, thickness, skate.at) else return true
+  (later, origin) = inspected(starter, sun, thickness, skate.at) else return true
   if time == start.fired_at { return origin == start.origin }
   fires(later, sun.drifted(), thickness, time + 1, skate.next(), start)
 }

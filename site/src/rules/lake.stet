@@ -53,19 +53,18 @@ pub fn Lake.at_sunrise() -> Lake {
 
 pub fn Lake.call_listener(edit self, goal: Point) { @listener.head_for(goal) }
 
-pub fn Lake.about_to_crack(self) -> List<Point> {
-  @starter.on_their_marks(@sun, @thickness, @listener.at)
-}
+// The places that are about to crack.
+pub fn Lake.crosses(self) -> List<Point> { @starter.crosses(@sun, @thickness, @listener.at) }
 
 pub fn Lake.nearest_cross(self) -> Point? {
-  claim (result is none) == @about_to_crack().is_empty()
+  claim (result is none) == @crosses().is_empty()
   claim if result is some(nearest) {
-    @about_to_crack().has(nearest) and every cross in @about_to_crack() {
+    @crosses().has(nearest) and every cross in @crosses() {
       distance(nearest, @listener.at) <= distance(cross, @listener.at)
     }
   }
 
-  @about_to_crack().min_by(cross => distance(cross, @listener.at))
+  @crosses().min_by(cross => distance(cross, @listener.at))
 }
 
 // Whether this is `before` with one more crack, at this place and in this very millisecond.
@@ -88,7 +87,7 @@ spec fn Lake.starter_after_shot(self, place: Point) -> Starter {
 
 // Cracks the ice at once if there's a cross at this place, and returns whether there was.
 pub fn Lake.fire_by_hand(edit self, place: Point) -> Bool {
-  claim result == (old self).about_to_crack().has(place)
+  claim result == (old self).crosses().has(place)
   claim if result { @has_just_cracked(old self, place) } else { identical(self, old self) }
   claim identical(@starter, (old self).starter_after_shot(place))
 

@@ -9,7 +9,7 @@ fn Lake.make(edit self, move: Move) {
     :push_sun(x) => @sun = Sun.above(x)
     :set_ice(thickness) => @thickness = thickness
     :drag(goal) => @call_listener(goal)
-    :fire_every_cross => for cross in @about_to_crack() { expect @fire_by_hand(cross) }
+    :fire_every_cross => for cross in @crosses() { expect @fire_by_hand(cross) }
   }
 }
 
@@ -59,7 +59,7 @@ test "while nothing is changed, each cross cracks within ten seconds, and each c
   lake.is_sun_held = true
   var crossed_since = Map<Point, Int>()
   for second in 0..30 {
-    for cross in lake.about_to_crack() { _ = crossed_since.get_or_insert(cross, second) }
+    for cross in lake.crosses() { _ = crossed_since.get_or_insert(cross, second) }
     run_until(edit lake, now(lake) + 1000)
     for fresh in lake.cracks.filter(crack => crack.age <= 1000) {
       expect crossed_since.swap_remove(fresh.origin) is not none
@@ -88,19 +88,19 @@ test "just the places that have a cross can be fired, and each only once" (
   moves: List<(Move, Pause)>,
   elsewhere: Point,
 ) {
-  var lake = noon_lake(seed), seen = lake.about_to_crack()
+  var lake = noon_lake(seed), seen = lake.crosses()
   for (move, pause) in moves[..min(moves.size, 8)] {
     lake.make(move)
     run_until(edit lake, now(lake) + pause)
-    seen.append(lake.about_to_crack())
+    seen.append(lake.crosses())
   }
 
   // Some of those crosses have since cracked, fallen into shade or been stood on.
   for place in seen + seen + [elsewhere] {
     before = copy lake
-    crosses = before.about_to_crack()
+    crosses = before.crosses()
     expect lake.fire_by_hand(place) == crosses.has(place)
-    expect lake.about_to_crack() == crosses.filter(cross => cross != place)
+    expect lake.crosses() == crosses.filter(cross => cross != place)
     expect lake.cracks[..before.cracks.size] == before.cracks
     fresh = lake.cracks[before.cracks.size..].map(crack => (crack.origin, crack.age))
     expect fresh == if crosses.has(place) { [(place, 0)] } else { [] }
@@ -116,6 +116,5 @@ test "the nearest cross goes by the ice, and by where the listener has got to" {
   lake.call_listener(Point.in_meters(465, 310))
   run_until(edit lake, 14_000)
   lake.call_listener(Point.in_meters(460, 540))
-  expect lake.about_to_crack().size == 3
-    and lake.nearest_cross() == Point { x: 343_317, y: 250_090 }
+  expect lake.crosses().size == 3 and lake.nearest_cross() == Point { x: 343_317, y: 250_090 }
 }

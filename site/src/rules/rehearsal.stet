@@ -143,12 +143,12 @@ pub fn race_card(lake: Lake, route: Route, sent_at: Int, latest: Int, end: Int) 
     every start in result.starts { is_fired_if_sent(lake, route, later, start) }
   }
 
-  var pistol = copy lake.starter, sun = lake.sun, starts = List<Start>(), same_until = latest
+  var starter = copy lake.starter, sun = lake.sun, starts = List<Start>(), same_until = latest
   for time in lake.time..end {
     // The copy is where the real starter would be.
     invariant every later in sent_at..=same_until {
       every start: Start {
-        if fires(pistol, sun, lake.thickness, time, along(route, time - later), start) {
+        if fires(starter, sun, lake.thickness, time, along(route, time - later), start) {
           is_fired_if_sent(lake, route, later, start)
         }
       }
@@ -156,7 +156,7 @@ pub fn race_card(lake: Lake, route: Route, sent_at: Int, latest: Int, end: Int) 
 
     if time % inspection_interval == 0 {
       (fired, lead) =
-        inspect(edit pistol, sun, lake.thickness, route, time - same_until, time - sent_at)
+        inspect(edit starter, sun, lake.thickness, route, time - same_until, time - sent_at)
       same_until = time - lead
       if fired is some(origin) { starts.push(Start { origin, fired_at: time }) }
     }
@@ -170,7 +170,7 @@ pub fn race_card(lake: Lake, route: Route, sent_at: Int, latest: Int, end: Int) 
 // Inspects the ice for a listener who set off `most` milliseconds ago. Also returns how few that
 // could have been, down to `least`, with the same outcome.
 fn inspect(
-  edit pistol: Starter,
+  edit starter: Starter,
   sun: Sun,
   thickness: Thickness,
   route: Route,
@@ -181,29 +181,29 @@ fn inspect(
 
   claim least <= result.1 <= most
   claim every lead in result.1..=most {
-    if inspected(old pistol, sun, thickness, along(route, lead).at) is some((later, fired)) {
-      identical(later, pistol) and fired == result.0
+    if inspected(old starter, sun, thickness, along(route, lead).at) is some((later, fired)) {
+      identical(later, starter) and fired == result.0
     }
   }
 
-  if not pistol.warm(sun, thickness) { return (none, least) }
-  lead = least_lead(pistol, sun, route, least, most)
-  (pistol.fire(sun, route.place_after(most)), lead)
+  if not starter.warm(sun, thickness) { return (none, least) }
+  lead = least_lead(starter, sun, route, least, most)
+  (starter.fire(sun, route.place_after(most)), lead)
 }
 
-fn least_lead(pistol: Starter, sun: Sun, route: Route, least: Int, most: Int) -> Int {
+fn least_lead(starter: Starter, sun: Sun, route: Route, least: Int, most: Int) -> Int {
   proved require least <= most
 
   claim least <= result <= most
   claim every lead in result..=most {
-    pistol.pick(pistol.overstrained(), sun, along(route, lead).at)
-      == pistol.pick(pistol.overstrained(), sun, along(route, most).at)
+    starter.pick(starter.overstrained(), sun, along(route, lead).at)
+      == starter.pick(starter.overstrained(), sun, along(route, most).at)
   }
 
-  seams = pistol.overstrained()
-  picked = pistol.pick(seams, sun, route.place_after(most))
+  seams = starter.overstrained()
+  picked = starter.pick(seams, sun, route.place_after(most))
   for stride in reverse max(least, 0)..min(most, route.strides()) {
-    if pistol.pick(seams, sun, route.places[stride]) != picked { return stride + 1 }
+    if starter.pick(seams, sun, route.places[stride]) != picked { return stride + 1 }
   }
 
   least

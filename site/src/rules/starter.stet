@@ -13,16 +13,17 @@ const seam_spacing = 60
 
 // At 20 cm, steady sunshine takes 40 seconds to strain a seam this far.
 const breaking_strain = 80_000
-const warning_strain = 76_000
 
-// In inspections. At the beam's dim edge, a seam can stay close to breaking for minutes.
-const longest_warning = 100
+// A seam gets its cross once it's under this strain, and is due to give within this many
+// inspections. At the beam's dim edge, it can stay close to breaking for minutes.
+const cross_strain = 76_000
+const cross_lead_time = 100
 
 // Sudden warmth strains the ice as much as this many inspections' worth of steady sun, so pushing
 // the sun sets off a volley.
 const shock = 70
 
-// The inspections that it takes to reload the pistol.
+// The inspections that it takes the starter to reload.
 const reload_time = 8
 
 // Each time a seam gives, it forms again somewhere near its home.
@@ -63,18 +64,18 @@ pub fn Starter.inspect(edit self, sun: Sun, thickness: Thickness, listener: Poin
 
 // An inspection as the proofs see it. To them, it's none if the inspection panics.
 pub fn inspected(
-  pistol: Starter,
+  starter: Starter,
   sun: Sun,
   thickness: Thickness,
   listener: Point,
 ) -> (Starter, Point?)? {
-  var later = pistol
+  var later = starter
   origin = later.inspect(sun, thickness, listener)
   (later, origin)
 }
 
-// The part of an inspection that's the same wherever the listener is. Returns whether the pistol is
-// loaded.
+// The part of an inspection that's the same wherever the listener is. Returns whether the starter
+// has reloaded.
 pub fn Starter.warm(edit self, sun: Sun, thickness: Thickness) -> Bool {
   for edit seam in @seams { seam.warm(sun.warmth(seam.at), thickness) }
   @reload_left = max(@reload_left - 1, 0)
@@ -101,8 +102,8 @@ pub fn Starter.fire(edit self, sun: Sun, listener: Point) -> Point? {
   @give_way(index)
 }
 
-// Cracks the ice under the cross at this place, and returns whether there was one. The reader has
-// their own pistol, so this has nothing to do with reloading.
+// Cracks the ice under the cross at this place, and returns whether there was one. This is the
+// reader's pistol, so it has nothing to do with the starter's reloading.
 pub fn Starter.fire_by_hand(
   edit self,
   place: Point,
@@ -110,7 +111,7 @@ pub fn Starter.fire_by_hand(
   thickness: Thickness,
   listener: Point,
 ) -> Bool {
-  claim result == (old self).on_their_marks(sun, thickness, listener).has(place)
+  claim result == (old self).crosses(sun, thickness, listener).has(place)
   claim @reload_left == old @reload_left and @seams.size == old @seams.size
   claim if not result { identical(self, old self) }
 
@@ -137,14 +138,14 @@ fn Starter.give_way(edit self, index: Int) -> Point {
   replace(edit weakest.at, somewhere_near(weakest.home, edit @luck))
 }
 
-// The indexes of the seams that only shade, the listener or the pistol can hold back.
+// The indexes of the seams that only shade, the listener or reloading can hold back.
 pub fn Starter.overstrained(self) -> List<Int> {
   List
     .filled_by(@seams.size, index => index)
     .filter(index => @seams[index].strain >= breaking_strain)
 }
 
-// A pushed sun readies seams faster than the pistol can fire, so they have to take turns.
+// A pushed sun readies seams faster than the starter can fire, so they have to take turns.
 pub fn Starter.pick(self, overstrained: [Int], sun: Sun, listener: Point) -> Int? {
   overstrained
     .filter(index => may_fire(@seams[index].at, sun, listener))
@@ -163,22 +164,13 @@ fn Seam.warm(edit self, warmth: Percent, thickness: Thickness) {
 // The thinnest ice gives twice as readily as the thickest.
 fn strain_from(heat: Int, thickness: Thickness) -> Int { heat * 40 / (thickness + 20) }
 
-// The places that are about to crack if nothing changes, which the picture marks so that a player
-// can get there.
-pub fn Starter.on_their_marks(
-  self,
-  sun: Sun,
-  thickness: Thickness,
-  listener: Point,
-) -> List<Point> {
+// The places that are about to crack if nothing changes. The picture draws a cross at each, so that
+// the reader can get there or fire it.
+pub fn Starter.crosses(self, sun: Sun, thickness: Thickness, listener: Point) -> List<Point> {
   @seams.filter(seam => seam.has_cross(sun, thickness, listener)).map(seam => seam.at)
 }
 
 fn Seam.has_cross(self, sun: Sun, thickness: Thickness, listener: Point) -> Bool {
-  @is_about_to_give(sun, thickness) and may_fire(@at, sun, listener)
-}
-
-fn Seam.is_about_to_give(self, sun: Sun, thickness: Thickness) -> Bool {
-  to_come = longest_warning * strain_from(sun.warmth(@at), thickness)
-  @strain >= warning_strain and @strain + to_come >= breaking_strain
+  to_come = cross_lead_time * strain_from(sun.warmth(@at), thickness)
+  @strain >= cross_strain and @strain + to_come >= breaking_strain and may_fire(@at, sun, listener)
 }

@@ -36,11 +36,11 @@ test "pushing the sun onto cold ice sets off a volley" {
   expect when_pushed > 2 * when_steady
 }
 
-test "under a steady sun, a seam is marked before it fires" (seed: u8) {
+test "under a steady sun, a seam has a cross before it fires" (seed: u8) {
   var starter = Starter(seed, noon)
   for _ in 0..10 {
-    marked = starter.on_their_marks(noon, 20, bystander)
-    expect starter.cracks_in(1, noon, 20).all(origin => marked.has(origin))
+    crosses = starter.crosses(noon, 20, bystander)
+    expect starter.cracks_in(1, noon, 20).all(origin => crosses.has(origin))
   }
 }
 
@@ -92,16 +92,16 @@ test "however fast the sun is pushed, each quarter of the lake gets its share of
 
 test "a cross that the listener stands on doesn't go on promising a crack" {
   var starter = Starter(1, noon)
-  listener = starter.on_their_marks(noon, 20, bystander)[0]
+  listener = starter.crosses(noon, 20, bystander)[0]
   for _ in 0..60_000 / inspection_interval { _ = starter.inspect(noon, 20, listener) }
-  expect not starter.on_their_marks(noon, 20, listener).has(listener)
+  expect not starter.crosses(noon, 20, listener).has(listener)
 }
 
 test "a cross at the beam's dim edge is followed by its crack" {
   var starter = Starter(each(0..20), noon)
-  marked = starter.on_their_marks(noon, 40, bystander)
+  crosses = starter.crosses(noon, 40, bystander)
   origins = starter.cracks_in(30, noon, 40)
-  expect marked.all(place => origins.has(place))
+  expect crosses.all(place => origins.has(place))
 }
 
 test "ice that's fired by hand starts afresh, just as if the sun had fired it" {
@@ -116,6 +116,6 @@ test "a shot neither waits for the starter to reload, nor makes the starter wait
   var starter = Starter(1, noon)
   starter.reload_left = each(0, 3, reload_time)
   left = starter.reload_left
-  cross = starter.on_their_marks(noon, 20, bystander)[0]
+  cross = starter.crosses(noon, 20, bystander)[0]
   expect starter.fire_by_hand(cross, noon, 20, bystander) and starter.reload_left == left
 }

@@ -10,7 +10,7 @@ fn Coverage.make(edit self, move: Move) {
     :push_sun(x) => @push_sun(Sun.above(x))
     :set_ice(thickness) => @set_thickness(thickness)
     :drag(goal) => @call_listener(goal)
-    :fire_every_cross => for cross in @scene.about_to_crack() { @fire_by_hand(cross) }
+    :fire_every_cross => for cross in @scene.crosses() { @fire_by_hand(cross) }
   }
 }
 

@@ -39,9 +39,9 @@ The race runs in whole millimeters and milliseconds, whatever the frame rate. Th
 - Only tested, on drawn races and on each side of each limit: that rule, any talk of an upset, of who left first or of a chase, and that no headline appears twice running. The tests go by a list of what each phrase claims, so add a new phrase to it.
 
 **The whole scene is black dots changing size on a fixed screen.**
-- Checked by the compiler: only press.stet may use a canvas.
+- Checked by the compiler: only printer.stet may use a canvas.
 - Proved: printing the dots changes only a pixel's opacity, and never its color.
-- Only tested: that what the press puts on the canvas is black dots, which stay where they are, and are round until they're large enough to touch. They keep their light paper in a browser's dark and high-contrast themes. Each centimeter of ice adds to its edge, which covers no dot on the course. The whole photograph shows without scrolling in 46 sizes of wide window, from 568 by 260 to 1100 by 620.
+- Only tested: that what the printer puts on the canvas is black dots, which stay where they are, and are round until they're large enough to touch. They keep their light paper in a browser's dark and high-contrast themes. Each centimeter of ice adds to its edge, which covers no dot on the course. The whole photograph shows without scrolling in 46 sizes of wide window, from 568 by 260 to 1100 by 620.
 
 **Every picture comes back as it was when the browser has reset its graphics.**
 - Only tested: a script crashes Chromium's emulated GPU as the race runs, during a pause, with a photo open and after a change of size. Half a second after the browser recovers, each canvas has the pixels that it should.
@@ -146,6 +146,6 @@ That settles every point in REVIEWS.md that hasn't been fixed.
 
 ## The code
 
-In site/src, rules/ has the race, and picture/ turns it into the tones of dots. Neither has any vars or views. rules/coverage.stet joins the lake to its results and its tips. rules/scout.stet guesses at a tip, rules/rehearsal.stet decides for how long it's true, and rules/tipster.stet spreads that work over many frames. rules/logbook.stet, rules/time_trial.stet and rules/form_book.stet are only for the proofs. meeting.stet has the state, press.stet prints the dots, slider.stet tells a finger's slide from its scroll, and app.stet lays out the page.
+In site/src, rules/ has the race, and picture/ turns it into the tones of dots. Neither has any vars or views. rules/coverage.stet joins the lake to its results and its tips. rules/scout.stet guesses at a tip, rules/rehearsal.stet decides for how long it's true, and rules/tipster.stet spreads that work over many frames. rules/logbook.stet, rules/time_trial.stet and rules/form_book.stet are only for the proofs. meeting.stet has the state, printer.stet prints the dots, slider.stet tells a finger's slide from its scroll, and app.stet lays out the page.
 
 It uses Stet's look and icons, with the browser's own sliders and switch. It leaves widgets/range_slider, which has two thumbs, and extra/gestures, which merges all fingers into one pan or zoom, since here each finger holds its own thing. It leaves widgets/shortcuts too, since the only keys are the arrows and Enter on the focused picture, and that part is for a whole page's commands.

@@ -3,7 +3,7 @@ import browser
 import ./gazetteer
 import ./meeting
 import ./picture/strip
-import ./press { Press }
+import ./printer { Printer }
 import ./rules/judge { PhotoFinish }
 import ./rules/results { Story }
 import ./sportswriting
@@ -100,7 +100,7 @@ view Article(story: Story) {
 
 fn keep_printed(canvas: HTMLCanvasElement, finish: PhotoFinish) {
   film = strip.developed(finish)
-  var printer = Press(canvas)
+  var printer = Printer(canvas)
   loop {
     printer.print(film)
     await printer.stand_by(() => await Window.wait_for(["resize"]))

@@ -7,7 +7,7 @@ import ./picture/aim { Grip }
 import ./picture/camera
 import ./picture/photo { Photo }
 import ./picture/plate { length }
-import ./press { Press }
+import ./printer { Printer }
 import ./rules/course { Point, meter }
 import ./rules/ice { Thickness }
 import ./rules/sun { Sun }
@@ -54,7 +54,7 @@ fn current_subject() -> Subject {
 }
 
 fn keep_printing(canvas: HTMLCanvasElement) {
-  var picture = Photo(), printer = Press(canvas)
+  var picture = Photo(), printer = Printer(canvas)
   var exposed: Subject? = none
   loop {
     // While the race is held, there's usually nothing new to expose.

@@ -6,14 +6,14 @@ import ./picture/plate { Plate }
 
 const most_pixels_across = 2000
 
-pub type Press { pen: CanvasRenderingContext2D, image: ImageData, printed: Impression? = none }
+pub type Printer { pen: CanvasRenderingContext2D, image: ImageData, printed: Impression? = none }
 
-pub fn Press.new(canvas: HTMLCanvasElement) -> Press {
+pub fn Printer.new(canvas: HTMLCanvasElement) -> Printer {
   pen = canvas.get_context("2d") else panic("a canvas has a 2D context")
-  Press { pen, image: pen.create_image_data(1, 1) }
+  Printer { pen, image: pen.create_image_data(1, 1) }
 }
 
-pub fn Press.print(edit self, plate: Plate) {
+pub fn Printer.print(edit self, plate: Plate) {
   impression = Impression(plate, pixels_across(@pen.canvas, plate))
   if impression == @printed { return }
   if impression.width != @image.width { @load_paper(impression.width, impression.height) }
@@ -25,7 +25,7 @@ pub fn Press.print(edit self, plate: Plate) {
 
 // Waits for the next job. A browser wipes a canvas when it resets its graphics, and if that happens
 // meanwhile, this puts the picture back.
-pub fn Press.stand_by(self, next_job: concurrent fn()) {
+pub fn Printer.stand_by(self, next_job: concurrent fn()) {
   (pen, image) = (@pen, @image)
   await runs.race(next_job, () => {
     loop {
@@ -35,7 +35,7 @@ pub fn Press.stand_by(self, next_job: concurrent fn()) {
   })
 }
 
-fn Press.load_paper(edit self, width: Int, height: Int) {
+fn Printer.load_paper(edit self, width: Int, height: Int) {
   @pen.canvas.width = width
   @pen.canvas.height = height
   @image = @pen.create_image_data(width, height)

@@ -1,13 +1,14 @@
 // Photo Finish on Ice: the sports page of a newspaper that covers the sounds in a frozen lake.
 import ./column { Column }
 import ./controls { Controls }
+import ./keys
 import ./margin { Margin }
 import ./photograph { Photograph }
 import ./rules/lake { Lake }
 import ./meeting
 
 // Nothing but a press or a key on the photograph fires the pistol. A drag doesn't.
-claim never uses Lake.fire_by_hand except [photograph.grab, photograph.press_key]
+claim never uses Lake.fire_by_hand except [photograph.grab, keys.press]
 claim never uses Lake.fire_by_hand except [meeting.fire]
 
 view Page() {

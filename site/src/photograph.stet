@@ -1,21 +1,17 @@
 // The live photograph, the dragging of the sun and the listener in it, and the firing of its
 // crosses.
 import browser
-import ./gazetteer
+import ./caption { Caption }
+import ./keys
 import ./meeting
 import ./picture/aim { Grip }
 import ./picture/camera
 import ./picture/photo { Photo }
 import ./picture/plate { length }
 import ./printer { Printer }
-import ./rules/course { Point, meter }
+import ./rules/course { Point }
 import ./rules/ice { Thickness }
 import ./rules/sun { Sun }
-import ./sportswriting
-
-// How far an arrow key sends the listener, alone and with Shift.
-const key_step = 15 * meter
-const fine_key_step = meter
 
 // What each pointer that's down is holding, so that one finger can have the sun and another the
 // listener.
@@ -150,34 +146,6 @@ fn report_hold_on_sun() {
   meeting.hold_sun(:in_the_sky, @grips.any((_, grip) => grip.handle == :sun))
 }
 
-fn press_key(event: KeyEvent) {
-  claim meeting.fire.calls.size <= if event.repeat { 0 } else { 1 }
-
-  // These are the browser's own shortcuts, such as Back.
-  if event.alt or event.ctrl or event.meta { return }
-
-  if event.key != "Enter" {
-    nudge(event)
-  } else if not event.repeat and meeting.scene.nearest_cross() is some(cross) {
-    meeting.fire(cross)
-  }
-}
-
-fn nudge(event: KeyEvent) {
-  (across, down) = match event.key {
-    "ArrowLeft" => (-1, 0)
-    "ArrowRight" => (1, 0)
-    "ArrowUp" => (0, -1)
-    "ArrowDown" => (0, 1)
-    else => return
-  }
-
-  event.prevent_default()
-  step = if event.shift { fine_key_step } else { key_step }
-  goal = meeting.scene.listener.goal
-  meeting.call_listener(Point.clamped(goal.x + across * step, goal.y + down * step))
-}
-
 pub view Photograph() {
   <figure class="photograph">
     <canvas
@@ -191,38 +159,8 @@ pub view Photograph() {
       on.pointermove={drag(event)}
       on.pointerup={let_go(event)}
       on.pointercancel={let_go(event)}
-      on.keydown={press_key(event)}
+      on.keydown={keys.press(event)}
     ></canvas>
     <Caption/>
   </figure>
-}
-
-view Caption() {
-  live is_inquiry = meeting.inquiry is not none
-  live is_paused = meeting.pace == :paused
-
-  <figcaption>
-    if meeting.inquiry?.story is some(story) {
-      <strong>"Photo finish No. {story.number}: {sportswriting.verdict(story.finish)}"</strong>
-    } else {
-      place = gazetteer.place(meeting.scene.listener.at)
-      <strong>"{place}, {gazetteer.clock(meeting.scene.sun.minute())}"</strong>
-    }
-    <p class.shown={@is_inquiry}>
-      "The two rivals alone, at the instant that the first touched the listener’s skate. "
-      <b>"Press the picture"</b>
-      " to go back to the race."
-    </p>
-    <p class.shown={not @is_inquiry and @is_paused}>
-      <b>"Paused."</b>
-      " Mark a spot on the ice, and the listener will skate there when you choose Live or Slow."
-    </p>
-    <p class.shown={not @is_inquiry and not @is_paused}>
-      "Fine pings and fat booms race from every crack. "
-      <b>"Drag the listener"</b>
-      " to move the finish line, and "
-      <b>"push the sun"</b>
-      " to start more races."
-    </p>
-  </figcaption>
 }

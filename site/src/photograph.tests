@@ -89,27 +89,6 @@ test "a right click moves nothing" {
   expect dateline(tab).starts_with("Pike Deep")
 }
 
-test "each arrow key sends the listener its own way" {
-  set_time_limit(2m)
-  tab = open_paper()
-  for (key, place) in [
-    ("right", "the Long Acre"), ("up", "the Mountain End"), ("left", "Otter Reach"),
-    ("down", "Pike Deep"),
-  ] {
-    for _ in 0..9 { tab.press_in(lake_canvas(), key) }
-    wait(400ms)
-    expect dateline(tab).starts_with(place)
-  }
-}
-
-test "an arrow with Alt is left to the browser" {
-  set_time_limit(2m)
-  tab = open_paper()
-  for _ in 0..9 { tab.press_in(lake_canvas(), "alt+right") }
-  wait(400ms)
-  expect dateline(tab).starts_with("Pike Deep")
-}
-
 test "the mark shows while its tip is offered or taken, but not in a photo or with Tips off" {
   set_time_limit(2m)
   tab = open_paper()
@@ -280,46 +259,6 @@ test "the tip's mark keeps a press on a cross that's behind it, and a shot calls
 
   click_at(tab, 328.0, 317.0)
   expect tip_line(tab) == "Called off You fired the pistol."
-}
-
-test "Enter fires the cross that's nearest the listener, and only one however long it's held" {
-  set_time_limit(2m)
-  tab = open_without_tips(8s)
-  tab.press_in(lake_canvas(), "enter")
-  wait(6s)
-  tab.click("Pause")
-  expect verdicts(tab)[..3] == ["Boom by 0.188 s", "Boom by 0.051 s", "Ping by 0.097 s"]
-  tab.focus(lake_canvas())
-  fired = bursts(tab, crosses_at_14, () => {
-    tab.key_down("enter")
-    for _ in 0..10 {
-      wait(100ms)
-      tab.key_repeat("enter")
-    }
-
-    tab.key_up("enter")
-  })
-
-  expect fired == [true, false, false]
-  expect bursts(tab, crosses_at_14, () => tab.press("enter")) == [false, true, false]
-}
-
-test "Enter fires nothing while a photo is open, with Ctrl, or away from the picture" {
-  set_time_limit(2m)
-  tab = open_without_tips(4s)
-  tab.click("Pause")
-  fired = bursts(tab, crosses_at_4, () => {
-    tab.click("See photo 1")
-    tab.press_in(lake_canvas(), "enter")
-    expect dateline(tab).starts_with("Photo finish No. 1")
-    tab.click("See photo 1")
-    tab.press_in(lake_canvas(), "ctrl+enter")
-    tab.press_in("Pause", "enter")
-  })
-
-  expect fired == [false, false]
-  expect bursts(tab, crosses_at_4, () => tab.press_in(lake_canvas(), "enter")) == [false, true]
-  expect tab.has_text(css(".column"), "To fire the starting pistol yourself, press a cross")
 }
 
 test "a cross beside the listener's hat fires, and the hat still drags the listener" {

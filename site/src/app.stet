@@ -3,12 +3,13 @@ import ./column { Column }
 import ./controls { Controls }
 import ./keys
 import ./margin { Margin }
-import ./photograph { Photograph }
-import ./rules/lake { Lake }
 import ./meeting
+import ./photograph { Photograph }
+import ./pointers
+import ./rules/lake { Lake }
 
 // Nothing but a press or a key on the photograph fires the pistol. A drag doesn't.
-claim never uses Lake.fire_by_hand except [photograph.grab, keys.press]
+claim never uses Lake.fire_by_hand except [pointers.press, keys.press]
 claim never uses Lake.fire_by_hand except [meeting.fire]
 
 view Page() {

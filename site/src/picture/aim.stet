@@ -3,9 +3,9 @@ import ../rules/course { Point }
 import ../rules/lake { Lake }
 import ../rules/results { Results }
 import ./camera
+import ./clearing
 import ./light
 import ./plate { length }
-import ./scars
 import ./skater
 import ./tip_mark
 
@@ -64,7 +64,7 @@ fn in_front_at(lake: Lake, results: Results, tipped: Point?, x: F64, y: F64) -> 
   }
 
   is_on_mark = gap_to(try tipped, x, y) <= tip_mark.radius
-  if is_on_mark and not scars.is_in_clearing(lake.listener.at, (x, y)) { :mark } else { none }
+  if is_on_mark and not clearing.contains(lake.listener.at, (x, y)) { :mark } else { none }
 }
 
 fn grip_on_listener(lake: Lake, x: F64, y: F64) -> Grip {

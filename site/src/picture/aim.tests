@@ -153,7 +153,7 @@ test "a press goes to what's drawn there, or else to a cross in plain sight, or 
   drawn = (
     Drawing((edit dots) => skater.paint(edit dots, scene.listener, Results(), scene.time)),
     Drawing((edit dots) => {
-      scars.paint_clear_of(
+      clearing.paint_outside(
         scene.listener.at,
         edit dots,
         (edit top) => tip_mark.paint(edit top, spot),

@@ -5,6 +5,7 @@ import ../rules/lake { Lake }
 import ../rules/results { Results }
 import ../rules/sun { Sun }
 import ./camera
+import ./clearing
 import ./diagram
 import ./light
 import ./plate { Plate }
@@ -25,7 +26,7 @@ pub fn Photo.expose(edit self, lake: Lake, results: Results, tipped: Point? = no
 
   for crack in lake.cracks { scars.paint_scar(edit @plate, crack) }
   @land.lay_over(edit @plate, lake.sun, lake.thickness)
-  scars.paint_clear_of(lake.listener.at, edit @plate, (edit dots) => {
+  clearing.paint_outside(lake.listener.at, edit @plate, (edit dots) => {
     for crack in lake.cracks { scars.paint_burst(edit dots, crack) }
     if tipped is some(spot) { tip_mark.paint(edit dots, spot) }
   })

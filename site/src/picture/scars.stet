@@ -4,15 +4,12 @@ import random
 import ../rules/course { Point }
 import ../rules/crack { Crack }
 import ./camera
-import ./plate { Area, Plate, length, mix, ramp }
+import ./plate { Plate, ramp }
 import ./shapes { Spot, Stroke }
 
 // In milliseconds.
 const burst_time = 700
 const scar_time = 6000
-
-const clearing_radius = 36.0
-const clearing_edge = 10.0
 
 pub fn paint_cross(edit plate: Plate, place: Point, time: Int) {
   (x, y) = camera.project(place)
@@ -39,33 +36,6 @@ pub fn paint_scar(edit plate: Plate, crack: Crack) {
 
     shapes.line(edit plate, spots, min(reach / 4.0, 3.4), 1.0)
   }
-}
-
-// Whatever is painted fades out around the listener's skate, so that it can't hide a finish.
-pub fn paint_clear_of(finish_line: Point, edit plate: Plate, paint: fn(edit Plate)) {
-  (skate_x, skate_y) = camera.project(finish_line)
-  clearing = Area.around(skate_x, skate_y, clearing_radius, clearing_radius)
-  var beneath = Deque<F64>()
-  plate.shade(clearing, (_, _, tone) => {
-    beneath.push_back(tone)
-    tone
-  })
-
-  paint(edit plate)
-  plate.shade(clearing, (x, y, tone) => {
-    ice = beneath.pop_front() else panic("an area has the same dots each time")
-    mix(
-      ice,
-      tone,
-      ramp(length(x - skate_x, y - skate_y), clearing_radius - clearing_edge, clearing_radius),
-    )
-  })
-}
-
-// Whether `paint_clear_of` leaves more of the ice at this spot than of what's painted.
-pub fn is_in_clearing(finish_line: Point, spot: Spot) -> Bool {
-  (skate_x, skate_y) = camera.project(finish_line)
-  length(spot.0 - skate_x, spot.1 - skate_y) < clearing_radius - clearing_edge / 2.0
 }
 
 // Sparks fly up from the crack, under a puff of smoke.

@@ -1,6 +1,6 @@
 // The words for each photo finish. They may be breathless, but they have to be true.
 import ./gazetteer { place, seconds }
-import ./rules/course { whole_meters }
+import ./rules/course { is_half_as_far_again, whole_meters }
 import ./rules/ice { Runner }
 import ./rules/judge { PhotoFinish }
 import ./rules/results { Story }
@@ -27,19 +27,31 @@ fn angle(finish: PhotoFinish) -> Angle {
   :from_farther(winner)
 }
 
-// Whether the runs differ enough to speak of, whether the shorter may be called short, and whether
-// the longer may be called long.
-fn distances_earned(finish: PhotoFinish) -> (Bool, Bool, Bool) {
-  (first, second) = (whole_meters(finish.first.distance()), whole_meters(finish.second.distance()))
+// What a headline may say about the two runs.
+type Distances {
+  // They differ enough to speak of.
+  is_uneven: Bool,
+  // The shorter may be called short.
+  is_short: Bool,
+  // The longer may be called long.
+  is_long: Bool,
+}
+
+fn distances_earned(finish: PhotoFinish) -> Distances {
+  (first, second) = (finish.first.distance(), finish.second.distance())
   (shorter, longer) = (min(first, second), max(first, second))
-  is_uneven = 2 * longer >= 3 * shorter
-  (is_uneven, is_uneven and shorter <= short_run, is_uneven and longer >= long_run)
+  is_uneven = is_half_as_far_again(longer, shorter)
+  Distances {
+    is_uneven,
+    is_short: is_uneven and whole_meters(shorter) <= short_run,
+    is_long: is_uneven and whole_meters(longer) >= long_run,
+  }
 }
 
 // Each names the winner before the loser. Words that a race hasn't earned give way to plainer ones,
 // so that each headline keeps its place in its list.
 fn headlines(finish: PhotoFinish) -> List<Text> {
-  (is_uneven, is_short, is_long) = distances_earned(finish)
+  Distances { is_uneven, is_short, is_long } = distances_earned(finish)
   has_winner_left_last = finish.first.fired_at > finish.second.fired_at
 
   // The loser's crack may have fired only after the winner was home.

@@ -24,6 +24,12 @@ pub fn Point.in_meters(x: Int, y: Int) -> Point { Point.clamped(x * meter, y * m
 // A length as the paper prints it.
 pub fn whole_meters(millimeters: Int) -> Int { (millimeters + meter / 2) / meter }
 
+// Whether one run is at least one and a half times another, as the paper prints them. Tips and
+// headlines both go by this, so they agree on what an upset is.
+pub fn is_half_as_far_again(longer: Int, shorter: Int) -> Bool {
+  2 * whole_meters(longer) >= 3 * whole_meters(shorter)
+}
+
 spec fn squared_distance(a: Point, b: Point) -> Int {
   (a.x - b.x) * (a.x - b.x) + (a.y - b.y) * (a.y - b.y)
 }

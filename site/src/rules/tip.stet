@@ -1,5 +1,5 @@
 // A racing tip: a spot on the ice, and the upset that the listener will get there.
-import ./course { Point, distance, whole_meters }
+import ./course { Point, distance, is_half_as_far_again }
 import ./ice { Runner }
 import ./judge { Arrival, PhotoFinish, widest_margin }
 
@@ -22,12 +22,10 @@ pub fn Tip.run(self, runner: Runner) -> Run {
 
 pub fn Tip.margin(self) -> Int { @ping.time - @boom.time }
 
-fn Tip.meters(self, runner: Runner) -> Int {
-  whole_meters(distance(@run(runner).start.origin, @spot))
-}
+fn Tip.length(self, runner: Runner) -> Int { distance(@run(runner).start.origin, @spot) }
 
 pub fn Tip.is_upset(self) -> Bool {
-  0 < @margin() <= widest_margin and 2 * @meters(:ping) >= 3 * @meters(:boom)
+  0 < @margin() <= widest_margin and is_half_as_far_again(@length(:ping), @length(:boom))
 }
 
 pub fn Tip.foretells(self, arrival: Arrival) -> Bool {

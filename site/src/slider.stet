@@ -1,17 +1,9 @@
 // A slider that a finger can scroll the page from. The browser's own jumps to a finger as it lands,
 // so this one holds that back until the finger drags sideways, lifts or rests.
 import browser
+import ./slide_gate { SlideGate }
 
 const resting_time = 300ms
-
-// In pixels. A browser may still choose to scroll until a finger has gone this far.
-const sideways_drag = 15.0
-
-// A finger that goes farther than this up or down may be starting a slow scroll, and isn't at rest.
-const wobble = 4.0
-
-// Where a finger landed in the window, and the height that it's resting at.
-type Finger { x: F64, y: F64, resting_y: F64 }
 
 // `on.grab` and `on.release` are given the pointer's id.
 pub view Slider(
@@ -23,11 +15,7 @@ pub view Slider(
   ...input,
 ) {
   var knob: HTMLInputElement? = none
-  var undecided = Map<Int, Finger>()
-
-  // The browser can go on sliding while it scrolls, so this lasts until such a finger lifts.
-  var is_holding_back = false
-  var held_back: Int? = none
+  var gate = SlideGate()
 
   // Stet doesn't move a knob while there's a finger on it.
   task keep_knob_true {
@@ -37,21 +25,16 @@ pub view Slider(
   }
 
   fn slide(to: Int) {
-    if not @is_holding_back { on.slide(to) } else if not @undecided.is_empty() { @held_back = to }
+    if @gate.admit(to) { on.slide(to) }
   }
 
   fn land(event: PointerEvent) {
     // A pen scrolls as a finger does.
-    @is_holding_back = event.touch or event.pen
-    if @is_holding_back {
-      @undecided[event.id] = Finger {
-        x: event.client_x,
-        y: event.client_y,
-        resting_y: event.client_y,
-      }
-
+    if event.touch or event.pen {
+      @gate.land(event.id, event.client_x, event.client_y)
       await_rest(event.id)
     } else {
+      @gate.open()
       on.grab(event.id)
     }
   }
@@ -64,21 +47,18 @@ pub view Slider(
   }
 
   fn follow(event: PointerEvent) {
-    finger = @undecided.get(event.id) else return
-    (across, down) = ((event.client_x - finger.x).abs(), (event.client_y - finger.y).abs())
-    if across > max(down, sideways_drag) {
-      take_hold(event.id)
-    } else if (event.client_y - finger.resting_y).abs() > wobble {
-      @undecided[event.id] = Finger { ..finger, resting_y: event.client_y }
-      await_rest(event.id)
+    match @gate.follow(event.id, event.client_x, event.client_y) {
+      some(:sideways) => take_hold(event.id)
+      some(:creeping) => await_rest(event.id)
+      some(:still) | none => {}
     }
   }
 
   fn take_hold(id: Int) {
-    if @undecided.swap_remove(id) is none { return }
-    @is_holding_back = false
+    if not @gate.is_undecided(id) { return }
+    held_back = @gate.accept(id)
     on.grab(id)
-    if @held_back.take() is some(to) { on.slide(to) }
+    if held_back is some(to) { on.slide(to) }
   }
 
   fn lift(id: Int) {
@@ -87,7 +67,7 @@ pub view Slider(
   }
 
   fn lose(id: Int) {
-    if @undecided.swap_remove(id) is not none { @held_back = none }
+    @gate.lose(id)
     on.release(id)
   }
 
@@ -95,9 +75,9 @@ pub view Slider(
   // move.
   <label
     on.pointermove={follow(event)}
-    on.touchend={@is_holding_back = not @undecided.is_empty()}
-    on.touchcancel={@is_holding_back = not @undecided.is_empty()}
-    on.keydown={@is_holding_back = false}
+    on.touchend={@gate.end_touch()}
+    on.touchcancel={@gate.end_touch()}
+    on.keydown={@gate.open()}
   >
     <span>children()</span>
     <input

@@ -191,8 +191,7 @@ button {
   box-shadow: -1px 0 var(--ink);
 }
 
-/* A browser scrolls to keep something that's in sight still, and results push the strips along. So
-   it mustn't choose a strip while the column shows. */
+/* This keeps results from scrolling the column away, as src/steady_column.stet explains. */
 .paper:has(.column.in-sight) .stories {
   overflow-anchor: none;
 }

@@ -1,20 +1,13 @@
 // The correspondent's column, which is also the instructions.
 import browser
+import ./steady_column
 
 pub view Column() {
-  var is_in_sight = false
-
-  fn watch(column: HTMLElement) {
-    IntersectionObserver(changes => {
-      for change in changes { @is_in_sight = change.is_intersecting }
-    }).observe(column)
-  }
-
   <section
     class="column"
-    class.in-sight={@is_in_sight}
+    class.in-sight={steady_column.is_column_in_sight}
     aria-labelledby="column-title"
-    on.mount={watch(element)}
+    on.mount={steady_column.watch_column(element)}
   >
     <h2 id="column-title">"High notes are favorites again as the lake opens its season"</h2>
     <div>

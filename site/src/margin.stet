@@ -7,22 +7,15 @@ import ./printer { Printer }
 import ./rules/judge { PhotoFinish }
 import ./rules/results { Story }
 import ./sportswriting
+import ./steady_column
 import ./tip_line { TipLine }
 
 pub view Margin() {
-  // The margin never gets shorter, since that would move the page under a reader at its foot.
-  var tallest = 0.0
-
-  fn keep_height(margin: HTMLElement) {
-    ResizeObserver(_ => @tallest = max(@tallest, margin.get_bounding_client_rect().height))
-      .observe(margin)
-  }
-
   <aside
     class="margin"
     aria-label="Results"
-    style.min-height="{@tallest}px"
-    on.mount={keep_height(element)}
+    style.min-height="{steady_column.tallest_margin}px"
+    on.mount={steady_column.watch_margin(element)}
   >
     <Scoreboard/>
     <TipLine/>

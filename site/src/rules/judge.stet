@@ -64,19 +64,10 @@ pub fn Judge.new() -> Judge { Judge {} }
 
 // Returns the photo finishes that this arrival completes.
 pub fn Judge.record(edit self, arrival: Arrival) -> List<PhotoFinish> {
-  // No result is made up.
-  claim every finish in result { finish.second == arrival and (old @recent).has(finish.first) }
-
-  // No close result is missed, now or later.
-  claim every rival in old @recent {
-    if rival.runner != arrival.runner and 0 <= arrival.time - rival.time <= widest_margin {
-      any finish in result { finish.first == rival }
-    }
-  }
-
-  // Each is called once, and in the order that the rivals arrived.
+  // No result is made up or missed. Each is called once, in the order that the rivals arrived.
   claim result.map(finish => finish.pair()) == pairs_completed(old @recent, arrival)
 
+  // It forgets only those that are too old to be in another.
   claim @recent
     == (old @recent).filter(rival => arrival.time - rival.time <= widest_margin) + [arrival]
 

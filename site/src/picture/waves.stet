@@ -5,7 +5,7 @@ import ../rules/course { distance }
 import ../rules/crack { Crack, Wave }
 import ../rules/ice { Runner }
 import ../rules/lake { Lake }
-import ../rules/logbook { has_finished }
+import ../rules/proofs/logbook { has_finished }
 import ./camera
 import ./plate { Plate, Ring, mix, ramp }
 

@@ -2,11 +2,11 @@
 // lose an arrival on its way to the judge, or slip in one of its own.
 import ./course { Point }
 import ./darkroom { Darkroom, Evidence }
-import ./form_book { sent_by_hand }
+import ./proofs/form_book { sent_by_hand }
 import ./ice { Runner, Thickness }
 import ./judge { Arrival, PhotoFinish, widest_margin }
 import ./lake { Lake }
-import ./logbook
+import ./proofs/logbook
 import ./results { Results, Story }
 import ./sun { Sun }
 import ./tip { Tip }
@@ -113,7 +113,7 @@ pub fn Coverage.call_listener(edit self, goal: Point) {
 pub fn Coverage.fire_by_hand(edit self, place: Point) {
   spec has_cross = (old @scene).crosses().has(place)
   claim if has_cross {
-    @scene.has_just_cracked(old @scene, place)
+    @scene.has_one_more_crack(old @scene, place)
   } else {
     identical(self, old self)
   }

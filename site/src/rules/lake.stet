@@ -4,9 +4,11 @@ import ./crack { Crack, Wave }
 import ./ice { Runner, Thickness, speed }
 import ./judge { Arrival }
 import ./listener { Listener }
-import ./logbook { agrees_with, has_finished, none_finishes_twice, pings_beat_their_booms }
+import ./proofs/logbook { agrees_with, has_finished, none_finishes_twice, pings_beat_their_booms }
 import ./starter { Starter }
 import ./sun { Sun }
+
+part proofs/lake
 
 pub type Lake {
   pub sun: Sun,
@@ -67,120 +69,15 @@ pub fn Lake.nearest_cross(self) -> Point? {
   @crosses().min_by(cross => distance(cross, @listener.at))
 }
 
-// Whether this is `before` with one more crack, at this place and in this very millisecond.
-pub spec fn Lake.has_just_cracked(self, before: Lake, place: Point) -> Bool {
-  fresh = @cracks.last() else return false
-  fresh.origin == place
-    and @has_set_off(fresh)
-    and @cracks == before.cracks + [fresh]
-    and (@time, @sun, @is_sun_held, @thickness)
-      == (before.time, before.sun, before.is_sun_held, before.thickness)
-    and @listener == before.listener
-    and @heard == before.heard
-}
-
-spec fn Lake.starter_after_shot(self, place: Point) -> Starter {
-  var later = @starter
-  _ = later.fire_by_hand(place, @sun, @thickness, @listener.at)
-  later
-}
-
 // Cracks the ice at once if there's a cross at this place, and returns whether there was.
 pub fn Lake.fire_by_hand(edit self, place: Point) -> Bool {
   claim result == (old self).crosses().has(place)
-  claim if result { @has_just_cracked(old self, place) } else { identical(self, old self) }
+  claim if result { @has_one_more_crack(old self, place) } else { identical(self, old self) }
   claim identical(@starter, (old self).starter_after_shot(place))
 
   if not @starter.fire_by_hand(place, @sun, @thickness, @listener.at) { return false }
   @start_race(place)
   true
-}
-
-// Whether a front of this crack is at the listener, and all that's written on the arrival is true.
-spec fn Lake.bears_out(self, arrival: Arrival, crack: Crack) -> Bool {
-  crack.wave(arrival.runner).front >= distance(crack.origin, @listener.at)
-    and arrival.crack == crack.number
-    and arrival.origin == crack.origin
-    and arrival.finish_line == @listener.at
-    and arrival.time == @time
-    and arrival.time - arrival.fired_at == crack.age
-}
-
-pub spec fn Lake.shows(self, arrival: Arrival) -> Bool {
-  any crack in @cracks { @bears_out(arrival, crack) }
-}
-
-// Whether this runner is still short of the listener. Its crack may not even have fired.
-pub spec fn Lake.awaits(self, arrival: Arrival) -> Bool {
-  every crack in @cracks {
-    if crack.number == arrival.crack {
-      crack.wave(arrival.runner).front < distance(crack.origin, @listener.at)
-    }
-  }
-}
-
-// Whether the crack fired on this lake, in sunlight and clear of the listener, a millisecond ago.
-spec fn Lake.has_fired(self, crack: Crack) -> Bool {
-  crack.age == 1
-    and crack.ping.front == speed(:ping, @thickness)
-    and crack.boom.front == speed(:boom, @thickness)
-    and @sun.warmth(crack.origin) > 0
-    and distance(crack.origin, @listener.at) >= 32 * meter
-}
-
-// Whether the wave has either just been heard, or is still short of the listener.
-spec fn Lake.has_timed(self, crack: Crack, runner: Runner) -> Bool {
-  opaque
-
-  if crack.wave(runner).front >= distance(crack.origin, @listener.at) {
-    any arrival in @heard { arrival.runner == runner and @bears_out(arrival, crack) }
-  } else {
-    not crack.wave(runner).is_home
-  }
-}
-
-spec fn Lake.has_set_off(self, crack: Crack) -> Bool {
-  crack.age == 0
-    and crack.ping == Wave {}
-    and crack.boom == Wave {}
-    and @sun.warmth(crack.origin) > 0
-    and distance(crack.origin, @listener.at) >= 32 * meter
-}
-
-// Whether a race that stood like this a millisecond ago has gone on, and been timed.
-spec fn Lake.has_run(self, earlier: Crack) -> Bool {
-  any crack in @cracks {
-    crack.follows(earlier, @thickness)
-      and every runner: Runner { earlier.wave(runner).is_home or @has_timed(crack, runner) }
-  }
-}
-
-// Whether this is the same lake as `before`, a millisecond on, in all that a tip relies on.
-pub spec fn Lake.follows(self, before: Lake) -> Bool {
-  @time == before.time + 1
-    and @thickness == before.thickness
-    and @is_sun_held == before.is_sun_held
-    and (@is_sun_held or @sun == before.sun.drifted())
-    and @listener.goal == before.listener.goal
-    and @listener.at == before.listener.at.toward(@listener.goal, listener.skating_speed)
-    and every arrival in before.heard { @heard.has(arrival) }
-    and @has_inspected(before)
-    and every earlier in before.cracks { earlier.boom.is_home or @has_run(earlier) }
-}
-
-spec fn Lake.has_inspected(self, before: Lake) -> Bool {
-  if before.time % starter.inspection_interval != 0 { return identical(@starter, before.starter) }
-  (later, fired) = starter.inspected(
-    before.starter, before.sun, before.thickness, before.listener.at,
-  ) else return false
-  identical(@starter, later)
-    and if fired is some(origin) {
-      any crack in @cracks {
-        crack.origin == origin
-          and before.has_fired(crack)
-          and every runner: Runner { @has_timed(crack, runner) }
-      }
-    }
 }
 
 // Moves on by a millisecond, and returns the waves that reached the listener in it.
@@ -196,7 +93,7 @@ pub fn Lake.tick(edit self) -> List<Arrival> {
   }
 
   claim every crack in @cracks {
-    (old self).has_fired(crack)
+    (old self).is_a_millisecond_old(crack)
       or any earlier in old @cracks { crack.follows(earlier, old @thickness) }
   }
 
@@ -206,7 +103,7 @@ pub fn Lake.tick(edit self) -> List<Arrival> {
   }
 
   spec field = @cracks
-  prove every crack in field { (old @cracks).has(crack) or (old self).has_set_off(crack) }
+  prove every crack in field { (old @cracks).has(crack) or (old self).is_brand_new(crack) }
   prove every earlier in old @cracks { earlier.boom.is_home or field.has(earlier) }
 
   if not @is_sun_held { @sun.drift() }
@@ -246,22 +143,6 @@ fn Lake.clear_finished_cracks(edit self) {
 
 // The extra is for the bays beyond the course, and for the swells that trail the front.
 fn past_every_shore(origin: Point) -> Int { course.longest_run_from(origin) + 160 * meter }
-
-spec fn Lake.has_just_reached(self, before: Lake, index: Int, runner: Runner) -> Bool {
-  require 0 <= index < @cracks.size == before.cracks.size
-
-  not before.cracks[index].wave(runner).is_home
-    and @cracks[index].wave(runner).front >= distance(@cracks[index].origin, @listener.at)
-}
-
-// Whether the arrival is that of a front from one of the first `count` cracks.
-spec fn Lake.is_explained(self, before: Lake, arrival: Arrival, count: Int) -> Bool {
-  require count <= @cracks.size == before.cracks.size
-
-  any index in 0..count {
-    @has_just_reached(before, index, arrival.runner) and @bears_out(arrival, @cracks[index])
-  }
-}
 
 fn Lake.run_waves(edit self) -> List<Arrival> {
   claim @cracks.size == old @cracks.size

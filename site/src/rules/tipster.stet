@@ -1,5 +1,5 @@
 // The paper's tipster, who only ever looks at the lake. Times are in milliseconds.
-import ./form_book { is_running, is_sure }
+import ./proofs/form_book { is_running, is_sure }
 import ./ice { Runner }
 import ./lake { Lake }
 import ./rehearsal

@@ -1,8 +1,8 @@
 // Proves that a ping wins by more time the farther off the listener stands. That compares two
 // races, so this file runs them with the real `Crack.run`. The page never calls it.
-import ./course { Distance, Point, meter }
-import ./crack { Crack, clearance }
-import ./ice { Runner, Thickness, speed }
+import ../course { Distance, Point, meter }
+import ../crack { Crack, clearance }
+import ../ice { Runner, Thickness, speed }
 
 // `weather` has the ice's thickness in each millisecond after the crack fires.
 spec fn covered(runner: Runner, weather: [Thickness], time: Int) -> Int {

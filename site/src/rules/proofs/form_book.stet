@@ -1,13 +1,13 @@
 // The words in which the proofs say that a tip will come true. None of this is ever run.
 // `wait` is how many more milliseconds the listener stands still before skating to the spot.
-import ./course { Point, distance }
-import ./ice { Runner, Thickness, speed }
-import ./judge { Arrival }
-import ./lake { Lake }
-import ./listener { Route, skating_speed }
-import ./starter { Starter, inspected, inspection_interval }
-import ./sun { Sun }
-import ./tip { Start, Tip }
+import ../course { Point, distance }
+import ../ice { Runner, Thickness, speed }
+import ../judge { Arrival }
+import ../lake { Lake }
+import ../listener { Route, skating_speed }
+import ../starter { Starter, inspected, inspection_interval }
+import ../sun { Sun }
+import ../tip { Start, Tip }
 
 pub spec data Skate { at: Point, spot: Point, wait: Int }
 

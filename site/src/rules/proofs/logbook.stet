@@ -1,7 +1,7 @@
 // The words in which the proofs speak of a whole meeting's arrivals. None of this is ever run.
-import ./crack { Crack }
-import ./ice { Runner }
-import ./judge { Arrival }
+import ../crack { Crack }
+import ../ice { Runner }
+import ../judge { Arrival }
 
 pub spec fn has_finished(heard: [Arrival], crack: Int, runner: Runner) -> Bool {
   any arrival in heard { arrival.crack == crack and arrival.runner == runner }

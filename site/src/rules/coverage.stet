@@ -12,6 +12,8 @@ import ./sun { Sun }
 import ./tip { Tip }
 import ./tipster { Tipster }
 
+part proofs/coverage
+
 pub type Coverage {
   pub readonly scene: Lake,
   pub readonly desk: Results = Results(),
@@ -35,45 +37,6 @@ pub type Coverage {
   claim @tips.is_right(@scene)
   claim if @tips.status is :offering(offered) { @scene.time <= offered.sure_until }
   claim if @tips.taken() is some(tip) { @opened_at < tip.boom.time and @scene.time < tip.ping.time }
-
-spec fn has_no_family_upset(stories: [Story]) -> Bool {
-  every story in stories {
-    if story.finish.first.crack == story.finish.second.crack {
-      story.finish.first.runner == :ping and story.finish.first.time < story.finish.second.time
-    }
-  }
-}
-
-// Whether the negative has heard only what this lake has, and shows each arrival of its own time.
-spec fn is_from_the_past_of(negative: Lake, scene: Lake) -> Bool {
-  negative.time <= scene.time
-    and every arrival in negative.heard { scene.heard.has(arrival) }
-    and every arrival in scene.heard {
-      if arrival.time == negative.time { negative.shows(arrival) }
-    }
-}
-
-// Whether the result is an upset, at the spot and the times that the tip gave.
-spec fn is_as_tipped(finish: PhotoFinish, tip: Tip) -> Bool {
-  (boom, ping) = finish.pair()
-  (boom.runner, boom.time, boom.finish_line) == (Runner.boom, tip.boom.time, tip.spot)
-    and (ping.runner, ping.time, ping.finish_line) == (Runner.ping, tip.ping.time, tip.spot)
-    and boom.time < ping.time
-    and 2 * ((ping.distance() + 500) / 1000) >= 3 * ((boom.distance() + 500) / 1000)
-}
-
-spec fn ticked_alone(scene: Lake) -> Lake {
-  var later = scene
-  _ = later.tick()
-  later
-}
-
-// Whether the results are untouched, and any tip has gone just if it should have.
-spec fn Coverage.only_calls_off(self, before: Coverage, should: Bool) -> Bool {
-  identical(@desk, before.desk)
-    and @tips.taken() == (if should { none } else { before.tips.taken() })
-    and @tips.offer() == (if should { none } else { before.tips.offer() })
-}
 
 pub fn Coverage.new(take scene: Lake) -> Coverage { Coverage { opened_at: scene.time, scene } }
 
@@ -166,62 +129,18 @@ pub fn Coverage.evidence(self, story: Story) -> Evidence? {
 pub fn Coverage.tick(edit self) -> List<Arrival> {
   claim @scene.time == old @scene.time + 1
   claim @scene.heard == old @scene.heard + result and @desk.heard == old @desk.heard + result
+  claim @scoops_just_when_due(old self)
+  claim @stands_by_offers(old self)
 
   // The lake goes on just as it would with no tipster.
   claim identical(@scene, ticked_alone(old @scene))
 
-  // A taken tip runs until the millisecond that it names, and is then the one new scoop.
-  spec taken = (old @tips).taken()
-  spec is_due = taken is some(tip) and tip.ping.time == old @scene.time + 1
-  claim @tips.taken() == if is_due { none } else { taken }
-  claim @desk.score.scoops == old @desk.score.scoops + if is_due { 1 } else { 0 }
-  claim if is_due {
-    taken is some(tip) and @desk.latest_scoop is some(scoop) and is_as_tipped(scoop.finish, tip)
-  } else {
-    @desk.latest_scoop == old @desk.latest_scoop
-  }
-
-  // A new offer is sure for two seconds, and stands for as long as it's sure.
-  claim if @tips.status is :offering(offered) and offered.tip != (old @tips).offer() {
-    offered.sure_until >= @scene.time + 2000
-  }
-
-  claim if old @tips.status is :offering(offered) and @scene.time <= offered.sure_until {
-    @tips.status == old @tips.status
-  }
-
   arrivals = @scene.tick()
-  proof @tips.stays_right(old @scene, @scene)
-  prove if taken is some(tip) and is_due {
-    (any boom in old @desk.heard { boom.runner == :boom and tip.foretells(boom) })
-      and any ping in arrivals { ping.runner == :ping and tip.foretells(ping) }
-  }
-
-  prove is_from_the_past_of(@scene, @scene)
-  prove every negative in @archive.negatives { is_from_the_past_of(negative, @scene) }
+  proof survives_the_tick(old self, @scene, arrivals)
   for done, arrival in arrivals {
-    invariant @desk.heard == old @desk.heard + arrivals[..done]
-    invariant every story in @desk.stories {
-      story.finish.first.time == @scene.time or @archive.has_negative_at(story.finish.first.time)
-    }
-
-    invariant if @desk.latest_scoop is some(scoop) {
-      scoop.finish.first.time == @scene.time or @archive.has_negative_at(scoop.finish.first.time)
-    }
-
-    spec has_scooped = taken is some(tip)
-      and any ping in arrivals[..done] { ping.runner == :ping and tip.foretells(ping) }
-
-    invariant @tips.is_right(@scene) and @tips.taken() == if has_scooped { none } else { taken }
-    invariant @desk.score.scoops == old @desk.score.scoops + if has_scooped { 1 } else { 0 }
-    invariant if has_scooped {
-      taken is some(tip) and @desk.latest_scoop is some(scoop) and tip.is_met_by(scoop.finish)
-    } else {
-      @desk.latest_scoop == old @desk.latest_scoop
-    }
+    invariant has_reported(arrivals[..done], old self, @desk, @tips, @scene)
 
     has_come_in = @desk.record(arrival, @scene.sun.minute(), taken: @tips.taken())
-    prove if has_come_in { @tips.taken() is not none }
     if has_come_in { @tips.celebrate(@scene.time) }
   }
 
@@ -229,13 +148,4 @@ pub fn Coverage.tick(edit self) -> List<Arrival> {
   if not arrivals.is_empty() { @archive.keep(@scene, @desk.in_margin()) }
   @tips.watch(@scene)
   arrivals
-}
-
-proof fn true_stories_have_no_family_upset(desk: Results, heard: [Arrival]) {
-  require logbook.pings_beat_their_booms(heard) and logbook.none_finishes_twice(heard)
-  require every arrival in desk.heard { heard.has(arrival) }
-  claim has_no_family_upset(desk.stories)
-
-  // Both of a story's runners were heard, so they came in the lake's order.
-  logbook.own_ping_is_earlier(heard)
 }

@@ -3,6 +3,8 @@ import ./ice { Runner }
 import ./judge { Arrival, Judge, Pair, PhotoFinish, pairs_completed, widest_margin }
 import ./tip { Tip }
 
+part proofs/results
+
 // The margin has room for this many stories.
 pub const most_stories = 6
 
@@ -35,44 +37,10 @@ pub type Results {
     scoop.is_scoop
       and @heard.has(scoop.finish.first)
       and @heard.has(scoop.finish.second)
-      and (@stories.has(scoop) or scoop.number <= close_pairs(@heard).size - 6)
+      and is_kept_while_recent(scoop, @stories, close_pairs(@heard).size)
   }
   // The judge has forgotten only those that are too old to be in another photo finish.
   claim @judge.recent == still_in_contention(@heard)
-
-// Every ping and boom that arrived close together, in the order that their races ended.
-pub spec fn close_pairs(heard: [Arrival]) -> [Pair] {
-  last = heard.last() else return []
-  earlier = heard[..heard.size - 1]
-  close_pairs(earlier) + pairs_completed(earlier, last)
-}
-
-spec fn still_in_contention(heard: [Arrival]) -> [Arrival] {
-  last = heard.last() else return []
-  heard.filter(rival => last.time - rival.time <= widest_margin)
-}
-
-spec fn is_won_by(pair: Pair, runner: Runner) -> Bool {
-  pair.0.runner == runner and pair.0.time < pair.1.time
-}
-
-// Each pair is one point, for whoever arrived first.
-spec fn Score.counts(self, pairs: [Pair]) -> Bool {
-  @pings == pairs.count(pair => is_won_by(pair, :ping))
-    and @booms == pairs.count(pair => is_won_by(pair, :boom))
-    and @pings + @booms + @dead_heats == pairs.size
-}
-
-// The stories are of the last six pairs, newest first, and are numbered from the meeting's start.
-spec fn are_latest(stories: [Story], pairs: [Pair]) -> Bool {
-  stories.size == min(pairs.size, 6) and every age, story in stories {
-    story.number == pairs.size - age and story.finish.pair() == pairs[pairs.size - age - 1]
-  }
-}
-
-spec fn is_news(story: Story, earlier: [Arrival], arrival: Arrival, minute: Int) -> Bool {
-  earlier.has(story.finish.first) and story.finish.second == arrival and story.minute == minute
-}
 
 pub fn Results.new() -> Results { Results {} }
 
@@ -111,17 +79,10 @@ pub fn Results.record(edit self, arrival: Arrival, minute: Int, taken: Tip? = no
   }
 
   // There's a scoop just if this arrival completes the tip's pair, and it's that pair alone.
-  claim result
-    == (taken is some(tip)
-      and tip.foretells(arrival)
-      and any rival in old @heard { judge.are_close(rival, arrival) and tip.foretells(rival) })
-
+  claim result == (taken is some(tip) and completes(tip, old @heard, arrival))
   claim @score.scoops == old @score.scoops + if result { 1 } else { 0 }
   claim if result {
-    @latest_scoop is some(scoop)
-      and is_news(scoop, old @heard, arrival, minute)
-      and taken is some(tip)
-      and tip.is_met_by(scoop.finish)
+    taken is some(tip) and @has_new_scoop(tip, old @heard, arrival, minute)
   } else {
     @latest_scoop == old @latest_scoop
   }
@@ -140,54 +101,54 @@ pub fn Results.record(edit self, arrival: Arrival, minute: Int, taken: Tip? = no
     :boom => @latest_boom = arrival
   }
 
+  news = @write_up(arrival, minute)
+  tipped = news.first_where(story => taken is some(tip) and tip.is_met_by(story.finish))
+  if tipped is some(story) { @award_scoop(story) }
+  tipped is not none
+}
+
+// The story may have left the margin already, if it was early in a large bunch.
+fn Results.award_scoop(edit self, story: Story) {
+  proved require @has_published(story)
+
+  scoop = Story { ..story, is_scoop: true }
+  if @stories.find(story) is some(place) { @stories[place] = scoop }
+  @latest_scoop = scoop
+  @score.scoops += 1
+}
+
+// Publishes each photo finish that this arrival completes, and returns those stories.
+fn Results.write_up(edit self, arrival: Arrival, minute: Int) -> List<Story> {
+  proved require every earlier in @heard { earlier.time <= arrival.time }
+
+  claim every story in result {
+    is_news(story, old @heard, arrival, minute) and @has_published(story)
+  }
+
+  claim every rival in old @heard {
+    if judge.are_close(rival, arrival) {
+      any story in result { story.finish.first == rival }
+    }
+  }
+
   proof old_arrivals_can_be_forgotten(@heard, @heard.last()?.time else arrival.time, arrival)
   finishes = @judge.record(arrival)
   spec pairs = finishes.map(finish => finish.pair())
   prove pairs == pairs_completed(@heard, arrival)
-  scoop_at = finishes.find_where(finish => taken is some(tip) and tip.is_met_by(finish))
+  var news = List<Story>()
   for done, finish in finishes {
-    invariant @score.counts(close_pairs(@heard) + pairs[..done])
-    invariant are_latest(@stories, close_pairs(@heard) + pairs[..done])
-    invariant every story in @stories {
-      (old @stories).has(story) or is_news(story, @heard, arrival, minute)
-    }
+    spec published = close_pairs(@heard) + pairs[..done]
 
-    spec has_scooped = scoop_at is some(at) and at < done
+    invariant @score.counts(published) and are_latest(@stories, published)
+    invariant are_new_stories(news, finishes[..done], minute, @stories, published.size)
+    invariant keeps_older_stories(old self, news, @stories, published.size)
+    invariant @score.scoops == old @score.scoops
 
-    invariant @score.scoops == old @score.scoops + if has_scooped { 1 } else { 0 }
-    invariant if scoop_at is some(at) and at < done {
-      @latest_scoop is some(scoop)
-        and scoop.is_scoop
-        and scoop.finish == finishes[at]
-        and scoop.minute == minute
-    } else {
-      @latest_scoop == old @latest_scoop
-    }
-
-    invariant if @latest_scoop is some(scoop) {
-      @stories.has(scoop) or scoop.number <= close_pairs(@heard).size + done - 6
-    }
-
-    invariant every story in @stories {
-      if story.is_scoop {
-        (old @stories).has(story) or (has_scooped and story == @latest_scoop)
-      }
-    }
-
-    publish(
-      edit @score,
-      edit @stories,
-      finish,
-      minute,
-      done == scoop_at,
-      proof_only(close_pairs(@heard) + pairs[..done]),
-    )
-
-    if done == scoop_at { @latest_scoop = @stories[0] }
+    news.push(publish(edit @score, edit @stories, finish, minute, proof_only(published)))
   }
 
   @heard = proof_only(@heard + [arrival])
-  scoop_at is not none
+  news
 }
 
 // `earlier` has the pairs that have been published already, and is only for the proof.
@@ -196,9 +157,8 @@ fn publish(
   edit stories: List<Story>,
   finish: PhotoFinish,
   minute: Int,
-  is_scoop: Bool,
   earlier: ProofOnly<List<Pair>>,
-) {
+) -> Story {
   proved require score.counts(earlier) and are_latest(stories, earlier)
 
   claim score.counts(earlier + [finish.pair()]) and are_latest(stories, earlier + [finish.pair()])
@@ -215,20 +175,8 @@ fn publish(
     none => score.dead_heats += 1
   }
 
-  if is_scoop { score.scoops += 1 }
-  stories.insert(0, Story { number: score.total(), minute, finish, is_scoop })
+  story = Story { number: score.total(), minute, finish }
+  stories.insert(0, story)
   stories.truncate(most_stories)
-}
-
-proof fn old_arrivals_can_be_forgotten(heard: [Arrival], time: Int, next: Arrival) {
-  require time <= next.time
-
-  spec kept = heard.filter(rival => time - rival.time <= widest_margin)
-  claim pairs_completed(kept, next) == pairs_completed(heard, next)
-  claim kept.filter(rival => next.time - rival.time <= widest_margin)
-    == heard.filter(rival => next.time - rival.time <= widest_margin)
-
-  if heard.size > 0 {
-    old_arrivals_can_be_forgotten(heard[..heard.size - 1], time, next)
-  }
+  story
 }

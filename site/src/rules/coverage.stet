@@ -2,10 +2,10 @@
 // lose an arrival on its way to the judge, or slip in one of its own.
 import ./course { Point }
 import ./darkroom { Darkroom, Evidence }
-import ./proofs/form_book { sent_by_hand }
 import ./ice { Runner, Thickness }
 import ./judge { Arrival, PhotoFinish, widest_margin }
 import ./lake { Lake }
+import ./proofs/form_book { sent_by_hand }
 import ./proofs/logbook
 import ./results { Results, Story }
 import ./sun { Sun }

@@ -2,10 +2,10 @@
 // be right for each millisecond at which they might be sent: they can meet a wave on the way, and
 // they hold back the ice that they're near, so when they leave can change which cracks fire.
 import ./course { Point, distance }
-import ./proofs/form_book { along, fires, is_on_form, is_sure, meets }
 import ./ice { Thickness, Runner, Speed, speed }
 import ./lake { Lake }
 import ./listener { Route }
+import ./proofs/form_book { along, fires, is_on_form, is_sure, meets }
 import ./starter { Starter, inspected, inspection_interval }
 import ./sun { Sun }
 import ./tip { Run, Start, Tip, horizon }

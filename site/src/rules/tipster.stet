@@ -1,7 +1,7 @@
 // The paper's tipster, who only ever looks at the lake. Times are in milliseconds.
-import ./proofs/form_book { is_running, is_sure }
 import ./ice { Runner }
 import ./lake { Lake }
+import ./proofs/form_book { is_running, is_sure }
 import ./rehearsal
 import ./scout
 import ./tip { Tip }
@@ -57,6 +57,8 @@ pub proof fn Tipster.stays_right(self, before: Lake, after: Lake) {
 
   if @prospect is some(prospect) { prospect.stays_right(before, after) }
   if @status is :offering(offered) { offered.stays_right(before, after) }
+
+  // A taken tip's listener has no time left to wait, for either wave.
   if @status is :taken(tip) {
     form_book.form_holds(before, after, tip, :boom, 0)
     form_book.form_holds(before, after, tip, :ping, 0)
@@ -67,6 +69,7 @@ proof fn Prospect.stays_right(self, before: Lake, after: Lake) {
   require @is_right(before) and after.follows(before)
   claim @is_right(after)
 
+  // Each wave keeps its form, whenever the listener is to be sent.
   prove every sent_at in after.time..=@sure_until {
     every runner: Runner {
       form_book.is_on_form(after, @tip, runner, sent_at - after.time)

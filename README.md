@@ -1,151 +1,167 @@
 # Photo Finish on Ice
 
-Sunrise cracks a frozen lake, and a newspaper covers it as a sport. Each crack sends out a quick, fine **ping** and a slow, fat **boom** through the dots of a halftone photograph. When a ping and a boom reach the listener within a fifth of a second, a photo-finish strip is stamped in the margin under a headline.
+Sunrise cracks a frozen lake, and this page covers that as a newspaper covers a sport. High notes travel faster than low ones in ice, so each crack sends a quick, fine **ping** and a slow, fat **boom** through the dots of a halftone photograph. You push the sun, change the ice and move a listener about, so that a nearby boom may just beat a distant ping. Each close result gets a strip and a headline in the margin.
 
-- **Drag the listener,** press an open spot on the ice, or select the picture and use the arrow keys, with Shift for a single meter. The point of their skate is the finish line.
-- **Push the sun,** in the sky or by its slider, where the space bar holds it still. A small cross marks ice that's about to crack. Stand near one, and its boom may beat a distant ping.
-- **Fire the starting pistol** by pressing a cross, or with Enter for the one nearest the listener, and that ice cracks at once.
-- **Thicken the ice** for a faster track, or thin it for more cracks. Its edge shows along the near shore.
-- **A pale wave** has finished, and doesn't count if it passes again.
-- **See photo** shows a result's two waves, and the ice, as they were when the winner arrived.
-- **Take the tip,** by its mark on the ice or by its button, and the listener skates to a spot where a nearby boom will just beat a distant ping. That result is a **scoop**.
-- There's slow motion, a pause and sound. Left alone, the lake keeps racing, day after day.
+## Run it
 
-It's written in Stet, whose pages are experimental, and has been tried only in Chromium.
+The page is written in Stet, and needs Node 22.15. Its tests also need Python 3.10 and Chromium.
 
-    stet run --watch                  # serves it on port 8080
+    stet run --watch                  # serves the page at http://127.0.0.1:8080
     stet prove --thorough             # proves the claims
-    stet test --thorough --scripts    # runs the tests, which need Node 22.15, Python 3.10 and Chromium
+    stet test --thorough --scripts    # runs the tests
 
-## The rules that it keeps
+To get a first photo finish, open the page and touch nothing. If it opens paused, choose Live. After three seconds, the margin has a strip with these words:
 
-The race runs in whole millimeters and milliseconds, whatever the frame rate. The proofs cover the race itself, so long as nothing panics. None of them says what the picture or the words look like. That each control does the right thing to the race is only tested, except where a line below says more.
+    EARLY BIRD! BOOM’S LONG PLOD PAYS OFF
+    Boom by 0.070 s  No. 1, 9:09 a.m.
+    Boom ran 324 m from Three Pines in 4.208 s.
+    Ping ran 197 m from the Home Straight in 0.778 s.
 
-**A ping always beats the boom from its own crack, by more the farther they travel.**
-- Proved, over a whole meeting: every boom that reaches the listener is timed in a later millisecond than its own ping, however the listener skates and however the ice changes. No result has a boom beating or tying with its own ping. The ping's lead in distance grows in every millisecond.
-- Proved, for a listener who stands still: had they stood a meter or more farther from the same crack, the ping would have won by more time, however the ice changed on the way.
+Choose "See photo" to see that boom touch the listener's skate. Then reload the page, and choose "Take the tip" as soon as it's offered. The listener skates to the far shore, and by ten seconds you have a scoop, "Boom by 0.168 s".
+
+## The rules
+
+The race, its results and its tips are proved, so long as nothing panics. What the picture and the words look like is only tested, and so is most of what the controls do. Each subject below says just what's proved, and **any other rule is at most tested.** Times are race time unless they're called real.
+
+### The race
+
+The race runs in whole millimeters and milliseconds, whatever the frame rate. Every visit opens two seconds into the same morning, and nothing is saved. Left alone, the lake races day after day, and it can be slowed or paused. No race is run in a hidden tab, and the page opens paused for someone who has asked for less motion.
+
+The point of the listener's skate is the finish line. They skate quickly to their goal and never jump, so no wave can be skipped. During a pause they wait, and a hoop shows their goal. Thick ice is a faster track, and thin ice cracks more often.
+
+**A ping always beats the boom from its own crack, by more the farther they travel.** The second half has to hold only within one race, for a listener who stands still.
+
+- It's proved that every boom is timed in a later millisecond than its own ping, however the listener skates and the ice changes, and that no result says otherwise. The ping's lead in distance grows in every millisecond.
+- It's proved that if a still listener had stood a meter or more farther from the crack, the ping would have won by more time, however the ice changed.
+- The pace is only tested. A test also holds the first 832 arrivals, which take ten minutes, to their recorded cracks, starting places and times, and another holds the score.
+
+### Results
+
+A ping and a boom that arrive within 0.2 s make a **photo finish**, even if the loser's crack fired after the winner arrived. The same millisecond is a dead heat, and in a bunch each such pair gets a strip. "See photo" holds the race, and shows a result's two waves alone.
 
 **Every result matches what visibly reached the listener.**
-- Proved, of the arrivals: a wave is reported once, exactly when its front first reaches the listener. The report has its true crack, starting place, finishing place and times. No crack is cleared away before both of its waves have arrived.
-- Proved, of the results: every arrival since the page opened is judged, and nothing else is. Each ping and boom that arrive within 0.2 s count once in the score, for the earlier one or as a tie, even in a bunch. The margin's list is the latest six of those pairs, newest first, apart from an older scoop.
-- Proved, of "See photo": each result in that list has a photo from the millisecond that the winner arrived. In it the winner has reached the listener, and the other wave hasn't, unless it's a dead heat.
-- Only tested: that a photo has the ice as it was then, that the page keeps the race going at the right pace, and everything that's shown. Each ring is drawn at its front, to within a dot. Each arrival's own crest shows at the skate, on the open ice, on three very crowded lakes and at 15 places around the shore, and so does the winner's in a finish photograph. The strips, headlines, figures, times of day and photos agree with their results.
 
-**A wave that can still count is never pale, and a finished one that comes at the listener again always is.** Pale is at most half as strong as the faintest unfinished wave of its kind.
-- Proved: both of those, of the strength that's worked out for each wave, however the listener skates. A pale one that comes again keeps at least a fifth of a new wave's strength.
-- Only tested: that the dots are drawn at that strength, and the fade itself. A wave keeps its full strength for at least 0.1 s of race time after it arrives, and is pale by 0.5 s, or at once if it's outrun. It never regains strength, and "See photo" has both rivals in full.
+- It's proved that a wave is reported once, exactly when its front first reaches the listener, with its true crack, places and times. No crack is cleared away before both of its waves have arrived.
+- It's proved that every arrival since the page opened is judged, and nothing else is. Each photo finish counts once in the score, for the earlier wave or as a tie. The margin's list has the latest six, newest first, and the latest scoop, each once.
+- It's proved that each result in that list has a photo from the millisecond that the winner arrived. In it the winner has reached the listener, and the other wave hasn't, unless it's a dead heat.
+- It's only tested that a photo has the ice as it was then, and that the strips, figures, times of day and photos agree with their results.
 
-**No headline says anything that its own figures deny.** It speaks of distance only if the longer run is at least one and a half times the shorter, in the printed meters. Then the longer may be called long from 300 m, and the shorter short up to 150 m.
-- Only tested, on drawn races and on each side of each limit: that rule, any talk of an upset, of who left first or of a chase, and that no headline appears twice running. The tests go by a list of what each phrase claims, so add a new phrase to it.
+### Headlines
 
-**The whole scene is black dots changing size on a fixed screen.**
-- Checked by the compiler: only printer.stet may use a canvas.
-- Proved: printing the dots changes only a pixel's opacity, and never its color.
-- Only tested: that what the printer puts on the canvas is black dots, which stay where they are, and are round until they're large enough to touch. They keep their light paper in a browser's dark and high-contrast themes. Each centimeter of ice adds to its edge, which covers no dot on the course. The whole photograph shows without scrolling in 46 sizes of wide window, from 568 by 260 to 1100 by 620.
+An **upset** is a photo finish that the boom wins, where the ping's run is at least one and a half times the boom's, in the printed meters. The headline "Upset! Boom waddles home ahead of ping" begins "Shock!" if its result isn't one.
 
-**Every picture comes back as it was when the browser has reset its graphics.**
-- Only tested: a script crashes Chromium's emulated GPU as the race runs, during a pause, with a photo open and after a change of size. Half a second after the browser recovers, each canvas has the pixels that it should.
+**No headline says anything that its own figures deny.** It speaks of distance only if the two runs differ by that same ratio. Then the longer may be called long from 300 m, and the shorter short up to 150 m. "Weary", "epic", "from the clouds", "runs out of lake" and "home ice" count as talk of distance. No headline appears twice running, though an old scoop may repeat the one above it.
 
-**Results never scroll the column away, and every strip can be reached.**
-- Only tested: the column holds still to within a pixel, in five wide windows and two narrow ones, from several places that include the page's foot.
+All of this is only tested, as is any talk of a chase or of who left first. The tests go by a list of what each phrase claims, so add any new phrase to sportswriting.tests.
 
-**Scrolling never changes the race.** A finger on a slider does nothing until it drags sideways, lifts as a tap, or has rested for 0.3 s. The mouse and the keys act at once.
-- Only tested: that rule, and that seven kinds of swipe from either slider leave the sun, the ice, the tip, an open photo and the knobs as they were.
+### The picture
 
-**The sun fires the cracks, or readies them for the reader.**
-- Proved: a crack, even one that's fired by hand, fires only where the sun's warmth is above zero, and at least 32 m from the listener. There's no warmth without daylight.
-- Proved: when the sun's next crack is chosen, it's the most strained place that's ready, and there's none only if no place is ready.
-- Only tested: that the sun sets and rises, and that its warmth lies in a beam, which is drawn bright. Cracks do fire all along it, even if it's pushed to and fro, and never ashore. They're drawn with a cross, a burst and a scar. While the sun, the ice and the listener stay put, each cross cracks within ten seconds. That's tested only where the sun hasn't been pushed to and fro. After that a cross may wait longer, behind a volley.
+**The whole scene is black dots changing size on a fixed screen.** They're round until they're large enough to touch, and keep their light paper in a browser's dark and high-contrast themes. Every picture comes back as it was when the browser has reset its graphics.
 
-**With Sound on, each arrival is played once.**
-- Proved, assuming Stet's experimental model of a page: each arrival that's passed on to be played goes to the loudspeaker once.
-- Only tested: that every arrival is passed on, and the sound itself. A script has Chromium render the page's output, and finds each of the first nine arrivals in it with Sound on, and no new note with Sound off. Nobody has listened to it.
+Each ring is drawn at its wave's front, to within a dot, and each arrival's own crest shows at the skate. So bursts and the tip's mark aren't drawn in a small clearing there. Crests may merge on a crowded lake, so long as the listener calls each arrival and "See photo" shows the winner's crest. In that photo the names move aside for the listener, and a crack's pin is left out if it would cover the finish. Each centimeter of ice adds to its edge along the near shore, which covers no dot on the course.
 
-## Tips
+**A wave that can still count is never pale, and a finished one that comes at the listener again always is.** A finished wave never counts again. It keeps its full strength for at least 0.1 s, and is pale by 0.5 s, or at once if it's outrun. Pale is at most half as strong as the faintest unfinished wave of its kind. No wave regains strength, but "See photo" has both rivals in full.
 
-An **upset** is a photo finish that the boom wins, where the ping's run is at least one and a half times the boom's, in the printed meters. A **tip** is a spot, and the upset that the listener will get within 10 s by being sent there now. Times are race time.
+- The compiler checks that only printer.stet uses a canvas, and it's proved that printing changes only a pixel's opacity, and never its color.
+- It's proved that the strength that's worked out for each wave keeps the rule in bold, however the listener skates. A pale one that comes again also keeps at least a fifth of a new wave's strength.
+- The fade's timing, and all that's drawn, are only tested.
 
-**A tip that's taken at any moment while it's on offer, and isn't called off, comes true to the millisecond.**
-- Proved, over a whole meeting: whichever millisecond it's taken in, its boom and its ping reach the listener at its spot, at just the times that it gave, and make an upset. Its ping is due within 10 s of any moment on offer.
-- Proved: one tip at most is offered or running. None is while the sun is held or Tips is off. Untouched, an offer stays the same for at least 2 s. Sending the listener elsewhere, pushing or holding the sun, changing the ice, firing a cross or turning Tips off drops it at once, taken or not.
-- Only tested: that tips come at all, and that one stays for as long as it works. Left alone, the first comes within 3 s, and over ten minutes there's one at least half the time, with no wait over 20 s. They come again after the reader's moves.
+### The sun and its cracks
 
-**Tips never fix a race.**
-- Proved: taking a tip does to the lake just what sending the listener there by hand does. The switch does nothing to it, and each millisecond runs as it would with no tipster. The results follow from the arrivals, as above.
+The sun sets and rises, and its warmth lies in a bright beam. Cracks fire all along the beam, even if it's pushed to and fro, and never ashore. Each has a burst and leaves a scar. The sun's own cracks fire at least 0.4 s apart.
 
-**The scoops counted are exactly the taken tips that came in.**
-- Proved: the count goes up by one in the millisecond that a running tip falls due, and at no other time. That tip's own result becomes the latest scoop, and no other is newly labeled as one, even in a bunch.
-- Proved: the margin's list has the latest six and the latest scoop, each once, and the scoop still has its photo.
+A **cross** shows ice that's about to crack. While the sun, the ice and the listener stay put, each cross cracks within ten seconds, unless it's waiting behind a volley. A cross may go out as the beam drifts on. A pushed sun can fire a crack that had no cross, or leave a cross's ice to wait for more sun.
 
-Only tested, of all three: the line's words and countdown, the button, the switch, the labels and the mark, and that the pace, Sound and "See photo" leave a tip running. The mark hides no arrival's crest, and takes a press over 44 by 44 pixels in a picture as small as 300 wide, apart from one that's within 8 pixels of a cross in plain sight. Frame times were only measured by hand, and rose by about 0.5 ms.
+- It's proved that any crack fires only where the sun's warmth is above zero, and at least 32 m from the listener. There's no warmth without daylight.
+- It's proved that the sun's next crack is the most strained place that's ready, and that there's none only if no place is ready.
+- The rest is only tested, including that the right ice gets a cross. The ten seconds are tested only where the sun hasn't been pushed to and fro.
 
-## The reader's pistol
+### The reader's pistol
 
-A press goes to the first of these that fits:
-1. The listener, or else the tip's mark, where it's drawn. That takes in the white rim, give or take a dot.
-2. The nearest cross within 8 screen pixels whose middle neither of those covers.
-3. The listener, or else the mark, for a near miss.
-4. The nearest cross within 16 screen pixels.
-5. The sun in the sky, or the listener on the ice.
+A **shot** cracks the ice under a cross at once, even during a pause, but not while a photo is open. Shots have no limit. A shot's crack is an ordinary one, except that it neither waits 0.4 s after another nor makes the next one wait.
 
-A press on a cross fires it and sends the listener nowhere, and a drag fires nothing. Enter fires the cross that's nearest the listener on the ice, once however long it's held. Both work during a pause, and neither while "See photo" is open. It's an ordinary crack, except that it neither waits 0.4 s after another nor makes the next one wait.
+- It's proved that a shot at a cross adds exactly one crack, at that place and in that millisecond. That ice loses its strain and its cross. The other ice, the other cracks, the sun, the listener and that wait stay as they were. A shot at ice that has no cross changes nothing.
+- It's proved, assuming Stet's experimental model of a page, that a shot is refused while a photo is open.
 
-**Each press on a cross fires exactly one crack, there and then. Ice that has no cross is never cracked by hand.**
-- Proved: a shot at a place that has a cross adds one crack, at that place and in that millisecond, and leaves the other cracks, the sun and the listener as they were. That ice loses its strain and its cross, and no other ice changes. The 0.4 s wait between the sun's own cracks is neither longer nor shorter. A shot at any other place changes nothing.
-- Proved, assuming Stet's experimental model of a page: a press or a key fires once at most, and a key's repeat fires nothing. A press that has picked a cross fires that one, and doesn't send the listener there. A shot is refused while a photo is open.
-- Proved: the cross that's chosen for Enter is the nearest to the listener on the ice, and there's none only if the lake has none.
-- Only tested: which cross a press picks, if any, that Enter fires its cross, and everything that's shown. It's also only tested that a drag fires nothing, that the press which closes a photo doesn't fire too, and that a wobble after a shot moves nobody. The proofs go by the same list of crosses as the picture, and that the right ice gets a cross is only tested.
+### Presses and keys
 
-**For 0.5 s of real time after a press fires a cross, another within 16 screen pixels of that press moves neither the listener nor the sun.** It can still fire another cross.
-- Proved, assuming Stet's experimental model of a page: a press sends the listener, takes a tip, or pushes or holds the sun only after it has been found not to be such a press.
-- Only tested: which presses those are, that their wobble moves nothing, and that they still fire.
+While a photo is open, a press on the picture only closes it. Otherwise it goes to the first of these that fits:
 
-**Left alone, the lake races just as it did before the reader had a pistol.**
-- Only tested: each of the 832 arrivals in the first ten minutes has the same crack, starting place and times, and the score is the same.
+1. It goes to the listener, or else the tip's mark, where that's drawn. This takes in the white rim, give or take a dot, but not the listener's calls, their goal's hoop or the clearing in the mark.
+2. It goes to the nearest cross within 8 screen pixels whose middle neither of those covers.
+3. It goes to the listener, or else the mark, for a near miss. The mark's reach is at least 44 by 44 pixels, in a picture as small as 300 wide.
+4. It goes to the nearest cross within 16 screen pixels, even from the sky.
+5. It fetches the sun in the sky, or calls the listener on the ice.
 
-## Settled by the owner
+The sun and the listener can be dragged. A press on a cross fires it once and sends the listener nowhere, even if it wobbles, and a drag fires nothing. **For 0.5 s of real time after a press fires a cross, another within 16 screen pixels of that press moves neither the listener nor the sun.** It can still fire another cross.
 
-- A wave never counts again. It fades once it has finished.
-- Crests may merge on a crowded lake, so long as the listener calls each arrival and "See photo" shows the winner's crest.
-- "By more the farther they travel" has to hold only within one race, for a listener who stands still.
-- A loser whose crack fired after the winner arrived still counts.
-- No crack fires within 32 m of the listener.
-- The headline "Upset! Boom waddles home ahead of ping" begins "Shock!" when its result is no upset by the printed meters.
-- A wait for a tip may pass 20 s on any ice.
-- A cross may wait over ten seconds behind a volley, and may go out as the beam drifts on.
-- Shots have no limit.
-- An old scoop may repeat the headline above it.
+When the picture is selected, the arrow keys send the listener 15 m, or 1 m with Shift, and close an open photo. Enter fires the cross that's nearest the listener on the ice, even a hidden one, and only once however long it's held. It leaves an open photo open.
 
-These stay as known limits:
+- It's proved, assuming that model of a page, that a press or a key fires once at most, and a key's repeat never does. A press that has picked a cross fires that one, and doesn't send the listener. A press sends the listener, takes a tip, or pushes or holds the sun only once it's been found not to be the rest of a double click.
+- It's proved that the cross that's chosen for Enter is the nearest, and that there's none only if the lake has none.
+- The rest is only tested, including what a press lands on and which presses make a double click.
+
+### Sliders
+
+One slider sets the ice. The other pushes the sun, which waits while that slider or the space bar is held.
+
+**Scrolling never changes the race.** A finger or a pen on a slider does nothing until it drags sideways, lifts as a tap, or has rested for 0.3 s of real time. A drag is sideways once it has gone over 15 pixels across, and farther across than up or down. A finger that creeps up or down isn't resting. The mouse and the keys act at once.
+
+All of this is only tested.
+
+### Tips
+
+A **tip** is a spot, and the upset that the listener will get within 10 s by being sent there now. The spot has a **mark** on the ice, at least 110 m east or west of the listener. The reader takes the tip by its mark or its button, and its result is then a **scoop**. Tips are found as the race runs, so no new one comes during a pause, or until the listener has stood still for a moment. An offer stays for as long as it works.
+
+Sending the listener elsewhere, pushing or holding the sun, changing the ice, firing a cross or turning Tips off withdraws an offer, even one that would still have worked. It also calls off a taken tip, and the tip's line says why. Nothing else does, so a tip survives the pace, Sound, "See photo", Enter with no cross, and a press on its mark or on a listener who isn't moved.
+
+The line gives news of a scoop or a call-off until the next offer, which waits at least 4 s, or until the switch is worked. The score shows scoops once there is one, and an earlier scoop keeps its label while it's among the latest six.
+
+- It's proved that **a tip that's taken at any moment on offer, and isn't called off, comes true to the millisecond,** as an upset at its spot. Its ping is due within 10 s of any moment on offer.
+- It's proved that one tip at most is offered or running, and none while the sun is held or Tips is off. An untouched offer stays for at least 2 s, and each of the changes above drops a tip at once.
+- It's proved that **tips never fix a race.** Taking one does to the lake just what sending the listener by hand does. The switch does nothing to the lake, and each millisecond runs as it would with no tipster.
+- It's proved that **the scoops counted are exactly the taken tips that came in,** each in the millisecond that it fell due. That tip's own result becomes the latest scoop, and no other is newly labeled, even in a bunch.
+- The line, the controls and the mark are only tested, and so is that tips come at all and stay while they work. Left alone, the first comes within 3 s, and for ten minutes there's one at least half the time, with no wait over 20 s. They come again after the reader's moves. A wait may pass 20 s at other times, on any ice.
+
+### Sound
+
+**With Sound on, each arrival is played once.** A note that's already sounding dies away when Sound is turned off.
+
+- It's proved, assuming that model of a page, that each arrival that's passed on to be played goes to the loudspeaker once.
+- It's only tested that every arrival is passed on. A script finds the first nine in Chromium's output, but nobody has listened to it.
+
+### Layout
+
+The whole photograph shows without scrolling in a wide window. In a short one the masthead is one line, and if that's also over 960 pixels wide and under about 470 tall, the photograph may shrink to fit. The tip's line is at the head of the margin in a wide window, under the photograph in a narrow one, and beside it on a phone that's on its side.
+
+**Results never scroll the column away, and every strip can be reached.** Beside the photograph, the margin never gets shorter, so there may be a little bare paper under its last strip. Under the photograph, the page holds a strip still only while none of the column shows. If the margin's heading shows as well, a new strip pushes the column down without any scrolling.
+
+All of this is only tested.
+
+## Known limits
+
+- Stet's pages are experimental, and this one has been tried only in Chromium.
 - The masthead overlaps at 400% zoom in a small window.
 - If the mouse's release is lost, the sun is held until the picture is clicked.
 - A slow phone draws fewer frames.
-
-That settles every point in REVIEWS.md that hasn't been fixed.
-
-## Choices that the brief left open
-
-- The listener skates quickly to the pointer and never jumps, so no wave can be skipped. During a pause they wait, and their goal is marked.
-- The sun's own cracks fire at least 0.4 s apart. A pushed sun can fire one with no cross before it, or leave a cross's ice to wait for more sun.
-- Only a ping and a boom make a photo finish. In a bunch, each such pair gets a strip, and the same millisecond is a dead heat. The margin keeps the latest six and the latest scoop, and the score counts them all.
-- A note that's already sounding dies away when Sound is turned off.
-- "Weary", "epic", "from the clouds", "runs out of lake" and "home ice" count as talk of distance.
-- In a short window, the masthead is one line. If it's also over 960 pixels wide and under about 470 tall, the photograph may shrink so that all of it shows.
-- In a finish photograph the names move aside for the listener, and a crack's mark is left out if it would cover the finish.
-- Tips are found as the race runs, so no new one comes during a pause, or until the listener has stood still for a moment. Any change to the race withdraws an offer, even one that would still have worked.
-- Firing a cross is a change to the race, so it withdraws an offer and calls off a taken tip, and the line says so. Otherwise a tip could fail, since the shot may take away one of its cracks or move a later one. Enter with no cross leaves a tip alone.
-- On a small screen, a cross by the far shore takes a press within its 16 pixels even in the sky. Enter reaches a cross that's behind the listener or the mark, and leaves an open photo open.
-- A reader who strains the whole lake and fires all of it in one pause gets nearly black ice for some seconds, with the calls and the photos still right, and strips that replace each other before they've faded in. Measured by hand, that slows the page to about 15 frames a second.
-- A tip's spot is at least 110 m east or west of the listener, so that a finger can tell them apart. A press on a taken tip's mark does nothing, and a press on the listener calls it off only if it moves them.
-- The mark isn't drawn in a small clearing around the skate, so a cross there is in plain sight. The listener's calls and their goal's hoop take no presses.
-- A drag on a slider is sideways once it has gone over 15 pixels across, and farther across than up or down. A finger that creeps up or down isn't resting, and a pen counts as a finger.
-- Beside the photograph, the margin never gets shorter, so there may be a little bare paper under its last strip. Under the photograph, the page holds a strip still only while none of the column shows. If the margin's heading shows as well, a new strip pushes the column down without any scrolling.
-- The line gives news of a scoop or a call-off until the next offer, which waits at least 4 s. Working the switch clears that news. The score shows scoops once there is one, and an earlier scoop keeps its label while it's among the latest six.
-- The line is at the head of the margin in a wide window, under the photograph in a narrow one, and beside it on a phone that's on its side.
-- Every visit opens two seconds into the same morning, and nothing is saved. No race is run in a hidden tab, and the page opens paused for someone who has asked for less motion.
+- Firing the whole lake in one pause gives nearly black ice for some seconds, at about 15 frames a second. The calls and the photos are still right, but strips replace each other before they've faded in.
 
 ## The code
 
-In site/src, rules/ has the race, and picture/ turns it into the tones of dots. Neither has any vars or views. rules/coverage.stet joins the lake to its results and its tips. rules/scout.stet guesses at a tip, rules/rehearsal.stet decides for how long it's true, and rules/tipster.stet spreads that work over many frames. rules/logbook.stet, rules/time_trial.stet and rules/form_book.stet are only for the proofs. meeting.stet has the state, printer.stet prints the dots, slider.stet tells a finger's slide from its scroll, and app.stet lays out the page.
+The code is in site/src, and uses the words that are defined above. A "press" is always the reader's, and the "starter" is what fires the sun's cracks.
 
-It uses Stet's look and icons, with the browser's own sliders and switch. It leaves widgets/range_slider, which has two thumbs, and extra/gestures, which merges all fingers into one pan or zoom, since here each finger holds its own thing. It leaves widgets/shortcuts too, since the only keys are the arrows and Enter on the focused picture, and that part is for a whole page's commands.
+| Where | What's there |
+|-|-|
+| rules/ | This is the race, with no vars or views. Start at coverage.stet, which joins the lake to its results and its tips. scout.stet guesses at a tip, rehearsal.stet decides for how long it's true, and tipster.stet spreads that work over many frames. |
+| rules/proofs/ | These files are only for the proofs, and the page never runs them. The claims themselves stay beside the code. |
+| picture/ | This turns the race into the tones of dots, with no vars or views. photo.stet composes the photograph, and aim.stet says what a press lands on. |
+| app.stet, meeting.stet | The first lays out the page, and the second has the race's state and runs its clock. |
+| photograph.stet, printer.stet | The first keeps the live picture up to date, and the second prints dots on a canvas. |
+| pointers.stet, double_click.stet, keys.stet | These deal with the reader's presses and keys on the picture. |
+| controls.stet, slider.stet, slide_gate.stet | These are the controls. The gate tells a finger's slide from its scroll. |
+| margin.stet, tip_line.stet, caption.stet, column.stet | These show the words, some of which come from sportswriting.stet and gazetteer.stet. steady_column.stet keeps results from scrolling the column. |
+| loudspeaker.stet | This plays the arrivals. |
+
+A module's tests are in the .tests file beside it, and count their times from the page's opening. They share rules/fixtures.tests for running a lake, reader.tests for working the page, and sightings.tests for reading its dots. The scripts in test/ check what a page test can't, such as sound or a pen. Spec functions and the tests' slow models may look like copies of the code that they check, but have to stay independent of it.
+
+The page uses Stet's look and icons, with the browser's own sliders and switch. It leaves widgets/range_slider, which has two thumbs, and extra/gestures, which merges all fingers into one pan or zoom, since here each finger holds its own thing. It leaves widgets/shortcuts too, since that's for a whole page's commands, and the keys here belong to the picture.
